@@ -1,0 +1,147 @@
+import random
+import ./network { Boundary, Link, Part }
+
+const sigma = 5.670374419e-8
+
+fn solved(network: Network) -> State { solve(network, plan_for(network), 1000) }
+
+// One part, joined to one boundary.
+fn box(take part: Part, conductance_w_k: F64, radiation_m2: F64, outside_c: F64) -> Network {
+  Network {
+    solar_flux_w_m2: 1361.0,
+    parts: [part],
+    boundaries: [Boundary { name: "outside", temperature_c: outside_c }],
+    links: [Link { from: 0, to: 1, conductance_w_k, radiation_m2 }],
+  }
+}
+
+fn powered(power_w: F64) -> Part { Part { name: "box", power_w } }
+
+test "conduction warms a part by its power over the conductance" {
+  expect solved(box(powered(10.0), 0.5, 0.0, 1.3)).celsius(0) == 21.3
+}
+
+test "a sunlit plate reaches its radiative equilibrium" {
+  plate = Part { name: "plate", sunlit_area_m2: 2.0, absorptivity: 0.25 }
+  expected = (1361.0 * 2.0 * 0.25 / (sigma * 1.6)).pow(0.25)
+  expect solved(box(plate, 0.0, 1.6, -273.15)).kelvins[0].is_near(expected, 1e-9)
+}
+
+test "an unpowered part cools to the temperature of space, even at absolute zero" {
+  space_c = each(-270.0, -273.15)
+  expect solved(box(powered(0.0), 0.0, 1.0, space_c)).celsius(0) == space_c
+}
+
+test "there's no state without a way out for the heat, enough iterations or room in a float" {
+  expect solved(box(powered(1.0), 0.0, 0.0, 0.0)) fails NoState.isolated(0)
+  expect solved(box(powered(1e308), 1e-308, 0.0, 0.0)) fails NoState.overflowed
+  network = box(powered(10.0), 0.0, 1.0, -270.0)
+  expect solve(network, plan_for(network), 2) fails NoState.out_of_iterations
+}
+
+test "the check rejects a temperature that's off by a millionth of a degree, or isn't a number" {
+  network = box(powered(10.0), 0.5, 0.0, 0.0)
+  expect is_steady(network, State { kelvins: [293.15, 273.15] })
+  wrong = each(293.150001, 293.149999, F64.nan(), F64.infinity())
+  expect not is_steady(network, State { kelvins: [wrong, 273.15] })
+}
+
+// Between 10^low and 10^high, with each order of magnitude as likely as the next.
+fn magnitude(edit rng: random.Rng, low: F64, high: F64) -> F64 {
+  (10.0).pow(low + (high - low) * rng.float())
+}
+
+// Every part has a way to a boundary. Link values span `decades` on each side of a usual one.
+fn random_network(edit rng: random.Rng, max_parts: Int, decades: F64) -> Network {
+  size = rng.between(1, max_parts)
+  var network = Network {
+    solar_flux_w_m2: 1361.0,
+    parts: [],
+    boundaries: [
+      Boundary { name: "space", temperature_c: if rng.chance(0.5) { -270.0 } else { -273.15 } },
+      Boundary { name: "planet", temperature_c: -100.0 + 200.0 * rng.float() },
+    ],
+    links: [],
+  }
+
+  for part in 0..size {
+    network.parts.push(Part {
+      name: "part {part}",
+      power_w: if rng.chance(0.5) { magnitude(edit rng, -1.0, 1.5) } else { 0.0 },
+      sunlit_area_m2: if rng.chance(0.2) { 0.1 * rng.float() } else { 0.0 },
+      absorptivity: rng.float(),
+    })
+
+    for _ in 0..rng.between(1, 3) {
+      var link = Link { from: part, to: rng.between(part + 1, size + 1) }
+      kind = rng.below(3)
+      if kind != 0 {
+        link.conductance_w_k = 0.3 * magnitude(edit rng, -decades, decades)
+      }
+
+      if kind != 1 {
+        link.radiation_m2 = 0.05 * magnitude(edit rng, -decades, decades)
+      }
+
+      if rng.chance(0.5) { swap(edit link.from, edit link.to) }
+      network.links.push(link)
+    }
+  }
+
+  network
+}
+
+// The heat that a part would lose through its links if it were at `kelvin`.
+fn plain_loss(network: Network, kelvins: [F64], part: Int, kelvin: F64) -> F64 {
+  var loss = 0.0
+  for link in network.links {
+    if link.from != part and link.to != part { continue }
+    other = kelvins[if link.from == part { link.to } else { link.from }]
+    loss += link.conductance_w_k * (kelvin - other)
+    loss += sigma * link.radiation_m2 * (kelvin.powi(4) - other.powi(4))
+  }
+
+  loss
+}
+
+// A slow model that shares no code with the solver. It balances one part at a time, by bisection,
+// until nothing moves.
+fn plain_kelvins(network: Network) -> List<F64> {
+  var kelvins = List.filled(network.parts.size, 0.0)
+  for boundary in network.boundaries { kelvins.push(boundary.temperature_c + 273.15) }
+  loop {
+    var moved = 0.0
+    for at, part in network.parts {
+      gain = part.power_w + network.solar_flux_w_m2 * part.sunlit_area_m2 * part.absorptivity
+      var low = 0.0, high = 10_000.0
+      for _ in 0..55 {
+        middle = (low + high) / 2.0
+        if gain > plain_loss(network, kelvins, at, middle) { low = middle } else { high = middle }
+      }
+
+      moved = max(moved, (low - kelvins[at]).abs())
+      kelvins[at] = low
+    }
+
+    if moved < 1e-11 { return kelvins }
+  }
+}
+
+test "agrees with a slow model" (seed: u32) {
+  var rng = random.new(seed)
+  network = random_network(edit rng, 6, 0.5)
+  state = solved(network)
+  for node, kelvin in plain_kelvins(network) { expect state.kelvins[node].is_near(kelvin, 1e-6) }
+}
+
+test "converges on stiff networks, and the boundaries take all of the heat" (seed: u32) {
+  var rng = random.new(seed)
+  network = random_network(edit rng, 40, 3.0)
+  state = solved(network)
+  var gained = network.parts.sum(it => it.power_w + 1361.0 * it.sunlit_area_m2 * it.absorptivity)
+  for node in network.parts.size..network.node_count() {
+    gained += plain_loss(network, state.kelvins, node, state.kelvins[node])
+  }
+
+  expect gained.is_near(0.0, 1e-6)
+}
