@@ -13,14 +13,29 @@ pub data Boundary { name: Text, temperature_c: F64 }
 
 pub data Link { from: Size, to: Size, conductance_w_k: F64 = 0.0, radiation_m2: F64 = 0.0 }
 
+pub type Control = thermostat | stuck_on | stuck_off
+
+// Its thermostat senses the part that it heats.
+pub data Heater {
+  name: Text,
+  part: Size,
+  power_w: F64,
+  setpoint_c: F64,
+  control: Control = :thermostat,
+}
+
 pub data Network {
   solar_flux_w_m2: F64,
   parts: List<Part>,
   boundaries: List<Boundary>,
   links: List<Link>,
+  heaters: List<Heater> = [],
 }
 
 pub fn to_kelvin(celsius: F64) -> F64 { celsius - absolute_zero_c }
+
+// A change of temperature that's too small to matter. The second term is the rounding of a float.
+pub fn tolerance_k(kelvin: F64) -> F64 { 1e-9 + 1e-14 * kelvin }
 
 pub fn Network.node_count(self) -> Size { @parts.size + @boundaries.size }
 
@@ -42,9 +57,11 @@ pub fn Link.slope_w_k(self, kelvin: F64) -> F64 {
   @conductance_w_k + 4.0 * stefan_boltzmann * @radiation_m2 * kelvin * kelvin * kelvin
 }
 
-// For each part, the heat that it gains less the heat that it loses.
-pub fn Network.surpluses_w(self, kelvins: [F64]) -> List<F64> {
+// For each part, the heat that it gains less the heat that it loses. A heater's duty is the
+// fraction of the time that it's on.
+pub fn Network.surpluses_w(self, kelvins: [F64], duties: [F64]) -> List<F64> {
   var surpluses = List.filled_by(@parts.size, part => @parts[part].power_w + @sunlight_w(part))
+  for index, heater in @heaters { surpluses[heater.part] += duties[index] * heater.power_w }
   for link in @links {
     flow = link.flow_w(kelvins)
     if @is_part(link.from) { surpluses[link.from] -= flow }

@@ -1,10 +1,12 @@
 // Finds a network's steady state, by Newton's method on the fourth-power heat balance.
 import ./elimination { Column, Coupling, Plan }
-import ./network { Network, absolute_zero_c, to_kelvin }
+import ./network { Heater, Network, absolute_zero_c, to_kelvin, tolerance_k }
+import ./thermostats { Thermostats }
 
 const first_guess_k = 293.15
 
-pub data State { kelvins: List<F64> }
+// A temperature for each node, and for each heater the fraction of the time that it's on.
+pub data State { kelvins: List<F64>, duties: List<F64> = [] }
 
 pub type NoState = isolated(part: Size) | out_of_iterations | overflowed | failed_check
 
@@ -28,11 +30,13 @@ pub fn solve(network: Network, plan: Plan, max_iterations: Int) -> State fails N
   state
 }
 
-// A change of temperature that's too small to matter. The second term is the rounding of a float.
-fn tolerance_k(kelvin: F64) -> F64 { 1e-9 + 1e-14 * kelvin }
-
-// Whether every part is within the tolerance of the temperature at which its heat would balance.
+// Whether every heater obeys its thermostat, and every part is within the tolerance of the
+// temperature at which its heat would balance.
 pub fn is_steady(network: Network, state: State) -> Bool {
+  for index, heater in network.heaters {
+    if not is_obedient(heater, state.kelvins[heater.part], state.duties[index]) { return false }
+  }
+
   var allowed_w = List.filled(network.node_count(), 0.0)
   for link in network.links {
     warmer = max(state.kelvins[link.from], state.kelvins[link.to])
@@ -41,7 +45,7 @@ pub fn is_steady(network: Network, state: State) -> Bool {
     allowed_w[link.to] += slack
   }
 
-  for part, surplus in network.surpluses_w(state.kelvins) {
+  for part, surplus in network.surpluses_w(state.kelvins, state.duties) {
     is_balanced = surplus.is_finite() and surplus.abs() <= allowed_w[part]
     if not (is_balanced and state.kelvins[part] >= 0.0) { return false }
   }
@@ -49,33 +53,70 @@ pub fn is_steady(network: Network, state: State) -> Bool {
   true
 }
 
+fn is_obedient(heater: Heater, kelvin: F64, duty: F64) -> Bool {
+  if heater.power_w == 0.0 { return duty == 0.0 }
+  (setpoint_k, slack) = (to_kelvin(heater.setpoint_c), tolerance_k(kelvin))
+  match heater.control {
+    :stuck_on => duty == 1.0
+    :stuck_off => duty == 0.0
+    :thermostat => 0.0 <= duty <= 1.0
+      and (duty == 0.0 or kelvin <= setpoint_k + slack)
+      and (duty == 1.0 or kelvin >= setpoint_k - slack)
+  }
+}
+
+// Takes Newton steps until the heat balances, then corrects the guesses about the heaters, and goes
+// on until they're all right.
 fn iterate(network: Network, plan: Plan, max_iterations: Int) -> State fails NoState {
   var kelvins = List.filled(network.parts.size, first_guess_k)
   for boundary in network.boundaries { kelvins.push(to_kelvin(boundary.temperature_c)) }
+  var thermostats = Thermostats(network)
   for _ in 0..max_iterations {
-    changes = plan.solve(columns(network, kelvins), network.surpluses_w(kelvins))
-    if move_toward(edit kelvins, changes) { return State { kelvins } }
+    is_fixed = thermostats.hold(network, edit kelvins)
+    var duties = thermostats.full_duties(network)
+    changes = newton_step(network, plan, kelvins, duties, is_fixed)
+    if not move_toward(edit kelvins, changes) { continue }
+
+    surpluses_w = network.surpluses_w(kelvins, duties)
+    if thermostats.correct(kelvins, surpluses_w) { continue }
+    thermostats.add_cycling(surpluses_w, edit duties)
+    return State { kelvins, duties }
   }
 
   fail NoState.out_of_iterations
 }
 
-// The heat balance, made linear around these temperatures.
-fn columns(network: Network, kelvins: [F64]) -> List<Column> {
-  var result = List.filled(network.parts.size, Column {})
+// Solves the heat balance, made linear around these temperatures, for the change in each part.
+fn newton_step(
+  network: Network,
+  plan: Plan,
+  kelvins: [F64],
+  duties: [F64],
+  is_fixed: [Bool],
+) -> List<F64> {
+  var columns = List.filled(network.parts.size, Column {})
   for link in network.links {
     for (near, far) in [(link.from, link.to), (link.to, link.from)] {
-      if not network.is_part(near) { continue }
+      if is_fixed[near] { continue }
       weight = link.slope_w_k(kelvins[near])
-      if network.is_part(far) {
-        result[near].couplings.push(Coupling { to: far, weight })
+      if is_fixed[far] {
+        columns[near].leak += weight
       } else {
-        result[near].leak += weight
+        columns[near].couplings.push(Coupling { to: far, weight })
       }
     }
   }
 
-  result
+  // The equation of a part that's held at a setpoint says that it doesn't change.
+  var surpluses_w = network.surpluses_w(kelvins, duties)
+  for part in 0..network.parts.size {
+    if is_fixed[part] {
+      columns[part].leak = 1.0
+      surpluses_w[part] = 0.0
+    }
+  }
+
+  plan.solve(columns, surpluses_w)
 }
 
 // Takes a Newton step, and returns whether it was small enough to stop. Far from the answer a

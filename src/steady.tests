@@ -1,5 +1,5 @@
 import random
-import ./network { Boundary, Link, Part }
+import ./network { Boundary, Control, Link, Part }
 
 const sigma = 5.670374419e-8
 
@@ -46,6 +46,62 @@ test "the check rejects a temperature that's off by a millionth of a degree, or 
   expect not is_steady(network, State { kelvins: [wrong, 273.15] })
 }
 
+fn heater(power_w: F64, setpoint_c: F64, control: Control = :thermostat) -> Heater {
+  Heater { name: "heater", part: 0, power_w, setpoint_c, control }
+}
+
+// An unpowered part that loses 1 W for each degree above 0 °C.
+fn heated(take heaters: List<Heater>) -> Network {
+  Network { ..box(powered(0.0), 1.0, 0.0, 0.0), heaters }
+}
+
+fn settled(take heaters: List<Heater>) -> (F64, List<F64>) {
+  state = solved(heated(heaters))
+  (state.celsius(0), state.duties.map(duty => duty.round_to(9)))
+}
+
+test "a heater is off, cycles or stays fully on" {
+  expect settled([heater(20.0, -5.0)]) == (0.0, [0.0])
+  expect settled([heater(20.0, 5.0)]) == (5.0, [0.25])
+  expect settled([heater(20.0, 30.0)]) == (20.0, [1.0])
+}
+
+test "a heater settles when it's only just enough, or only just not needed" {
+  expect settled([heater(20.0, 20.0)]) == (20.0, [1.0])
+  expect settled([heater(20.0, 0.0)]) == (0.0, [0.0])
+}
+
+test "a stuck or powerless heater ignores its setpoint" {
+  expect settled([heater(20.0, 5.0, :stuck_on)]) == (20.0, [1.0])
+  expect settled([heater(20.0, 5.0, :stuck_off)]) == (0.0, [0.0])
+  expect settled([heater(0.0, 5.0)]) == (0.0, [0.0])
+}
+
+test "a backup heater only helps below its own setpoint" {
+  expect settled([heater(10.0, 5.0), heater(20.0, 10.0)]) == (10.0, [0.0, 0.5])
+  expect settled([heater(10.0, 5.0), heater(7.0, 10.0)]) == (7.0, [0.0, 1.0])
+  expect settled([heater(10.0, 5.0), heater(3.0, 10.0)]) == (5.0, [0.2, 1.0])
+}
+
+test "heaters with one setpoint on one part share a duty" {
+  expect settled([heater(15.0, 10.0), heater(5.0, 10.0)]) == (10.0, [0.5, 0.5])
+}
+
+test "the check rejects a balance in which a heater disobeys" {
+  // Each state balances, with the part at the temperature that its duty gives it.
+  (wrong, duty) = each(
+    (heater(20.0, 5.0), 0.0),
+    (heater(20.0, 5.0), 0.5),
+    (heater(20.0, 5.0), 1.0),
+    (heater(20.0, 30.0), 1.5),
+    (heater(20.0, -10.0), -0.5),
+    (heater(20.0, 5.0, :stuck_on), 0.25),
+    (heater(20.0, 5.0, :stuck_off), 0.25),
+  )
+  state = State { kelvins: [273.15 + 20.0 * duty, 273.15], duties: [duty] }
+  expect not is_steady(heated([wrong]), state)
+}
+
 // Between 10^low and 10^high, with each order of magnitude as likely as the next.
 fn magnitude(edit rng: random.Rng, low: F64, high: F64) -> F64 {
   (10.0).pow(low + (high - low) * rng.float())
@@ -88,7 +144,30 @@ fn random_network(edit rng: random.Rng, max_parts: Int, decades: F64) -> Network
     }
   }
 
+  // There are few setpoints, so that they often tie.
+  for _ in 0..rng.below(2 * size) {
+    network.heaters.push(Heater {
+      name: "heater",
+      part: rng.below(size),
+      power_w: magnitude(edit rng, 0.0, 2.0),
+      setpoint_c: 10.0 * F64(rng.between(-3, 3)),
+      control: match rng.below(10) {
+        0 => :stuck_on
+        1 => :stuck_off
+        else => :thermostat
+      },
+    })
+  }
+
   network
+}
+
+// The heat that a part's heaters would give it if it were at `kelvin`.
+fn plain_heating(network: Network, part: Int, kelvin: F64) -> F64 {
+  network.heaters.sum(each => {
+    is_cold = each.control is :thermostat and kelvin - 273.15 < each.setpoint_c
+    if each.part == part and (is_cold or each.control is :stuck_on) { each.power_w } else { 0.0 }
+  })
 }
 
 // The heat that a part would lose through its links if it were at `kelvin`.
@@ -116,7 +195,9 @@ fn plain_kelvins(network: Network) -> List<F64> {
       var low = 0.0, high = 10_000.0
       for _ in 0..55 {
         middle = (low + high) / 2.0
-        if gain > plain_loss(network, kelvins, at, middle) { low = middle } else { high = middle }
+        is_warming =
+          gain + plain_heating(network, at, middle) > plain_loss(network, kelvins, at, middle)
+        if is_warming { low = middle } else { high = middle }
       }
 
       moved = max(moved, (low - kelvins[at]).abs())
@@ -139,6 +220,7 @@ test "converges on stiff networks, and the boundaries take all of the heat" (see
   network = random_network(edit rng, 40, 3.0)
   state = solved(network)
   var gained = network.parts.sum(it => it.power_w + 1361.0 * it.sunlit_area_m2 * it.absorptivity)
+  for index, each in network.heaters { gained += each.power_w * state.duties[index] }
   for node in network.parts.size..network.node_count() {
     gained += plain_loss(network, state.kelvins, node, state.kelvins[node])
   }
