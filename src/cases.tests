@@ -1,0 +1,11 @@
+test "with no faults, there's only the nominal case" { expect list(0, []) == [:nominal] }
+
+test "singles come before pairs" {
+  expect list(3, [])
+    == [:nominal, :single(0), :single(1), :single(2), :pair(0, 1), :pair(0, 2), :pair(1, 2)]
+}
+
+test "a group excludes each pair in it, in any order, and groups don't chain" {
+  pairs = list(4, [[2, 0, 1], [3, 2]]).filter(case => case is :pair(_, _))
+  expect pairs == [:pair(0, 3), :pair(1, 3)]
+}
