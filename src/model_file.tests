@@ -1,0 +1,79 @@
+const sample = `
+  {
+    "unit": "box",
+    "parts": [
+      {"name": "lid", "sunlit_area_m2": 2, "absorptivity": 0.5},
+      {"name": "box", "power_w": 10}
+    ],
+    "boundaries": [{"name": "space", "temperature_c": -270}],
+    "links": [
+      {"from": "box", "to": "lid", "conductance_w_k": 3},
+      {"name": "paint", "from": "lid", "to": "space", "radiation_m2": 4}
+    ],
+    "heaters": [{"name": "patch", "part": "box", "power_w": 20, "setpoint_c": 5}],
+    "observed": [{"part": "box", "min_c": 30, "max_c": 35}, {"part": "lid", "min_c": -1}]
+  }
+  `
+
+test "reads the network and the observations" {
+  model = parse(sample)
+  expect model.network == Network {
+    solar_flux_w_m2: 1361.0,
+    parts: [
+      Part { name: "lid", sunlit_area_m2: 2.0, absorptivity: 0.5 },
+      Part { name: "box", power_w: 10.0 },
+    ],
+    boundaries: [Boundary { name: "space", temperature_c: -270.0 }],
+    links: [
+      Link { from: 1, to: 0, conductance_w_k: 3.0 },
+      Link { from: 0, to: 2, radiation_m2: 4.0 },
+    ],
+    heaters: [Heater { name: "patch", part: 1, power_w: 20.0, setpoint_c: 5.0 }],
+  }
+
+  expect model.unit == 1
+  expect model.observed == [
+    Observation { part: 1, min_c: 30.0, max_c: 35.0 },
+    Observation { part: 0, min_c: -1.0, max_c: F64.infinity() },
+  ]
+}
+
+// The message for the sample with one piece of it replaced.
+fn refusal(before: Str, after: Str) -> Text {
+  _ = parse(sample.replace(before, after)) catch e { return e.message }
+  "accepted"
+}
+
+test "broken JSON, a misspelled field or a number that's too large is refused" {
+  expect refusal(`"power_w": 10`, `"power": 10`)
+    == "parts[1].power: line 5: power isn't allowed here. Did you mean power_w?"
+  expect refusal(`"power_w": 10`, `"power_w": 1e999`) == "parts[1].power_w: is out of range"
+  expect refusal(`"box",`, `"box"`)
+    == "the model: must be JSON, but has a syntax error at line 3, column 3"
+}
+
+test "a number outside its range is refused" {
+  expect refusal(`"power_w": 10`, `"power_w": -1`) == "parts[1].power_w: must be 0 or more"
+  expect refusal("0.5", "1.5") == "parts[0].absorptivity: must be from 0 to 1"
+  expect refusal("-270", "-274") == "boundaries[0].temperature_c: must be -273.15 or more"
+  expect refusal(": 4", ": -4") == "links[1].radiation_m2: must be 0 or more"
+  expect refusal(": 20", ": -20") == "heaters[0].power_w: must be 0 or more"
+  expect refusal(": 30", ": 36") == "observed[0]: min_c is above max_c"
+}
+
+test "a name that's unknown, of the wrong kind, repeated or unprintable is refused" {
+  expect refusal(`"unit": "box"`, `"unit": "space"`) == "unit: no part is named 'space'"
+  expect refusal(`"to": "lid"`, `"to": "top"`) == "links[0].to: no part or boundary is named 'top'"
+  expect refusal(`"part": "lid"`, `"part": "top"`) == "observed[1].part: no part is named 'top'"
+  expect refusal("patch", "paint") == "heaters[0].name: a link is already named 'paint'"
+  expect refusal("patch", each("", " a", `a\nb`)).starts_with("heaters[0].name: a name can't")
+}
+
+test "an entry that says nothing is refused" {
+  expect refusal(`"to": "lid"`, `"to": "box"`) == "links[0]: joins 'box' to itself"
+  expect refusal(`, "radiation_m2": 4`, "")
+    == "links[1]: needs conductance_w_k, radiation_m2 or both"
+  expect refusal(`, "min_c": -1`, "") == "observed[1]: needs min_c, max_c or both"
+  expect refusal(`{"part": "box", "min_c": 30, "max_c": 35}, {"part": "lid", "min_c": -1}`, "")
+    == "observed: needs at least one range"
+}
