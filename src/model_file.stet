@@ -1,8 +1,11 @@
 // Reads a model from JSON, and refuses one that has a mistake in it.
+part model_file/fault_entries
+
 import json { Json }
-import ./faults { Kind, Range }
+import ./cases { Group }
+import ./faults { Change, Fault, Kind, Operation, Property, Quantity, Range, StuckHeater }
 import ./model { Model, Observation }
-import ./network { Boundary, Heater, Link, Network, Part }
+import ./network { Boundary, Control, Heater, Link, Network, Part }
 
 pub data Mistake { message: Text }
 
@@ -14,6 +17,8 @@ data ModelFile is Json {
   links: List<LinkEntry>,
   heaters: List<HeaterEntry> = [],
   observed: List<ObservedEntry>,
+  faults: List<FaultEntry> = [],
+  exclusive: List<List<Text>> = [],
 }
 
 data PartEntry {
@@ -36,12 +41,15 @@ pub fn parse(source: Str) -> Model fails Mistake {
   names = Names.of(file)
   network = read_network(file, names)
   if file.observed.is_empty() { fail mistake("observed", "needs at least one range") }
+  suspects = read_faults(file.faults, names, network)
   Model {
     network,
     unit: names.index_of(:part, file.unit, "unit"),
     observed: List.filled_by(file.observed.size, i => {
       file.observed[i].to_observation(names, "observed[{i}]")
     }),
+    faults: suspects,
+    exclusive: read_exclusive(file.exclusive, suspects),
   }
 }
 

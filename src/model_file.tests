@@ -11,7 +11,14 @@ const sample = `
       {"name": "paint", "from": "lid", "to": "space", "radiation_m2": 4}
     ],
     "heaters": [{"name": "patch", "part": "box", "power_w": 20, "setpoint_c": 5}],
-    "observed": [{"part": "box", "min_c": 30, "max_c": 35}, {"part": "lid", "min_c": -1}]
+    "observed": [{"part": "box", "min_c": 30, "max_c": 35}, {"part": "lid", "min_c": -1}],
+    "faults": [
+      {"name": "peeled", "description": "The paint has peeled", "scale": {"paint.radiation_m2": 0.25}},
+      {"name": "short", "set": {"patch.power_w": 40}, "add": {"box.power_w": 2}},
+      {"name": "welded", "stuck_on": ["patch"]},
+      {"name": "open", "stuck_off": ["patch"]}
+    ],
+    "exclusive": [["open", "welded"]]
   }
   `
 
@@ -56,7 +63,7 @@ test "a number outside its range is refused" {
   expect refusal(`"power_w": 10`, `"power_w": -1`) == "parts[1].power_w: must be 0 or more"
   expect refusal("0.5", "1.5") == "parts[0].absorptivity: must be from 0 to 1"
   expect refusal("-270", "-274") == "boundaries[0].temperature_c: must be -273.15 or more"
-  expect refusal(": 4", ": -4") == "links[1].radiation_m2: must be 0 or more"
+  expect refusal(": 4}", ": -4}") == "links[1].radiation_m2: must be 0 or more"
   expect refusal(": 20", ": -20") == "heaters[0].power_w: must be 0 or more"
   expect refusal(": 30", ": 36") == "observed[0]: min_c is above max_c"
 }
@@ -65,7 +72,8 @@ test "a name that's unknown, of the wrong kind, repeated or unprintable is refus
   expect refusal(`"unit": "box"`, `"unit": "space"`) == "unit: no part is named 'space'"
   expect refusal(`"to": "lid"`, `"to": "top"`) == "links[0].to: no part or boundary is named 'top'"
   expect refusal(`"part": "lid"`, `"part": "top"`) == "observed[1].part: no part is named 'top'"
-  expect refusal("patch", "paint") == "heaters[0].name: a link is already named 'paint'"
+  expect refusal(`"name": "patch"`, `"name": "paint"`)
+    == "heaters[0].name: a link is already named 'paint'"
   expect refusal("patch", each("", " a", `a\nb`)).starts_with("heaters[0].name: a name can't")
 }
 
@@ -76,4 +84,55 @@ test "an entry that says nothing is refused" {
   expect refusal(`, "min_c": -1`, "") == "observed[1]: needs min_c, max_c or both"
   expect refusal(`{"part": "box", "min_c": 30, "max_c": 35}, {"part": "lid", "min_c": -1}`, "")
     == "observed: needs at least one range"
+}
+
+test "reads the faults and which of them exclude each other" {
+  model = parse(sample)
+  expect model.faults.map(fault => fault.name) == ["peeled", "short", "welded", "open"]
+  expect model.faults[0].description == "The paint has peeled"
+  expect model.exclusive == [[3, 2]]
+  expect faults.apply(model.network, model.faults[3..]).heaters[0].control == :stuck_off
+
+  var expected = copy model.network
+  expected.links[1].radiation_m2 = 1.0
+  expected.parts[1].power_w = 12.0
+  expected.heaters[0] = Heater { ..expected.heaters[0], power_w: 40.0, control: :stuck_on }
+  expect faults.apply(model.network, model.faults[..3]) == expected
+}
+
+test "a fault that names no quantity is refused" {
+  expect refusal("box.power_w", "box") == "faults[1].add: 'box' must be a name, a dot and a field"
+  expect refusal("box.power_w", "bin.power_w") == "faults[1].add: nothing is named 'bin'"
+  expect refusal("box.power_w", "box.mass")
+    == "faults[1].add: a part has no 'mass'. It has power_w, sunlit_area_m2, absorptivity"
+  expect refusal(`"stuck_on": ["patch"]`, `"stuck_on": ["box"]`)
+    == "faults[2].stuck_on: no heater is named 'box'"
+}
+
+test "a fault that's empty or impossible is refused" {
+  expect refusal(`, "stuck_on": ["patch"]`, "") == "faults[2]: changes nothing"
+  expect refusal(`"box.power_w": 2`, `"box.power_w": -11`)
+    == "faults[1]: box.power_w would be -1, but must be 0 or more"
+  expect refusal("paint.radiation_m2", "patch.setpoint_c")
+    == "faults[0].scale: a temperature in °C can't be scaled, so use set or add"
+  expect refusal(`"stuck_on"`, `"stuck_off": ["patch"], "stuck_on"`)
+    == "faults[2]: has 'patch' stuck both on and off"
+}
+
+test "a fault's name can't be mistaken for another case" {
+  expect refusal(`"short"`, `"peeled"`) == "faults[1].name: a fault is already named 'peeled'"
+  expect refusal(`"short"`, each(`"nominal"`, `"a+b"`))
+    == "faults[1].name: a fault's name can't be 'nominal' or have a '+'"
+}
+
+test "an exclusive group needs two or more known faults" {
+  expect refusal(`["open", "welded"]`, `["open", "weld"]`)
+    == "exclusive[0]: no fault is named 'weld'"
+  expect refusal(`["open", "welded"]`, `["open", "open"]`) == "exclusive[0]: lists 'open' twice"
+  expect refusal(`["open", "welded"]`, `["open"]`) == "exclusive[0]: needs at least two faults"
+}
+
+test "faults that contradict each other have to be declared exclusive" {
+  expect refusal(`["open", "welded"]`, "")
+    == "exclusive: needs a group with 'welded' and 'open', since they disagree about 'patch'"
 }
