@@ -1,10 +1,12 @@
 // What the engineers supply: a network, what was observed, and the suspected faults.
 import ./cases { Case, Group }
-import ./faults { Fault }
+import ./faults { Fault, OutOfRange }
 import ./network { Network }
 
 // A range that includes its ends. An end that wasn't given is infinite.
 pub data Observation { part: Size, min_c: F64, max_c: F64 }
+
+pub fn Observation.has(self, celsius: F64) -> Bool { @min_c <= celsius <= @max_c }
 
 pub data Model {
   network: Network,
@@ -12,4 +14,12 @@ pub data Model {
   observed: List<Observation>,
   faults: List<Fault> = [],
   exclusive: List<Group> = [],
+}
+
+pub fn Model.faults_in(self, case: Case) -> List<Fault> {
+  case.faults().map(fault => @faults[fault])
+}
+
+pub fn Model.network_in(self, case: Case) -> Network fails OutOfRange {
+  faults.apply(@network, @faults_in(case))
 }

@@ -1,0 +1,83 @@
+// Solves every case, and judges it against the observations.
+import parallel
+import ./cases { Case }
+import ./elimination { Plan }
+import ./faults { OutOfRange }
+import ./model { Model, Observation }
+import ./steady { NoState, State }
+
+pub type Obstacle = impossible(OutOfRange) | no_state(NoState)
+pub type Solution = converged(State) | unconverged(Obstacle)
+pub type Verdict = consistent | undecided | ruled_out
+
+pub type Finding {
+  pub readonly case: Case,
+  pub readonly solution: Solution,
+  pub readonly verdict: Verdict,
+}
+
+pub fn run(model: Model, max_iterations: Int) -> List<Finding> {
+  // Each fault and each permitted pair has exactly one finding, and nothing else has any.
+  claim every case: Case {
+    result.count(finding => finding.case == case)
+      == if cases.is_permitted(case, model.faults.size, model.exclusive) { 1 } else { 0 }
+  }
+
+  // No finding combines two faults that the engineers said can't both be present.
+  claim every finding in result {
+    if finding.case is :pair(first, second) {
+      every group in model.exclusive { not (group.has(first) and group.has(second)) }
+    }
+  }
+
+  // A case is consistent exactly if it converged inside every range, and undecided exactly if it
+  // didn't converge.
+  claim every finding in result {
+    (finding.verdict is :consistent)
+      == (finding.solution is :converged(state) and is_inside_all(state, model.observed))
+  }
+
+  claim every finding in result {
+    (finding.verdict is :undecided) == (finding.solution is :unconverged(_))
+  }
+
+  // A case is never dismissed without a converged temperature that misses a range.
+  claim every finding in result {
+    if finding.verdict is :ruled_out {
+      finding.solution is :converged(state) and not is_inside_all(state, model.observed)
+    }
+  }
+
+  // A converged state has passed the check of the heat balance, on that case's own network.
+  claim every finding in result {
+    if finding.solution is :converged(state) { is_steady_in(model, finding.case, state) }
+  }
+
+  plan = steady.plan_for(model.network)
+  parallel.map(cases.list(model.faults.size, model.exclusive), case => {
+    solution = solve(model, case, plan, max_iterations)
+    Finding { case, verdict: judge(solution, model.observed), solution }
+  })
+}
+
+spec fn is_inside_all(state: State, observed: [Observation]) -> Bool {
+  every range in observed { range.min_c <= state.celsius(range.part) <= range.max_c }
+}
+
+fn is_steady_in(model: Model, case: Case, state: State) -> Bool {
+  steady.is_steady(model.network_in(case), state) catch _ { false }
+}
+
+fn solve(model: Model, case: Case, plan: Plan, max_iterations: Int) -> Solution {
+  claim if result is :converged(state) { is_steady_in(model, case, state) }
+
+  network = model.network_in(case) catch e { return :unconverged(:impossible(e)) }
+  state = steady.solve(network, plan, max_iterations) catch e { return :unconverged(:no_state(e)) }
+  :converged(state)
+}
+
+fn judge(solution: Solution, observed: [Observation]) -> Verdict {
+  :converged(state) = solution else return :undecided
+  is_consistent = observed.all(range => range.has(state.celsius(range.part)))
+  if is_consistent { :consistent } else { :ruled_out }
+}

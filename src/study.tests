@@ -1,0 +1,58 @@
+import ./model_file
+
+// The box is at 10 °C, and each fault's name says what it does to that.
+const sample = `
+  {
+    "unit": "box",
+    "parts": [{"name": "box", "power_w": 10}, {"name": "lid", "power_w": 1}],
+    "boundaries": [{"name": "wall", "temperature_c": 0}],
+    "links": [
+      {"name": "strap", "from": "box", "to": "wall", "conductance_w_k": 1},
+      {"from": "lid", "to": "wall", "conductance_w_k": 1}
+    ],
+    "faults": [
+      {"name": "plus 5", "add": {"box.power_w": 5}},
+      {"name": "doubled", "scale": {"strap.conductance_w_k": 0.5}},
+      {"name": "cut off", "set": {"strap.conductance_w_k": 0}},
+      {"name": "plus 20, and the lid", "add": {"box.power_w": 20, "lid.power_w": 5}}
+    ],
+    "exclusive": [["cut off", "doubled", "plus 20, and the lid"]],
+    "observed": [{"part": "box", "min_c": 30, "max_c": 32}, {"part": "lid", "max_c": 2}]
+  }
+  `
+
+fn verdicts(source: Str, max_iterations: Int = 100) -> List<(Case, Verdict)> {
+  run(model_file.parse(source), max_iterations).map(finding => (finding.case, finding.verdict))
+}
+
+test "a pair can explain what neither fault does, and one range isn't enough" {
+  expect verdicts(sample) == [
+    (:nominal, :ruled_out),
+    (:single(0), :ruled_out),
+    (:single(1), :ruled_out),
+    (:single(2), :undecided),
+    (:single(3), :ruled_out),
+    (:pair(0, 1), :consistent),
+    (:pair(0, 2), :undecided),
+    (:pair(0, 3), :ruled_out),
+  ]
+}
+
+test "a range includes its ends, and nothing past them" {
+  (range, verdict) = each(
+    (`"min_c": 30, "max_c": 30`, Verdict.consistent),
+    (`"min_c": 30.000001`, Verdict.ruled_out),
+    (`"max_c": 29.999999`, Verdict.ruled_out),
+  )
+  expect verdicts(sample.replace(`"min_c": 30, "max_c": 32`, range))[5] == (:pair(0, 1), verdict)
+}
+
+test "a case that runs out of iterations is undecided, however near or far it got" {
+  expect verdicts(sample, 1).all(((_, verdict)) => verdict == :undecided)
+}
+
+test "a pair that makes a value impossible is undecided" {
+  source = sample.replace(`"box.power_w": 5`, `"box.power_w": -6`).replace(": 20,", ": -6,")
+  finding = run(model_file.parse(source), 100)[7]
+  expect finding.verdict == :undecided and finding.solution is :unconverged(:impossible(_))
+}
