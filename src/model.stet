@@ -8,6 +8,9 @@ pub data Observation { part: Size, min_c: F64, max_c: F64 }
 
 pub fn Observation.has(self, celsius: F64) -> Bool { @min_c <= celsius <= @max_c }
 
+// How far a temperature is above the range, or below it if that's negative.
+pub fn Observation.miss_k(self, celsius: F64) -> F64 { celsius - celsius.clamp(@min_c, @max_c) }
+
 pub data Model {
   network: Network,
   unit: Size,  // The part that overheats, whose heat paths are traced.
@@ -22,4 +25,20 @@ pub fn Model.faults_in(self, case: Case) -> List<Fault> {
 
 pub fn Model.network_in(self, case: Case) -> Network fails OutOfRange {
   faults.apply(@network, @faults_in(case))
+}
+
+pub fn Model.case_name(self, case: Case) -> Text {
+  if case is :nominal { return "nominal" }
+  case.faults().map(fault => @faults[fault].name).join(" + ")
+}
+
+pub fn Model.excluded_pairs(self) -> List<Case> {
+  var pairs = List<Case>()
+  for first in 0..@faults.size {
+    for second in first + 1..@faults.size {
+      if cases.are_exclusive(@exclusive, first, second) { pairs.push(:pair(first, second)) }
+    }
+  }
+
+  pairs
 }

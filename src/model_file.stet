@@ -33,7 +33,7 @@ data LinkEntry { name: Text?, from: Text, to: Text, conductance_w_k: F64?, radia
 data HeaterEntry { name: Text, part: Text, power_w: F64, setpoint_c: F64 }
 data ObservedEntry { part: Text, min_c: F64?, max_c: F64? }
 
-pub fn parse(source: Str) -> Model fails Mistake {
+pub fn parse(source: [u8]) -> Model fails Mistake {
   file = json.decode_strict<ModelFile>(source, accepts_non_finite: false) catch e {
     fail mistake(if e.path.is_empty() { "the model" } else { e.path }, "{e.reason}")
   }

@@ -41,6 +41,10 @@ pub fn Network.node_count(self) -> Size { @parts.size + @boundaries.size }
 
 pub fn Network.is_part(self, node: Size) -> Bool { node < @parts.size }
 
+pub fn Network.name(self, node: Size) -> Str {
+  if @is_part(node) { @parts[node].name } else { @boundaries[node - @parts.size].name }
+}
+
 pub fn Network.sunlight_w(self, part: Size) -> F64 {
   @solar_flux_w_m2 * @parts[part].sunlit_area_m2 * @parts[part].absorptivity
 }

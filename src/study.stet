@@ -4,11 +4,17 @@ import ./cases { Case }
 import ./elimination { Plan }
 import ./faults { OutOfRange }
 import ./model { Model, Observation }
+import ./network { Network }
 import ./steady { NoState, State }
 
 pub type Obstacle = impossible(OutOfRange) | no_state(NoState)
 pub type Solution = converged(State) | unconverged(Obstacle)
-pub type Verdict = consistent | undecided | ruled_out
+
+pub table Verdict | label: Str {
+  consistent      | "consistent"
+  undecided       | "undecided"
+  ruled_out       | "ruled out"
+}
 
 pub type Finding {
   pub readonly case: Case,
@@ -80,4 +86,14 @@ fn judge(solution: Solution, observed: [Observation]) -> Verdict {
   :converged(state) = solution else return :undecided
   is_consistent = observed.all(range => range.has(state.celsius(range.part)))
   if is_consistent { :consistent } else { :ruled_out }
+}
+
+pub fn Obstacle.message(self, network: Network) -> Text {
+  match self {
+    :impossible(value) => value.message()
+    :no_state(:isolated(part)) => "{network.name(part)} has no heat path to a boundary"
+    :no_state(:out_of_iterations) => "it didn't converge within --max-iterations"
+    :no_state(:overflowed) => "its numbers are too large or too small to solve"
+    :no_state(:failed_check) => "the solver's answer failed the check of the heat balance"
+  }
 }
