@@ -13,6 +13,15 @@ pub fn Case.faults(self) -> List<Size> {
   }
 }
 
+// The cases that have only some of this one's faults.
+pub fn Case.smaller(self) -> List<Case> {
+  match self {
+    :nominal => []
+    :single(_) => [:nominal]
+    :pair(first, second) => [:nominal, :single(first), :single(second)]
+  }
+}
+
 // A pair is only permitted with its lower number first, so that it has one spelling.
 pub spec fn is_permitted(case: Case, fault_count: Int, exclusive: [Group]) -> Bool {
   match case {

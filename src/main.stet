@@ -2,8 +2,10 @@
 import cli
 import io
 import system
+import ./detail
+import ./model { Model }
 import ./model_file
-import ./study
+import ./study { Finding }
 import ./summary
 
 type Iterations = Int where it >= 1, "must be 1 or more"
@@ -20,6 +22,14 @@ fn report_error(exit_code: u8, message: Str) -> u8 {
   io.report(exit_code, "heatcase: {system.unquoted_line(message)}")
 }
 
+fn write_text(model: Model, findings: [Finding], add: fn([u8]) fails io.Error) {
+  add(summary.write(model, findings))
+  nominal = study.finding_for(findings, :nominal)
+  for finding in study.simplest_explanations(findings) {
+    add(detail.write(model, finding, nominal))
+  }
+}
+
 fn main() -> u8 {
   options = cli.read<Options>("heatcase") catch e { return cli.report(e) }
   source = io.reader_or_stdin(options.model.path()).read_all() catch e {
@@ -28,7 +38,7 @@ fn main() -> u8 {
 
   model = model_file.parse(source) catch e { return report_error(1, e.message) }
   findings = study.run(model, options.max_iterations)
-  io.with_stdout(add => add(summary.write(model, findings))) catch e {
+  io.with_stdout(add => write_text(model, findings, add)) catch e {
     return report_error(3, "the report is incomplete: {e}")
   }
 

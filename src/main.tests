@@ -52,6 +52,45 @@ const box_summary = """
 
   """
 
+const box_explanations = """
+
+  == welded: consistent ==
+  welded: The thermostat has welded shut
+
+  Temperatures
+    box    20.00 °C  nominal 10.00 °C  observed 19 to 21 °C: fits
+    plate  10.00 °C  nominal 5.00 °C   observed at most 12 °C: fits
+
+  Heaters
+    patch  6.00 W  fully on (stuck)
+
+  Heat into box
+    6.00 W  60%  heaters
+    4.00 W  40%  dissipation
+
+  Heat out of box
+    10.00 W  100%  box -[10.00 W]-> plate -[10.00 W]-> wall
+
+  == short: consistent ==
+
+  Changes
+    box.power_w  from 4 to 10
+
+  Temperatures
+    box    20.00 °C  nominal 10.00 °C  observed 19 to 21 °C: fits
+    plate  10.00 °C  nominal 5.00 °C   observed at most 12 °C: fits
+
+  Heaters
+    patch  0.00 W  off
+
+  Heat into box
+    10.00 W  100%  dissipation
+
+  Heat out of box
+    10.00 W  100%  box -[10.00 W]-> plate -[10.00 W]-> wall
+
+  """
+
 const battery: [u8] = embed "../examples/battery.json"
 
 fn with_tool(scene: fn()) {
@@ -60,8 +99,8 @@ fn with_tool(scene: fn()) {
 
 test "reports every case, from a file or standard input" with scenarios {
   with_tool(() => {
-    expect run_command("box.json") == CommandResult { stdout: box_summary }
-    expect run_command("-", input: box) == CommandResult { stdout: box_summary }
+    expect run_command("box.json") == CommandResult { stdout: box_summary + box_explanations }
+    expect run_command("-", input: box) == CommandResult { stdout: box_summary + box_explanations }
   })
 }
 
@@ -70,6 +109,20 @@ test "says so when no fault is needed" with scenarios {
     report = run_command("-", input: box.replace(`"min_c": 19`, `"min_c": 9`)).stdout
     expect report.lines()[1]
       == "The nominal case is consistent, so the observations don't need a fault."
+  })
+}
+
+// The headings of the cases that a report explains.
+fn explained(report: Str) -> List<Text> {
+  report.lines().filter(line => line.starts_with("== ")).map(line => copy line)
+}
+
+test "a pair is only explained if it needs both of its faults" with scenarios {
+  with_tool(() => {
+    expect explained(run_command("-", input: battery).stdout)
+      == ["== torn-blanket: consistent ==", "== heater-stuck-on + dark-radiator: consistent =="]
+    expect explained(run_command("-", input: box.replace(`"min_c": 19`, `"min_c": 9`)).stdout)
+      == ["== nominal: consistent =="]
   })
 }
 
@@ -111,5 +164,9 @@ test "a damaged model is refused or reported, and never crashes" (position: u16,
   index = Int(position) % source.size
   if new_byte is some(byte) { source[index] = byte } else { _ = source.remove(index) }
   model = model_file.parse(source) catch _ { return }
-  expect summary.write(model, study.run(model, 1000)).starts_with("21 cases: ")
+  findings = study.run(model, 1000)
+  expect summary.write(model, findings).starts_with("21 cases: ")
+  for finding in findings {
+    expect detail.write(model, finding, findings[0]).starts_with("\n== ")
+  }
 }

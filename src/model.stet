@@ -27,6 +27,11 @@ pub fn Model.network_in(self, case: Case) -> Network fails OutOfRange {
   faults.apply(@network, @faults_in(case))
 }
 
+// The network of a case that's known to have converged.
+pub fn Model.solved_network(self, case: Case) -> Network {
+  @network_in(case) catch _ { panic("a case that converged has a network") }
+}
+
 pub fn Model.case_name(self, case: Case) -> Text {
   if case is :nominal { return "nominal" }
   case.faults().map(fault => @faults[fault].name).join(" + ")

@@ -14,6 +14,13 @@ pub type NoState = isolated(part: Size) | out_of_iterations | overflowed | faile
 // solver's last digits can't put a part that's exactly at the end of a range outside it.
 pub fn State.celsius(self, node: Size) -> F64 { (@kelvins[node] + absolute_zero_c).round_to(6) }
 
+pub type Activity = off | cycling | fully_on
+
+pub fn State.activity(self, heater: Size) -> Activity {
+  duty = @duties[heater].round_to(9)
+  if duty == 0.0 { :off } else if duty == 1.0 { :fully_on } else { :cycling }
+}
+
 // The plan suits any network that has the same parts and links, whatever their values.
 pub fn plan_for(network: Network) -> Plan {
   inner = network.links.filter(link => network.is_part(link.from) and network.is_part(link.to))

@@ -88,6 +88,18 @@ fn judge(solution: Solution, observed: [Observation]) -> Verdict {
   if is_consistent { :consistent } else { :ruled_out }
 }
 
+// The consistent cases that need all of their faults, since no smaller case among them is
+// consistent too.
+pub fn simplest_explanations(findings: [Finding]) -> List<Finding> {
+  consistent = findings.filter(finding => finding.verdict is :consistent)
+  found = Set.of(consistent.map(finding => finding.case))
+  consistent.filter(finding => not finding.case.smaller().any(case => found.has(case)))
+}
+
+pub fn finding_for(findings: [Finding], case: Case) -> read Finding {
+  findings.first_where(finding => finding.case == case) else panic("a permitted case has a finding")
+}
+
 pub fn Obstacle.message(self, network: Network) -> Text {
   match self {
     :impossible(value) => value.message()
