@@ -2,6 +2,7 @@
 import cli
 import io
 import system
+import ./cases { Case }
 import ./detail
 import ./model { Model }
 import ./model_file
@@ -12,21 +13,25 @@ type Iterations = Int where it >= 1, "must be 1 or more"
 
 // Shows which faults, alone or in pairs, could explain a spacecraft's observed temperatures.
 data Options {
-  model: cli.FileOrDash,              // the model, in JSON, or - for standard input
+  model: cli.FileOrDash,  // the model, in JSON, or - for standard input
+  show: List<Text>,  // explain this case, such as nominal, torn or torn+stuck (can be repeated)
   max_iterations: Iterations = 1000,  // leave a case undecided after N Newton steps
 }
 
-Options is cli.Cli { model as "MODEL", max_iterations as "--max-iterations N" }
+Options is cli.Cli {
+  model as "MODEL", show as "--show CASE", max_iterations as "--max-iterations N"
+}
 
 fn report_error(exit_code: u8, message: Str) -> u8 {
   io.report(exit_code, "heatcase: {system.unquoted_line(message)}")
 }
 
-fn write_text(model: Model, findings: [Finding], add: fn([u8]) fails io.Error) {
+// If the user asked for no case, it explains the simplest consistent ones.
+fn write_text(model: Model, findings: [Finding], shown: [Case], add: fn([u8]) fails io.Error) {
   add(summary.write(model, findings))
   nominal = study.finding_for(findings, :nominal)
-  for finding in study.simplest_explanations(findings) {
-    add(detail.write(model, finding, nominal))
+  for case in if shown.is_empty() { study.simplest_explanations(findings) } else { copy shown } {
+    add(detail.write(model, study.finding_for(findings, case), nominal))
   }
 }
 
@@ -37,8 +42,12 @@ fn main() -> u8 {
   }
 
   model = model_file.parse(source) catch e { return report_error(1, e.message) }
+  shown = options.show.map(name => model.case_named(name)) catch e {
+    return report_error(2, "--show: {e.message}")
+  }
+
   findings = study.run(model, options.max_iterations)
-  io.with_stdout(add => write_text(model, findings, add)) catch e {
+  io.with_stdout(add => write_text(model, findings, shown, add)) catch e {
     return report_error(3, "the report is incomplete: {e}")
   }
 

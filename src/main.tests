@@ -126,6 +126,30 @@ test "a pair is only explained if it needs both of its faults" with scenarios {
   })
 }
 
+test "--show explains any case, whatever its verdict" with scenarios {
+  with_tool(() => {
+    report = run_command("box.json --show short+welded --show nominal --show snapped").stdout
+    expect report.starts_with(box_summary)
+    expect explained(report)
+      == ["== welded + short: ruled out ==", "== nominal: ruled out ==", "== snapped: undecided =="]
+    expect report.contains("observed at most 12 °C: 4.00 K too warm\n")
+    expect report.contains("patch  1.00 W  cycling, on 16.7% of the time\n")
+    expect report.ends_with("There's no solution: box has no heat path to a boundary.\n")
+  })
+}
+
+test "--show refuses a case that isn't tried" with scenarios {
+  (name, problem) = each(
+    ("welded+snapped", "those faults are mutually exclusive"),
+    ("short+short", "a pair needs two different faults"),
+    ("short+torn", "no fault is named 'torn'"),
+  )
+  with_tool(() => {
+    expect run_command("box.json --show {name}")
+      == CommandResult { exit_code: 2, stderr: "heatcase: --show: {problem}\n" }
+  })
+}
+
 test "a narrow miss isn't shown as none" with scenarios {
   with_tool(() => {
     report = run_command("-", input: box.replace(`"min_c": 19`, `"min_c": 20.0001`)).stdout

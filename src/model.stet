@@ -37,6 +37,32 @@ pub fn Model.case_name(self, case: Case) -> Text {
   case.faults().map(fault => @faults[fault].name).join(" + ")
 }
 
+pub data NoSuchCase { message: Text }
+
+// Reads a name that `case_name` could give, with a pair's faults in either order.
+pub fn Model.case_named(self, name: Str) -> Case fails NoSuchCase {
+  claim if succeeds { cases.is_permitted(result, @faults.size, @exclusive) }
+
+  if name == "nominal" { return :nominal }
+  (left, right) = name.cut('+')
+  first = @fault_named(left.trim())
+  second = @fault_named((right else return :single(first)).trim())
+  if first == second {
+    fail NoSuchCase { message: "a pair needs two different faults" }
+  }
+
+  if cases.are_exclusive(@exclusive, first, second) {
+    fail NoSuchCase { message: "those faults are mutually exclusive" }
+  }
+
+  :pair(min(first, second), max(first, second))
+}
+
+fn Model.fault_named(self, name: Str) -> Size fails NoSuchCase {
+  @faults.find_where(fault => fault.name == name)
+    else fail NoSuchCase { message: "no fault is named '{name}'" }
+}
+
 pub fn Model.excluded_pairs(self) -> List<Case> {
   var pairs = List<Case>()
   for first in 0..@faults.size {

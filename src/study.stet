@@ -90,10 +90,11 @@ fn judge(solution: Solution, observed: [Observation]) -> Verdict {
 
 // The consistent cases that need all of their faults, since no smaller case among them is
 // consistent too.
-pub fn simplest_explanations(findings: [Finding]) -> List<Finding> {
-  consistent = findings.filter(finding => finding.verdict is :consistent)
-  found = Set.of(consistent.map(finding => finding.case))
-  consistent.filter(finding => not finding.case.smaller().any(case => found.has(case)))
+pub fn simplest_explanations(findings: [Finding]) -> List<Case> {
+  consistent =
+    findings.filter_map(each => if each.verdict is :consistent { each.case } else { none })
+  found = Set.of(consistent)
+  consistent.filter(case => not case.smaller().any(smaller => found.has(smaller)))
 }
 
 pub fn finding_for(findings: [Finding], case: Case) -> read Finding {
