@@ -4,6 +4,7 @@ import io
 import system
 import ./cases { Case }
 import ./detail
+import ./json_report
 import ./model { Model }
 import ./model_file
 import ./study { Finding }
@@ -15,8 +16,9 @@ type Iterations = Int where it >= 1, "must be 1 or more"
 data Options {
   model: cli.FileOrDash,  // the model, in JSON, or - for standard input
   show: List<Text>,  // explain this case, such as nominal, torn or torn+stuck (can be repeated)
+  json: Bool,  // print a line of JSON for each case, in place of the text
   max_iterations: Iterations = 1000,  // leave a case undecided after N Newton steps
-}
+} where not json or show.is_empty(), "--json has every case, so it doesn't take --show"
 
 Options is cli.Cli {
   model as "MODEL", show as "--show CASE", max_iterations as "--max-iterations N"
@@ -47,7 +49,13 @@ fn main() -> u8 {
   }
 
   findings = study.run(model, options.max_iterations)
-  io.with_stdout(add => write_text(model, findings, shown, add)) catch e {
+  io.with_stdout(add => {
+    if options.json {
+      for finding in findings { add(json_report.line(model, finding)) }
+    } else {
+      write_text(model, findings, shown, add)
+    }
+  }) catch e {
     return report_error(3, "the report is incomplete: {e}")
   }
 

@@ -150,6 +150,25 @@ test "--show refuses a case that isn't tried" with scenarios {
   })
 }
 
+test "--json has a line for each case" with scenarios {
+  with_tool(() => {
+    lines = run_command("box.json --json").stdout.lines().map(line => copy line)
+    expect lines.size == 6
+    expect lines[0]
+      == `{"faults":[],"verdict":"ruled_out","solution":{`
+        + `"temperatures_c":{"box":10,"plate":5},"misses":[{"part":"box","miss_k":-9}],`
+        + `"heaters":[{"name":"patch","state":"cycling","duty":0.166666667,"mean_power_w":1}],`
+        + `"heat_in":[{"source":"dissipation","watts":4,"hops":[]},`
+        + `{"source":"heaters","watts":1,"hops":[]}],"heat_out":[{"watts":5,"hops":[`
+        + `{"from":"box","to":"plate","watts":5},{"from":"plate","to":"wall","watts":5}]}]}}`
+    expect lines[1].starts_with(`{"faults":["welded"],"verdict":"consistent","solution":{`)
+    expect lines[5]
+      == `{"faults":["short","snapped"],"verdict":"undecided",`
+        + `"reason":"box has no heat path to a boundary"}`
+    expect run_command("box.json --json --show nominal").exit_code == 2
+  })
+}
+
 test "a narrow miss isn't shown as none" with scenarios {
   with_tool(() => {
     report = run_command("-", input: box.replace(`"min_c": 19`, `"min_c": 20.0001`)).stdout

@@ -1,0 +1,76 @@
+// The report for other programs, which has a line of JSON for each case.
+import json { Json }
+import ./heat_paths { Route }
+import ./model { Model }
+import ./network { Network }
+import ./steady { State }
+import ./study { Finding }
+
+// An undecided case has a reason, and any other has a solution.
+data CaseEntry is Json {
+  faults: List<Text>,
+  verdict: Text,
+  reason: Text? = none,
+  solution: SolutionEntry? = none,
+}
+
+data SolutionEntry {
+  temperatures_c: Map<Text, F64>,
+  misses: List<MissEntry>,
+  heaters: List<HeaterEntry>,
+  heat_in: List<PathEntry>,
+  heat_out: List<PathEntry>,
+}
+
+data MissEntry { part: Text, miss_k: F64 }
+data HeaterEntry { name: Text, state: Text, duty: F64, mean_power_w: F64 }
+data PathEntry { source: Text?, watts: F64, hops: List<HopEntry> }
+data HopEntry { from: Text, to: Text, watts: F64 }
+
+pub fn line(model: Model, finding: Finding) -> Text {
+  var entry = CaseEntry {
+    faults: model.faults_in(finding.case).map(fault => fault.name),
+    verdict: finding.verdict.name,
+  }
+
+  match finding.solution {
+    :unconverged(obstacle) => entry.reason = obstacle.message(model.network)
+    :converged(state) => entry.solution = solution(model, model.solved_network(finding.case), state)
+  }
+
+  json.encode(entry) + "\n"
+}
+
+fn solution(model: Model, network: Network, state: State) -> SolutionEntry {
+  var temperatures_c = Map<Text, F64>()
+  for index, part in network.parts { temperatures_c[part.name] = state.celsius(index) }
+  missed = model.observed.filter(range => not range.has(state.celsius(range.part)))
+  budget = heat_paths.budget(network, state, model.unit)
+  SolutionEntry {
+    temperatures_c,
+    misses: missed.map(range => MissEntry {
+      part: network.name(range.part),
+      miss_k: range.miss_k(state.celsius(range.part)).round_to(6),
+    }),
+    heaters: List.filled_by(network.heaters.size, index => HeaterEntry {
+      name: network.heaters[index].name,
+      state: state.activity(index).name,
+      duty: state.duties[index].round_to(9),
+      mean_power_w: (state.duties[index] * network.heaters[index].power_w).round_to(6),
+    }),
+    heat_in: budget.inflows.map(inflow => path(network, inflow.source.name, inflow.route)),
+    heat_out: budget.outflows.map(route => path(network, none, route)),
+  }
+}
+
+fn path(network: Network, source: Str?, route: Route) -> PathEntry {
+  hops = route.hops.map(hop => {
+    HopEntry {
+      from: network.name(hop.from),
+      to: network.name(hop.to),
+      watts: hop.watts.round_to(6),
+    }
+  })
+
+  PathEntry { source, watts: route.watts.round_to(6), hops }
+}
