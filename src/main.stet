@@ -31,9 +31,10 @@ fn report_error(exit_code: u8, message: Str) -> u8 {
 // If the user asked for no case, it explains the simplest consistent ones.
 fn write_text(model: Model, findings: [Finding], shown: [Case], add: fn([u8]) fails io.Error) {
   add(summary.write(model, findings))
-  nominal = study.finding_for(findings, :nominal)
+  positions = Map.of_pairs(List.filled_by(findings.size, at => (findings[at].case, at)))
+  nominal = findings[positions[Case.nominal]]
   for case in if shown.is_empty() { study.simplest_explanations(findings) } else { copy shown } {
-    add(detail.write(model, study.finding_for(findings, case), nominal))
+    add(detail.write(model, findings[positions[case]], nominal))
   }
 }
 

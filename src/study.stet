@@ -97,10 +97,6 @@ pub fn simplest_explanations(findings: [Finding]) -> List<Case> {
   consistent.filter(case => not case.smaller().any(smaller => found.has(smaller)))
 }
 
-pub fn finding_for(findings: [Finding], case: Case) -> read Finding {
-  findings.first_where(finding => finding.case == case) else panic("a permitted case has a finding")
-}
-
 pub fn Obstacle.message(self, network: Network) -> Text {
   match self {
     :impossible(value) => value.message()
