@@ -91,7 +91,7 @@ fn path_table(heading: Str, take amounts: List<(F64, Text)>, other_w: F64) -> Te
   total_w = amounts.sum(((watts, _)) => watts) + other_w
   if other_w >= 0.005 { amounts.push((other_w, "smaller paths")) }
   rows = amounts.map(((watts, text)) => {
-    ["{fixed(watts)} W", "{(100.0 * watts / total_w).to_fixed(0)}%", text]
+    ["{fixed(watts)} W", "{(watts / total_w * 100.0).to_fixed(0)}%", text]
   })
 
   section(heading, rows, [:right, :right])

@@ -77,6 +77,10 @@ test "a stuck or powerless heater ignores its setpoint" {
   expect settled([heater(0.0, 5.0)]) == (0.0, [0.0])
 }
 
+test "a heater that's set to absolute zero stays off" {
+  expect settled([heater(20.0, -273.15)]) == (0.0, [0.0])
+}
+
 test "a backup heater only helps below its own setpoint" {
   expect settled([heater(10.0, 5.0), heater(20.0, 10.0)]) == (10.0, [0.0, 0.5])
   expect settled([heater(10.0, 5.0), heater(7.0, 10.0)]) == (7.0, [0.0, 1.0])

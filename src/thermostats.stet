@@ -27,6 +27,9 @@ pub fn Thermostats.new(network: Network) -> Thermostats {
   for index, heater in network.heaters {
     if heater.control is not :thermostat or heater.power_w == 0.0 { continue }
     setpoint_k = to_kelvin(heater.setpoint_c)
+
+    // Such a heater never comes on, and a part that was held at 0 K couldn't warm by doubling.
+    if setpoint_k == 0.0 { continue }
     edit ladder = stages.get_or_insert(heater.part, [])
     if edit ladder.first_where(stage => stage.setpoint_k == setpoint_k) is some(stage) {
       stage.power_w += heater.power_w
