@@ -18,3 +18,20 @@
 5. In a converged case, the heat balances at every part and every heater obeys its thermostat.
 6. A pair's result doesn't depend on which of its faults is listed first.
 7. A mistake in the model is refused with a message. It's never skipped or guessed at.
+
+## Other rules
+- A range includes its ends. Temperatures are rounded to a millionth of a degree before they're
+  judged.
+- A part may have several observed ranges, and has to fit them all.
+- A case is undecided if any part, observed or not, has no heat path to a boundary.
+- A fault that makes a value impossible, such as an absorptivity above 1, is a mistake in the model.
+  A pair that does so is undecided.
+- Two faults that set one value differently, or stick one heater both on and off, have to be
+  declared exclusive, or the model is refused.
+- A temperature can be set or added to, but not scaled.
+- Parts, boundaries, links and heaters share one set of names. A fault's name can't be `nominal` or
+  have a `+`.
+- Heaters on one part with the same setpoint share a duty. A heater with no power counts as off.
+- A heat path is shown if it carries at least a tenth as much as the largest on its side of the
+  unit's budget. It follows the largest flow at each part: onward to a boundary, or back to a
+  boundary or a part whose own source is larger than any flow into it.
