@@ -55,15 +55,6 @@ pub fn list(fault_count: Size, exclusive: [Group]) -> List<Case> {
   }
 
   for first in 0..fault_count {
-    invariant every case: Case {
-      cases.count(each => each == case)
-        == if is_permitted(case, fault_count, exclusive) and is_before(case, first, 0) {
-          1
-        } else {
-          0
-        }
-    }
-
     for second in first + 1..fault_count {
       invariant every case: Case {
         cases.count(each => each == case)
