@@ -69,7 +69,7 @@ a named link of 0 and have the fault set it.
 
 **Checked on every case:** before a solution counts as converged, each heater has to obey its
 thermostat, and each part has to be within about 10⁻⁹ K of balancing with its neighbors. It's proved
-that no case skips this check. The check itself is only tested.
+that no converged case skips this check. The check itself is only tested.
 
 **Only tested:** reading the model, applying faults and that their order doesn't matter, that the
 solver converges and agrees with a slow model, converting its answer to °C, the heat paths, and

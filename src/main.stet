@@ -14,9 +14,9 @@ type Iterations = Int where it >= 1, "must be 1 or more"
 
 // Shows which faults, alone or in pairs, could explain a spacecraft's observed temperatures.
 data Options {
-  model: cli.FileOrDash,  // the model, in JSON, or - for standard input
-  show: List<Text>,  // explain this case, such as nominal, torn or torn+stuck (can be repeated)
-  json: Bool,  // print a line of JSON for each case, in place of the text
+  model: cli.FileOrDash,              // the model, in JSON, or - for standard input
+  show: List<Text>,                   // explain this case, such as nominal, torn or torn+stuck
+  json: Bool,                         // print a line of JSON for each case, in place of the text
   max_iterations: Iterations = 1000,  // leave a case undecided after N Newton steps
 } where not json or show.is_empty(), "--json has every case, so it doesn't take --show"
 
