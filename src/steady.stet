@@ -5,6 +5,11 @@ import ./thermostats { Thermostats }
 
 const first_guess_k = 293.15
 
+// The most heat that may be unaccounted for at a part is this many watts, plus this fraction of
+// what its links carry.
+const max_imbalance_w = 0.001
+const max_imbalance_fraction = 0.001
+
 // A temperature for each node, and for each heater the fraction of the time that it's on.
 pub data State { kelvins: List<F64>, duties: List<F64> = [] }
 
@@ -37,23 +42,28 @@ pub fn solve(network: Network, plan: Plan, max_iterations: Int) -> State fails N
   state
 }
 
-// Whether every heater obeys its thermostat, and every part is within the tolerance of the
-// temperature at which its heat would balance.
+// Whether every heater obeys its thermostat, and every part balances, both in kelvins and in watts.
+// Kelvins aren't enough, since a stiff enough link hides any amount of heat inside the tolerance.
 pub fn is_steady(network: Network, state: State) -> Bool {
   for index, heater in network.heaters {
     if not is_obedient(heater, state.kelvins[heater.part], state.duties[index]) { return false }
   }
 
-  var allowed_w = List.filled(network.node_count(), 0.0)
+  var slack_w = List.filled(network.node_count(), 0.0)
+  var carried_w = List.filled(network.node_count(), 0.0)
   for link in network.links {
     warmer = max(state.kelvins[link.from], state.kelvins[link.to])
     slack = link.slope_w_k(warmer) * tolerance_k(warmer)
-    allowed_w[link.from] += slack
-    allowed_w[link.to] += slack
+    carried = link.flow_w(state.kelvins).abs()
+    for end in [link.from, link.to] {
+      slack_w[end] += slack
+      carried_w[end] += carried
+    }
   }
 
   for part, surplus in network.surpluses_w(state.kelvins, state.duties) {
-    is_balanced = surplus.is_finite() and surplus.abs() <= allowed_w[part]
+    allowed_w = min(slack_w[part], max_imbalance_w + max_imbalance_fraction * carried_w[part])
+    is_balanced = surplus.is_finite() and surplus.abs() <= allowed_w
     if not (is_balanced and state.kelvins[part] >= 0.0) { return false }
   }
 

@@ -106,6 +106,23 @@ test "the check rejects a balance in which a heater disobeys" {
   expect not is_steady(heated([wrong]), state)
 }
 
+// The heater's 5 W cross a joint to a plate, which they can only warm to 5 °C.
+fn jointed(joint_w_k: F64) -> Network {
+  Network {
+    ..heated([heater(5.0, 10.0)]),
+    parts: [powered(0.0), Part { name: "plate" }],
+    links: [
+      Link { from: 0, to: 1, conductance_w_k: joint_w_k },
+      Link { from: 1, to: 2, conductance_w_k: 1.0 },
+    ],
+  }
+}
+
+test "a joint that's too stiff for a float gives no state, and not heat from nowhere" {
+  for stiff in [1e6, 1e9, 1e10] { expect solved(jointed(stiff)).celsius(1) == 5.0 }
+  expect solved(jointed(each(1e13, 1e15, 1e30))) fails NoState.failed_check
+}
+
 // Between 10^low and 10^high, with each order of magnitude as likely as the next.
 fn magnitude(edit rng: random.Rng, low: F64, high: F64) -> F64 {
   (10.0).pow(low + (high - low) * rng.float())
