@@ -24,9 +24,9 @@
   judged.
 - A part may have several observed ranges, and has to fit them all.
 - A case is undecided if any part, observed or not, has no heat path to a boundary.
-- A case is undecided if the heat at some part is out by more than 1 mW plus 0.1% of what its links
-  carry. Rounding can cause that across a link of more than about 10¹⁰ W/K, so model such a joint
-  as one part.
+- Across a joint of more than about 10¹⁰ W/K, a float can't tell how much heat flows. If that puts a
+  heater's power out by more than 0.1% plus 1 mW for each joined part, the case is undecided.
+  Otherwise the temperatures hold, but a heat path through that joint may be wrong or cut short.
 - A fault that makes a value impossible, such as an absorptivity above 1, is a mistake in the model.
   A pair that does so is undecided.
 - Two faults that set one value differently, or stick one heater both on and off, have to be

@@ -1,12 +1,12 @@
 // Finds a network's steady state, by Newton's method on the fourth-power heat balance.
+import graph
 import ./elimination { Column, Coupling, Plan }
-import ./network { Heater, Network, absolute_zero_c, to_kelvin, tolerance_k }
+import ./network { Heater, Link, Network, absolute_zero_c, to_kelvin, tolerance_k }
 import ./thermostats { Thermostats }
 
 const first_guess_k = 293.15
 
-// The most heat that may be unaccounted for at a part is this many watts, plus this fraction of
-// what its links carry.
+// Rounding across a rigid joint may put its heaters out by this many watts, plus this fraction.
 const max_imbalance_w = 0.001
 const max_imbalance_fraction = 0.001
 
@@ -42,33 +42,65 @@ pub fn solve(network: Network, plan: Plan, max_iterations: Int) -> State fails N
   state
 }
 
-// Whether every heater obeys its thermostat, and every part balances, both in kelvins and in watts.
-// Kelvins aren't enough, since a stiff enough link hides any amount of heat inside the tolerance.
+// Whether every heater obeys its thermostat, and every part and every rigid body is within the
+// tolerance of the temperature at which its heat would balance.
 pub fn is_steady(network: Network, state: State) -> Bool {
   for index, heater in network.heaters {
     if not is_obedient(heater, state.kelvins[heater.part], state.duties[index]) { return false }
   }
 
-  var slack_w = List.filled(network.node_count(), 0.0)
-  var carried_w = List.filled(network.node_count(), 0.0)
+  var allowed_w = List.filled(network.node_count(), 0.0)
   for link in network.links {
-    warmer = max(state.kelvins[link.from], state.kelvins[link.to])
-    slack = link.slope_w_k(warmer) * tolerance_k(warmer)
-    carried = link.flow_w(state.kelvins).abs()
-    for end in [link.from, link.to] {
-      slack_w[end] += slack
-      carried_w[end] += carried
-    }
+    slack = slack_w(link, state)
+    allowed_w[link.from] += slack
+    allowed_w[link.to] += slack
   }
 
-  for part, surplus in network.surpluses_w(state.kelvins, state.duties) {
-    allowed_w = min(slack_w[part], max_imbalance_w + max_imbalance_fraction * carried_w[part])
-    is_balanced = surplus.is_finite() and surplus.abs() <= allowed_w
+  surpluses_w = network.surpluses_w(state.kelvins, state.duties)
+  for part, surplus in surpluses_w {
+    is_balanced = surplus.is_finite() and surplus.abs() <= allowed_w[part]
     if not (is_balanced and state.kelvins[part] >= 0.0) { return false }
   }
 
-  true
+  are_bodies_balanced(network, state, surpluses_w)
 }
+
+// The heat that a link can carry with no more than the tolerance between its ends.
+fn slack_w(link: Link, state: State) -> F64 {
+  warmer = max(state.kelvins[link.from], state.kelvins[link.to])
+  link.slope_w_k(warmer) * tolerance_k(warmer)
+}
+
+// A joint is rigid if its slack could hide heat that matters. The parts at its ends then each seem
+// to balance, even at the wrong temperature, so they also have to balance together, as one body.
+fn are_bodies_balanced(network: Network, state: State, surpluses_w: [F64]) -> Bool {
+  var bodies = graph.UnionFind.new()
+  var allowed_w = List.filled(network.node_count(), max_imbalance_w)
+  for link in network.links {
+    slack = slack_w(link, state)
+    if slack > max_imbalance_w and network.is_part(link.from) and network.is_part(link.to) {
+      _ = bodies.union(link.from, link.to)
+    } else {
+      allowed_w[link.from] += slack
+      allowed_w[link.to] += slack
+    }
+  }
+
+  for index, heater in network.heaters {
+    allowed_w[heater.part] += max_imbalance_fraction * state.duties[index] * heater.power_w
+  }
+
+  var totals = List.filled(network.parts.size, Balance {})
+  for part, surplus in surpluses_w {
+    edit total = totals[bodies.find(part)]
+    total.surplus_w += surplus
+    total.allowed_w += allowed_w[part]
+  }
+
+  totals.all(total => total.surplus_w.abs() <= total.allowed_w)
+}
+
+data Balance { surplus_w: F64 = 0.0, allowed_w: F64 = 0.0 }
 
 fn is_obedient(heater: Heater, kelvin: F64, duty: F64) -> Bool {
   if heater.power_w == 0.0 { return duty == 0.0 }

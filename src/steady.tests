@@ -106,6 +106,11 @@ test "the check rejects a balance in which a heater disobeys" {
   expect not is_steady(heated([wrong]), state)
 }
 
+test "a rigid joint is solved if its rounding only moves heat between its own ends" {
+  network = Network { ..jointed(each(1e13, 1e15)), heaters: [heater(5.0, 10.0, :stuck_on)] }
+  expect solved(network).celsius(1) == 5.0
+}
+
 // The heater's 5 W cross a joint to a plate, which they can only warm to 5 °C.
 fn jointed(joint_w_k: F64) -> Network {
   Network {
@@ -119,8 +124,14 @@ fn jointed(joint_w_k: F64) -> Network {
 }
 
 test "a joint that's too stiff for a float gives no state, and not heat from nowhere" {
-  for stiff in [1e6, 1e9, 1e10] { expect solved(jointed(stiff)).celsius(1) == 5.0 }
-  expect solved(jointed(each(1e13, 1e15, 1e30))) fails NoState.failed_check
+  for stiff in [1e6, 1e9, 1e10, 1e13] { expect solved(jointed(stiff)).celsius(1) == 5.0 }
+  expect solved(jointed(each(1e15, 1e30))) fails NoState.failed_check
+}
+
+test "rounding across a rigid joint may only put a duty out a little" {
+  heaters: List<Heater> = [heater(20.0, 10.0)]
+  expect solved(Network { ..jointed(1e12), heaters }).duties[0].is_near(0.5, 0.0005)
+  expect solved(Network { ..jointed(1e13), heaters }) fails NoState.failed_check
 }
 
 // Between 10^low and 10^high, with each order of magnitude as likely as the next.
