@@ -1,3 +1,5 @@
+import random
+import ./drawn { random_network }
 import ./model_file
 
 // The unit is at 20 °C. It has 5 W of its own, and gets 10 W of sunlight by way of the bracket. It
@@ -62,4 +64,121 @@ test "where no heat flows, there are no paths" {
   (_, found) =
     traced(sample.replace("1000", "0").replace(`w": 5`, `w": 0`).replace(`w": 1`, `w": 0`))
   expect found.inflows.is_empty() and found.outflows.is_empty()
+}
+
+// The heat in a solved network, worked out with none of the code that's being tested.
+data PlainHeat {
+  // What goes from each node to each other, or 0 if it goes the other way.
+  between: List<List<F64>>,
+  own: List<Map<Source, F64>>,  // What starts in each part.
+}
+
+fn PlainHeat.new(network: Network, state: State) -> PlainHeat {
+  var between = List.filled(state.kelvins.size, List.filled(state.kelvins.size, 0.0))
+  for link in network.links {
+    for (from, to) in [(link.from, link.to), (link.to, link.from)] {
+      (a, b) = (state.kelvins[from], state.kelvins[to])
+      if a <= b { continue }
+      between[from][to] += link.conductance_w_k * (a - b)
+      between[from][to] += 5.670374419e-8 * link.radiation_m2 * (a.powi(4) - b.powi(4))
+    }
+  }
+
+  var own = network.parts.map(part => Map.of_pairs([
+    (Source.dissipation, part.power_w),
+    (Source.sunlight, network.solar_flux_w_m2 * part.sunlit_area_m2 * part.absorptivity),
+    (Source.heaters, 0.0),
+  ]))
+  for index, heater in network.heaters {
+    own[heater.part][Source.heaters] += heater.power_w * state.duties[index]
+  }
+
+  PlainHeat { between, own }
+}
+
+fn PlainHeat.is_boundary(self, node: Size) -> Bool { node >= @own.size }
+
+fn PlainHeat.into(self, node: Size) -> List<F64> { @between.map(row => row[node]) }
+
+const rounding_w = 1e-9
+
+fn largest_of(amounts: [F64]) -> F64 { amounts.max() else panic("there's an amount") }
+
+fn expect_joined(heat: PlainHeat, hops: [Hop]) {
+  for at, hop in hops {
+    expect hop.watts > 0.0 and hop.watts.is_near(heat.between[hop.from][hop.to], rounding_w)
+    if at > 0 {
+      expect hops[at - 1].to == hop.from and not heat.is_boundary(hop.from)
+    }
+  }
+}
+
+// Solves a random network, and passes on the budget of each of its parts.
+fn each_budget(seed: u32, check: fn(PlainHeat, Size, Budget)) {
+  var rng = random.new(seed)
+  network = random_network(edit rng, 12, 1.0)
+  state = steady.solve(network, steady.plan_for(network), 1000)
+  heat = PlainHeat(network, state)
+  for part in 0..network.parts.size { check(heat, part, budget(network, state, part)) }
+}
+
+// One side of a budget shows the amounts that are at least a tenth of the largest, largest first.
+fn expect_side(amounts: [F64], shown: [F64], other_w: F64) {
+  least = max(largest_of(amounts) / 10.0, 1e-6)
+  expected = amounts.filter(watts => watts >= least).sorted_by(watts => -watts)
+  expect shown.size == expected.size
+  for at, watts in shown { expect watts.is_near(expected[at], rounding_w) }
+  expect (shown.sum() + other_w).is_near(amounts.sum(), rounding_w)
+}
+
+test "each side of a budget has its dominant paths and adds up, and the sides agree" (seed: u32) {
+  each_budget(seed, (heat, part, found) => {
+    shown_in = found.inflows.map(inflow => inflow.route.watts)
+    shown_out = found.outflows.map(route => route.watts)
+    expect_side(heat.own[part].values() + heat.into(part), shown_in, found.other_in_w)
+    expect_side(heat.between[part], shown_out, found.other_out_w)
+    expect (shown_in.sum() + found.other_in_w).is_near(shown_out.sum() + found.other_out_w, 1e-6)
+  })
+}
+
+test "a path out is joined, and follows the largest flow to a boundary" (seed: u32) {
+  each_budget(
+    seed,
+    (heat, part, found) => for route in found.outflows {
+      hops = route.hops
+      expect_joined(heat, hops)
+      expect hops[0].from == part and hops[0].watts == route.watts
+      expect heat.is_boundary(hops[hops.size - 1].to)
+      for hop in hops[1..] {
+        expect hop.watts.is_near(largest_of(heat.between[hop.from]), rounding_w)
+      }
+    },
+  )
+}
+
+test "a path in is joined, and follows the largest flow back to its source" (seed: u32) {
+  each_budget(
+    seed,
+    (heat, part, found) => for inflow in found.inflows {
+      hops = inflow.route.hops
+      last = hops.last() else {
+        expect inflow.route.watts.is_near(heat.own[part][inflow.source], rounding_w)
+        continue
+      }
+
+      expect_joined(heat, hops)
+      expect last.to == part and last.watts == inflow.route.watts
+      for hop in hops[..hops.size - 1] {
+        gains = heat.own[hop.to].values() + heat.into(hop.to)
+        expect hop.watts.is_near(largest_of(gains), rounding_w)
+      }
+
+      start = hops[0].from
+      expect (inflow.source is :boundary) == heat.is_boundary(start)
+      if not heat.is_boundary(start) {
+        gains = heat.own[start].values() + heat.into(start)
+        expect heat.own[start][inflow.source].is_near(largest_of(gains), rounding_w)
+      }
+    },
+  )
 }

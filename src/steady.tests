@@ -1,4 +1,5 @@
 import random
+import ./drawn { random_network }
 import ./network { Boundary, Control, Link, Part }
 
 const sigma = 5.670374419e-8
@@ -134,66 +135,6 @@ test "rounding across a rigid joint may only put a duty out a little" {
   expect solved(Network { ..jointed(1e13), heaters }) fails NoState.failed_check
 }
 
-// Between 10^low and 10^high, with each order of magnitude as likely as the next.
-fn magnitude(edit rng: random.Rng, low: F64, high: F64) -> F64 {
-  (10.0).pow(low + (high - low) * rng.float())
-}
-
-// Every part has a way to a boundary. Link values span `decades` on each side of a usual one.
-fn random_network(edit rng: random.Rng, max_parts: Int, decades: F64) -> Network {
-  size = rng.between(1, max_parts)
-  var network = Network {
-    solar_flux_w_m2: 1361.0,
-    parts: [],
-    boundaries: [
-      Boundary { name: "space", temperature_c: if rng.chance(0.5) { -270.0 } else { -273.15 } },
-      Boundary { name: "planet", temperature_c: -100.0 + 200.0 * rng.float() },
-    ],
-    links: [],
-  }
-
-  for part in 0..size {
-    network.parts.push(Part {
-      name: "part {part}",
-      power_w: if rng.chance(0.5) { magnitude(edit rng, -1.0, 1.5) } else { 0.0 },
-      sunlit_area_m2: if rng.chance(0.2) { 0.1 * rng.float() } else { 0.0 },
-      absorptivity: rng.float(),
-    })
-
-    for _ in 0..rng.between(1, 3) {
-      var link = Link { from: part, to: rng.between(part + 1, size + 1) }
-      kind = rng.below(3)
-      if kind != 0 {
-        link.conductance_w_k = 0.3 * magnitude(edit rng, -decades, decades)
-      }
-
-      if kind != 1 {
-        link.radiation_m2 = 0.05 * magnitude(edit rng, -decades, decades)
-      }
-
-      if rng.chance(0.5) { swap(edit link.from, edit link.to) }
-      network.links.push(link)
-    }
-  }
-
-  // There are few setpoints, so that they often tie.
-  for _ in 0..rng.below(2 * size) {
-    network.heaters.push(Heater {
-      name: "heater",
-      part: rng.below(size),
-      power_w: magnitude(edit rng, 0.0, 2.0),
-      setpoint_c: 10.0 * F64(rng.between(-3, 3)),
-      control: match rng.below(10) {
-        0 => :stuck_on
-        1 => :stuck_off
-        else => :thermostat
-      },
-    })
-  }
-
-  network
-}
-
 // The heat that a part's heaters would give it if it were at `kelvin`.
 fn plain_heating(network: Network, part: Int, kelvin: F64) -> F64 {
   network.heaters.sum(each => {
@@ -258,4 +199,21 @@ test "converges on stiff networks, and the boundaries take all of the heat" (see
   }
 
   expect gained.is_near(0.0, 1e-6)
+}
+
+test "the check rejects a state that's wrong at any one part or heater" (seed: u32) {
+  var rng = random.new(seed)
+  network = random_network(edit rng, 8, 0.5)
+  state = solved(network)
+  for part in 0..network.parts.size {
+    var warmed = copy network
+    warmed.parts[part].power_w += 1e-4
+    expect not is_steady(warmed, state)
+  }
+
+  for index, duty in state.duties {
+    var stuck = copy network
+    stuck.heaters[index].control = if duty == 0.0 { :stuck_on } else { :stuck_off }
+    expect not is_steady(stuck, state)
+  }
 }
