@@ -1,5 +1,7 @@
 // Suspected faults, and what they do to a network.
-import ./network { Control, Network, absolute_zero_c }
+part faults/meaning, faults/either_order
+
+import ./network { Control, Heater, Network, absolute_zero_c }
 
 pub type Kind = part | boundary | link | heater
 
@@ -69,11 +71,27 @@ pub fn OutOfRange.message(self) -> Text {
 
 // Returns the network with these faults in it. They mustn't contradict each other.
 pub fn apply(nominal: Network, faults: [Fault]) -> Network fails OutOfRange {
-  var network = copy nominal
+  with_changes(with_stuck(nominal, stuck_heaters(faults)), ordered_changes(faults))
+}
 
-  // Sorting by amount too makes even the rounding the same for either order of the faults.
-  var changes = faults.flat_map(fault => fault.changes)
-  changes.sort_by(change => (Int(change.operation), change.amount))
+fn stuck_heaters(faults: [Fault]) -> List<StuckHeater> { faults.flat_map(fault => fault.stuck) }
+
+fn ordered_changes(faults: [Fault]) -> List<Change> {
+  // No change is lost or repeated, and values are set, then scaled and then added to.
+  claim is_permutation(result, faults.flat_map(fault => fault.changes))
+  claim result.sorted((a, b) => Int(a.operation) < Int(b.operation))
+  claim result.sorted((a, b) => a.sort_key() < b.sort_key())
+
+  faults.flat_map(fault => fault.changes).sorted_by(change => change.sort_key())
+}
+
+// No two different changes tie. So the order of the faults can't affect the rounding, or which of
+// several impossible values is reported.
+fn Change.sort_key(self) -> (Int, Int, Size, u64, Str) {
+  (Int(@operation), Int(@quantity.property), @quantity.index, @amount.bits(), @quantity.owner[..])
+}
+
+fn with_changes(take network: Network, changes: [Change]) -> Network fails OutOfRange {
   for change in changes {
     edit value = value_of(edit network, change.quantity)
     match change.operation {
@@ -88,8 +106,30 @@ pub fn apply(nominal: Network, faults: [Fault]) -> Network fails OutOfRange {
     if not quantity.property.range.has(value) { fail OutOfRange { quantity, value } }
   }
 
-  for fault in faults {
-    for stuck in fault.stuck { network.heaters[stuck.index].control = stuck.control }
+  network
+}
+
+fn with_stuck(nominal: Network, heaters: [StuckHeater]) -> Network {
+  claim identical(result, Network { ..nominal, heaters: result.heaters })
+  claim result.heaters.size == nominal.heaters.size
+  claim every index, heater in nominal.heaters {
+    identical(result.heaters[index], Heater {
+      ..heater,
+      control: control_after(heater.control, index, heaters),
+    })
+  }
+
+  var network = copy nominal
+  for at, stuck in heaters {
+    invariant network.heaters.size == nominal.heaters.size
+    invariant every index, heater in nominal.heaters {
+      identical(network.heaters[index], Heater {
+        ..heater,
+        control: control_after(heater.control, index, heaters[..at]),
+      })
+    }
+
+    network.heaters[stuck.index].control = stuck.control
   }
 
   network
@@ -98,6 +138,8 @@ pub fn apply(nominal: Network, faults: [Fault]) -> Network fails OutOfRange {
 // Names a quantity that the two faults set to different values, or a heater that they stick in
 // different ways. Such faults have no meaning together.
 pub fn contradiction(first: Fault, second: Fault) -> Text? {
+  claim (result is none) == are_compatible(first, second)
+
   for ours in first.changes {
     is_contradicted = ours.operation is :set and second.changes.any(theirs => {
       theirs.operation is :set and theirs.quantity == ours.quantity and theirs.amount != ours.amount

@@ -74,3 +74,13 @@ test "the order of a pair doesn't matter" (a: List<(Operation, u8)>, b: List<(Op
   (first, second) = (on_one_value(a), on_one_value(b))
   expect apply(nominal, [first, second]) == apply(nominal, [second, first])
 }
+
+test "a pair that makes two values impossible names the same one in either order" {
+  (power, heating) = (change(:dissipation, :add, -21.0), change(:heater_power, :add, -21.0))
+  first = Fault { name: "first", changes: [power, heating] }
+  second = Fault { name: "second", changes: [heating, power] }
+  expect apply(nominal, each([first, second], [second, first])) fails OutOfRange {
+    quantity: Quantity { property: :dissipation, .. },
+    ..,
+  }
+}

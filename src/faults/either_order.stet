@@ -1,0 +1,50 @@
+// The proof that it doesn't matter which of a pair's faults is listed first.
+part of faults
+
+// A pair gives the same network, or the same impossible value, whichever fault is first.
+pub proof fn order_is_ignored(nominal: Network, first: Fault, second: Fault) {
+  require are_compatible(first, second)
+  claim if outcome(nominal, [first, second]) returns one {
+    if outcome(nominal, [second, first]) returns other { identical(one, other) }
+  }
+
+  same_changes(first, second)
+  same_stuck(nominal, first, second)
+}
+
+type Outcome = possible(Network) | impossible(OutOfRange)
+
+fn outcome(nominal: Network, faults: [Fault]) -> Outcome {
+  :possible(apply(nominal, faults) catch e { return :impossible(e) })
+}
+
+proof fn same_changes(first: Fault, second: Fault) {
+  claim identical(ordered_changes([first, second]), ordered_changes([second, first]))
+}
+
+proof fn same_stuck(nominal: Network, first: Fault, second: Fault) {
+  require are_compatible(first, second)
+  claim if with_stuck(nominal, stuck_heaters([first, second])) returns one {
+    if with_stuck(nominal, stuck_heaters([second, first])) returns other { identical(one, other) }
+  }
+
+  prove identical(stuck_heaters([first, second]), first.stuck + second.stuck)
+  prove identical(stuck_heaters([second, first]), second.stuck + first.stuck)
+  prove every index, heater in nominal.heaters {
+    control_after(heater.control, index, first.stuck + second.stuck)
+      == control_after(heater.control, index, second.stuck + first.stuck)
+  } by {
+    control_after_both(heater.control, index, first.stuck, second.stuck)
+    control_after_both(heater.control, index, second.stuck, first.stuck)
+  }
+}
+
+proof fn control_after_both(
+  control: Control,
+  index: Int,
+  first: [StuckHeater],
+  second: [StuckHeater],
+) {
+  claim control_after(control, index, first + second)
+    == control_after(control_after(control, index, first), index, second)
+}
