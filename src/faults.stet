@@ -1,7 +1,7 @@
 // Suspected faults, and what they do to a network.
 part faults/meaning, faults/either_order
 
-import ./network { Control, Heater, Network, absolute_zero_c }
+import ./network { Boundary, Control, Heater, Link, Network, Part, absolute_zero_c }
 
 pub type Kind = part | boundary | link | heater
 
@@ -71,10 +71,21 @@ pub fn OutOfRange.message(self) -> Text {
 
 // Returns the network with these faults in it. They mustn't contradict each other.
 pub fn apply(nominal: Network, faults: [Fault]) -> Network fails OutOfRange {
+  // Each change of each fault is made, each heater that one names is stuck, and all else is kept.
+  claim if succeeds {
+    is_changed(result, with_stuck(nominal, stuck_heaters(faults)), ordered_changes(faults))
+  }
+
+  claim fails == is_impossible(nominal, ordered_changes(faults))
+
   with_changes(with_stuck(nominal, stuck_heaters(faults)), ordered_changes(faults))
 }
 
-fn stuck_heaters(faults: [Fault]) -> List<StuckHeater> { faults.flat_map(fault => fault.stuck) }
+fn stuck_heaters(faults: [Fault]) -> List<StuckHeater> {
+  claim identical(result, faults.flat_map(fault => fault.stuck))
+
+  faults.flat_map(fault => fault.stuck)
+}
 
 fn ordered_changes(faults: [Fault]) -> List<Change> {
   // No change is lost or repeated, and values are set, then scaled and then added to.
@@ -92,7 +103,12 @@ fn Change.sort_key(self) -> (Int, Int, Size, u64, Str) {
 }
 
 fn with_changes(take network: Network, changes: [Change]) -> Network fails OutOfRange {
-  for change in changes {
+  claim if succeeds { is_changed(result, old network, changes) }
+  claim fails == is_impossible(old network, changes)
+
+  for at, change in changes {
+    invariant is_changed(network, old network, changes[..at])
+
     edit value = value_of(edit network, change.quantity)
     match change.operation {
       :set => value = change.amount

@@ -20,6 +20,12 @@ pub data Model {
 }
 
 pub fn Model.faults_in(self, case: Case) -> List<Fault> {
+  claim match case {
+    :nominal => result.is_empty()
+    :single(fault) => identical(result, [@faults[fault]])
+    :pair(first, second) => identical(result, [@faults[first], @faults[second]])
+  }
+
   case.faults().map(fault => @faults[fault])
 }
 

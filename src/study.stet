@@ -2,7 +2,7 @@
 import parallel
 import ./cases { Case }
 import ./elimination { Plan }
-import ./faults { OutOfRange }
+import ./faults { Fault, OutOfRange }
 import ./model { Model, Observation }
 import ./network { Network }
 import ./steady { NoState, State }
@@ -54,7 +54,7 @@ pub fn run(model: Model, max_iterations: Int) -> List<Finding> {
     }
   }
 
-  // A converged state has passed the check of the heat balance, on that case's own network.
+  // A converged state has passed the check of the heat balance, with all of that case's faults.
   claim every finding in result {
     if finding.solution is :converged(state) { is_steady_in(model, finding.case, state) }
   }
@@ -70,8 +70,15 @@ spec fn is_inside_all(state: State, observed: [Observation]) -> Bool {
   every range in observed { range.min_c <= state.celsius(range.part) <= range.max_c }
 }
 
+// It lists the faults itself, so that the claims fail if `network_in` leaves one out.
 fn is_steady_in(model: Model, case: Case, state: State) -> Bool {
-  steady.is_steady(model.network_in(case), state) catch _ { false }
+  present: List<Fault> = match case {
+    :nominal => []
+    :single(fault) => [model.faults[fault]]
+    :pair(first, second) => [model.faults[first], model.faults[second]]
+  }
+
+  steady.is_steady(faults.apply(model.network, present), state) catch _ { false }
 }
 
 fn solve(model: Model, case: Case, plan: Plan, max_iterations: Int) -> Solution {

@@ -31,3 +31,85 @@ spec fn control_after(control: Control, index: Int, heaters: [StuckHeater]) -> C
     control_after(control, index, heaters[..heaters.size - 1])
   }
 }
+
+// What one number becomes when these changes are made in turn.
+spec fn value_after(value: F64, property: Property, index: Int, changes: [Change]) -> F64 {
+  last = changes.last() else return value
+  before = value_after(value, property, index, changes[..changes.size - 1])
+  if last.quantity.property != property or last.quantity.index != index { return before }
+  match last.operation {
+    :set => last.amount
+    :scale => before * last.amount
+    :add => before + last.amount
+  }
+}
+
+// Whether `after` is `before` with these changes and no others. It names each field itself, so that
+// it doesn't share a slip in `value_of`.
+spec fn is_changed(after: Network, before: Network, changes: [Change]) -> Bool {
+  identical(after.solar_flux_w_m2, before.solar_flux_w_m2)
+    and after.parts.size == before.parts.size
+    and after.boundaries.size == before.boundaries.size
+    and after.links.size == before.links.size
+    and after.heaters.size == before.heaters.size
+    and every i, part in before.parts { identical(after.parts[i], part_after(part, i, changes)) }
+    and every i, boundary in before.boundaries {
+      identical(after.boundaries[i], boundary_after(boundary, i, changes))
+    }
+    and every i, link in before.links { identical(after.links[i], link_after(link, i, changes)) }
+    and every i, heater in before.heaters {
+      identical(after.heaters[i], heater_after(heater, i, changes))
+    }
+}
+
+spec fn part_after(part: Part, index: Int, changes: [Change]) -> Part {
+  Part {
+    ..part,
+    power_w: value_after(part.power_w, :dissipation, index, changes),
+    sunlit_area_m2: value_after(part.sunlit_area_m2, :sunlit_area, index, changes),
+    absorptivity: value_after(part.absorptivity, :absorptivity, index, changes),
+  }
+}
+
+spec fn boundary_after(boundary: Boundary, index: Int, changes: [Change]) -> Boundary {
+  Boundary {
+    ..boundary,
+    temperature_c: value_after(boundary.temperature_c, :temperature, index, changes),
+  }
+}
+
+spec fn link_after(link: Link, index: Int, changes: [Change]) -> Link {
+  Link {
+    ..link,
+    conductance_w_k: value_after(link.conductance_w_k, :conductance, index, changes),
+    radiation_m2: value_after(link.radiation_m2, :radiation, index, changes),
+  }
+}
+
+spec fn heater_after(heater: Heater, index: Int, changes: [Change]) -> Heater {
+  Heater {
+    ..heater,
+    power_w: value_after(heater.power_w, :heater_power, index, changes),
+    setpoint_c: value_after(heater.setpoint_c, :setpoint, index, changes),
+  }
+}
+
+// Whether a changed number ends up outside its range. It may leave the range on the way.
+spec fn is_impossible(network: Network, changes: [Change]) -> Bool {
+  any change in changes {
+    Quantity { property, index, .. } = change.quantity
+    exists_in(network, change.quantity)
+      and not property.range.has(
+        value_after(value_of(network, change.quantity), property, index, changes)
+      )
+  }
+}
+
+spec fn exists_in(network: Network, quantity: Quantity) -> Bool {
+  quantity.index < match quantity.property.kind {
+    :part => network.parts.size
+    :boundary => network.boundaries.size
+    :link => network.links.size
+    :heater => network.heaters.size
+  }
+}
