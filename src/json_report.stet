@@ -1,4 +1,5 @@
 // The report for other programs, which has a line of JSON for each case.
+import io
 import json { Json }
 import ./heat_paths { Route }
 import ./model { Model }
@@ -27,7 +28,42 @@ data HeaterEntry { name: Text, state: Text, duty: F64, mean_power_w: F64 }
 data PathEntry { source: Text?, watts: F64, hops: List<HopEntry> }
 data HopEntry { from: Text, to: Text, watts: F64 }
 
-pub fn line(model: Model, finding: Finding) -> Text {
+pub fn print(model: Model, findings: [Finding]) fails io.Error {
+  // Each finding gets one line, and nothing else is printed.
+  claim if succeeds {
+    io.printed() == findings.flat_map(finding => line(model, finding).bytes)
+  }
+
+  io.with_stdout(add => for finding in findings { add(line(model, finding)) })
+}
+
+fn line(model: Model, finding: Finding) -> Text {
+  // Whoever reads the line finds this case's faults and its own verdict.
+  claim json.try_decode<CaseEntry>(result) is some(entry) and is_about(entry, model, finding)
+
+  json.encode(case_entry(model, finding)) + "\n"
+}
+
+spec fn is_about(entry: CaseEntry, model: Model, finding: Finding) -> Bool {
+  names = model.faults.map(fault => fault.name)
+  has_its_faults = match finding.case {
+    :nominal => entry.faults.is_empty()
+    :single(fault) => entry.faults.size == 1 and entry.faults[0] == names.get(fault)
+    :pair(first, second) => entry.faults.size == 2
+      and entry.faults[0] == names.get(first)
+      and entry.faults[1] == names.get(second)
+  }
+
+  has_its_faults and match finding.verdict {
+    :consistent => entry.verdict == "consistent"
+    :undecided => entry.verdict == "undecided"
+    :ruled_out => entry.verdict == "ruled_out"
+  }
+}
+
+fn case_entry(model: Model, finding: Finding) -> CaseEntry {
+  claim is_about(result, model, finding)
+
   var entry = CaseEntry {
     faults: model.faults_in(finding.case).map(fault => fault.name),
     verdict: finding.verdict.name,
@@ -38,7 +74,7 @@ pub fn line(model: Model, finding: Finding) -> Text {
     :converged(state) => entry.solution = solution(model, model.solved_network(finding.case), state)
   }
 
-  json.encode(entry) + "\n"
+  entry
 }
 
 fn solution(model: Model, network: Network, state: State) -> SolutionEntry {

@@ -50,13 +50,13 @@ fn main() -> u8 {
   }
 
   findings = study.run(model, options.max_iterations)
-  io.with_stdout(add => {
+  {
     if options.json {
-      for finding in findings { add(json_report.line(model, finding)) }
+      json_report.print(model, findings)
     } else {
-      write_text(model, findings, shown, add)
+      io.with_stdout(add => write_text(model, findings, shown, add))
     }
-  }) catch e {
+  } catch e {
     return report_error(3, "the report is incomplete: {e}")
   }
 
