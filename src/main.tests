@@ -1,5 +1,8 @@
 // These tests run the real main on a simulated machine.
+import json { Json }
+import random
 import server/scenarios { CommandResult, run_command, start_command }
+import ./drawn_model { DrawnModel, random_model }
 
 // It only conducts, so it's easy to work by hand. The box loses 0.5 W for each degree above 0 °C,
 // and has 4 W of its own. The heater adds 1 W to hold it at 10 °C.
@@ -212,4 +215,81 @@ test "a damaged model is refused or reported, and never crashes" (position: u16,
   for finding in findings {
     expect detail.write(model, finding, findings[0]).starts_with("\n== ")
   }
+}
+
+// A line of --json.
+data Reported is Json { faults: List<Text>, verdict: Text, reason: Text?, solution: json.RawJson? }
+data Temperatures is Json { temperatures_c: Map<Text, F64> }
+
+fn Reported.temperatures(self) -> Map<Text, F64> {
+  (@solution else return Map()).decode<Temperatures>().temperatures_c
+}
+
+fn output_for(model: DrawnModel, options: Str = "") -> Text {
+  result = run_command("- {options}", input: model.source())
+  expect result.exit_code == 0 and result.stderr == ""
+  result.stdout
+}
+
+fn reported(model: DrawnModel) -> List<Reported> {
+  output_for(model, "--json").lines().map(line => json.decode_strict<Reported>(line))
+}
+
+test "--json has each case once, with the verdict that its numbers give" (seed: u32)
+    with scenarios {
+  var rng = random.new(seed)
+  model = random_model(edit rng)
+  with_tool(() => {
+    lines = reported(model)
+    expect lines.map(line => line.faults) == model.cases()
+    for line in lines {
+      celsius = line.temperatures()
+      expect celsius.is_empty() == (line.reason is not none)
+      expect line.verdict
+        == if celsius.is_empty() {
+          "undecided"
+        } else if model.observed.all(range => range.min_c <= celsius[range.part] <= range.max_c) {
+          "consistent"
+        } else {
+          "ruled_out"
+        }
+    }
+  })
+}
+
+test "a case has the temperatures of a model with its faults built in" (seed: u32) with scenarios {
+  var rng = random.new(seed)
+  model = random_model(edit rng)
+  with_tool(() => {
+    for line in reported(model) {
+      built_in = model.built_in(line.faults)
+      if line.reason is some(reason) and reason.contains(" would be ") {
+        expect run_command("-", input: built_in.source()).stderr.contains(": must be ")
+        continue
+      }
+
+      plain = reported(built_in)
+      (found, expected) = (line.temperatures(), plain[plain.size - 1].temperatures())
+      expect found.keys() == expected.keys()
+
+      // Two changes to one number may be rounded in the other order, which can move the last digit.
+      for part, celsius in found { expect celsius.is_near(expected[part], 1.5e-6) }
+    }
+  })
+}
+
+fn by_faults(lines: [Reported]) -> Map<List<Text>, Text> {
+  Map.of(lines, line => (line.faults.sorted(), json.encode(Reported { ..line, faults: [] })))
+}
+
+test "listing the faults in another order changes no case's result" (seed: u32) with scenarios {
+  var rng = random.new(seed)
+  model = random_model(edit rng)
+  var shuffled = copy model
+  rng.shuffle(edit shuffled.faults)
+  with_tool(() => {
+    expected = by_faults(reported(model))
+    expect by_faults(reported(shuffled)) == expected
+    expect by_faults(reported(DrawnModel { ..model, faults: model.faults.reversed() })) == expected
+  })
 }
