@@ -157,10 +157,12 @@ fn plain_loss(network: Network, kelvins: [F64], part: Int, kelvin: F64) -> F64 {
 }
 
 // A slow model that shares no code with the solver. It balances one part at a time, by bisection,
-// until nothing moves.
+// until nothing moves. Parts start at the coldest boundary's temperature, since radiation is so
+// weak below that of space that they would take millions of rounds to reach it.
 fn plain_kelvins(network: Network) -> List<F64> {
-  var kelvins = List.filled(network.parts.size, 0.0)
-  for boundary in network.boundaries { kelvins.push(boundary.temperature_c + 273.15) }
+  fixed = network.boundaries.map(boundary => boundary.temperature_c + 273.15)
+  coldest = fixed.min() else panic("there's a boundary")
+  var kelvins = List.filled(network.parts.size, coldest) + fixed
   loop {
     var moved = 0.0
     for at, part in network.parts {
@@ -181,12 +183,16 @@ fn plain_kelvins(network: Network) -> List<F64> {
   }
 }
 
-test "agrees with a slow model" (seed: u32) {
+fn expect_agreement(seed: u32) {
   var rng = random.new(seed)
   network = random_network(edit rng, 6, 0.5)
   state = solved(network)
   for node, kelvin in plain_kelvins(network) { expect state.kelvins[node].is_near(kelvin, 1e-6) }
 }
+
+test "agrees with a slow model" (seed: u32) { expect_agreement(seed) }
+
+test "the slow model settles unpowered parts that only see space" { expect_agreement(1179416640) }
 
 test "converges on stiff networks, and the boundaries take all of the heat" (seed: u32) {
   var rng = random.new(seed)
