@@ -293,3 +293,97 @@ test "listing the faults in another order changes no case's result" (seed: u32) 
     expect by_faults(reported(DrawnModel { ..model, faults: model.faults.reversed() })) == expected
   })
 }
+
+fn Reported.name(self) -> Text {
+  if @faults.is_empty() { "nominal" } else { @faults.join(" + ") }
+}
+
+fn Reported.label(self) -> Text { @verdict.replace("_", " ") }
+
+// The cells of the table that's under a heading.
+fn table_under(heading: Str, report: Str) -> List<List<Text>> {
+  expect report.count("\n{heading}\n") <= 1
+  (_, some(rest)) = report.cut_text("\n{heading}\n") else return []
+  rest.cut_text("\n\n").0.lines().map(row => {
+    row.split_text("  ").filter_map(cell => if cell.is_empty() { none } else { copy cell.trim() })
+  })
+}
+
+// Such as ["2 consistent", "0 undecided", "1 ruled out"].
+fn tally(lines: [Reported]) -> List<Text> {
+  ["consistent", "undecided", "ruled out"].map(
+    label => "{lines.count(line => line.label() == label)} {label}"
+  )
+}
+
+test "the text lists each case once, under its own verdict" (seed: u32) with scenarios {
+  var rng = random.new(seed)
+  model = random_model(edit rng)
+  with_tool(() => {
+    (lines, report) = (reported(model), output_for(model))
+    expect report.lines()[0]
+      == "{lines.size.with_noun("case", "cases")}: {tally(lines).join(", ")}."
+    expect report.contains("don't need a fault") == (lines[0].verdict == "consistent")
+    for (verdict, heading) in [
+      ("consistent", "Consistent"),
+      ("undecided", "Undecided, so still possible"),
+      ("ruled_out", "Ruled out, with the widest miss"),
+    ] {
+      expect table_under(heading, report).map(row => row[0])
+        == lines.filter(line => line.verdict == verdict).map(line => line.name())
+    }
+
+    untried =
+      DrawnModel { ..model, exclusive: [] }.cases().filter(case => not model.cases().has(case))
+    expect table_under("Mutually exclusive, so not tried", report).map(row => row[0])
+      == untried.map(pair => pair.join(" + "))
+  })
+}
+
+test "the text gives each fault's verdicts, and each widest miss" (seed: u32) with scenarios {
+  var rng = random.new(seed)
+  model = random_model(edit rng)
+  with_tool(() => {
+    (lines, report) = (reported(model), output_for(model))
+    singles = lines.filter(line => line.faults.size == 1)
+    expect table_under("Faults", report) == singles.map(single => fault_row(single, lines))
+
+    ruled_out = lines.filter(line => line.verdict == "ruled_out")
+    for at, row in table_under("Ruled out, with the widest miss", report) {
+      celsius = ruled_out[at].temperatures()
+      misses = model.observed.map(range => (range.min_c - celsius[range.part], "cold"))
+        + model.observed.map(range => (celsius[range.part] - range.max_c, "warm"))
+      (miss_k, side) = misses.max_by(((size, _)) => size) else panic("there's a range")
+      expect row[1].ends_with(" {miss_k.to_fixed(if miss_k < 0.01 { 6 } else { 2 })} K too {side}")
+    }
+  })
+}
+
+fn fault_row(single: Reported, lines: [Reported]) -> List<Text> {
+  pairs = lines.filter(line => line.faults.size == 2 and line.faults.has(single.name()))
+  counts = tally(pairs).filter(count => not count.starts_with("0 ")).join(", ")
+  in_pairs = if pairs.is_empty() { "in no pairs" } else { "in pairs: {counts}" }
+  [single.name(), "{single.label()} alone", in_pairs]
+}
+
+test "the consistent cases that need all their faults are explained" (seed: u32) with scenarios {
+  var rng = random.new(seed)
+  model = random_model(edit rng)
+  with_tool(() => {
+    (lines, report) = (reported(model), output_for(model))
+    consistent = lines.filter(line => line.verdict == "consistent")
+    simplest = consistent.filter(line => not consistent.any(other => {
+      other.faults.size < line.faults.size and other.faults.all(fault => line.faults.has(fault))
+    }))
+
+    expect explained(report) == simplest.map(line => "== {line.name()}: consistent ==")
+    for at, account in report.split_text("\n== ").list()[1..] {
+      (own, nominal) = (simplest[at].temperatures(), lines[0].temperatures())
+      expect table_under("Temperatures", account).map(row => row[..3].join(", ")) == own.map(
+        (part, celsius) => "{part}, {degrees(celsius)}, nominal {degrees(nominal[part])}"
+      )
+    }
+  })
+}
+
+fn degrees(celsius: F64) -> Text { "{celsius.to_fixed(2).replace("-0.00", "0.00")} °C" }
