@@ -1,5 +1,5 @@
 // Reads a model from JSON, and refuses one that has a mistake in it.
-part model_file/fault_entries
+part model_file/fault_entries, model_file/soundness
 
 import json { Json }
 import ./cases { Group }
@@ -34,6 +34,11 @@ data HeaterEntry { name: Text, part: Text, power_w: F64, setpoint_c: F64 }
 data ObservedEntry { part: Text, min_c: F64?, max_c: F64? }
 
 pub fn parse(source: [u8]) -> Model fails Mistake {
+  claim if succeeds { is_physical(result.network) }
+  claim if succeeds { can_judge(result.observed) }
+  claim if succeeds { are_distinct(result.faults) }
+  claim if succeeds { are_pairs_compatible(result.faults, result.exclusive) }
+
   file = json.decode_strict<ModelFile>(source, accepts_non_finite: false) catch e {
     fail mistake(if e.path.is_empty() { "the model" } else { e.path }, "{e.reason}")
   }
@@ -105,6 +110,8 @@ fn Names.node(self, name: Str, place: Str) -> Size fails Mistake {
 }
 
 fn read_network(file: ModelFile, names: Names) -> Network fails Mistake {
+  claim if succeeds { is_physical(result) }
+
   Network {
     solar_flux_w_m2: checked(file.solar_flux_w_m2, :not_negative, "solar_flux_w_m2"),
     parts: List.filled_by(file.parts.size, i => file.parts[i].to_part("parts[{i}]")),
@@ -160,6 +167,8 @@ fn HeaterEntry.to_heater(self, names: Names, place: Str) -> Heater fails Mistake
 }
 
 fn ObservedEntry.to_observation(self, names: Names, place: Str) -> Observation fails Mistake {
+  claim if succeeds { result.min_c <= result.max_c }
+
   if @min_c is none and @max_c is none { fail mistake(place, "needs min_c, max_c or both") }
   observation = Observation {
     part: names.index_of(:part, @part, "{place}.part"),

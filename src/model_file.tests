@@ -1,3 +1,6 @@
+import random
+import ./drawn_model { random_model }
+
 const sample = `
   {
     "unit": "box",
@@ -45,11 +48,13 @@ test "reads the network and the observations" {
   ]
 }
 
-// The message for the sample with one piece of it replaced.
-fn refusal(before: Str, after: Str) -> Text {
-  _ = parse(sample.replace(before, after)) catch e { return e.message }
+fn message_for(source: Str) -> Text {
+  _ = parse(source) catch e { return e.message }
   "accepted"
 }
+
+// The message for the sample with one piece of it replaced.
+fn refusal(before: Str, after: Str) -> Text { message_for(sample.replace(before, after)) }
 
 test "broken JSON, a misspelled field or a number that's too large is refused" {
   expect refusal(`"power_w": 10`, `"power": 10`)
@@ -135,4 +140,27 @@ test "an exclusive group needs two or more known faults" {
 test "faults that contradict each other have to be declared exclusive" {
   expect refusal(`["open", "welded"]`, "")
     == "exclusive: needs a group with 'welded' and 'open', since they disagree about 'patch'"
+}
+
+test "an impossible number or an unknown name is refused in any entry" (seed: u32) {
+  var rng = random.new(seed)
+  drawn = random_model(edit rng)
+  at = rng.below(drawn.entries.size)
+  entry = drawn.entries[at]
+  place = "{entry.list}[{drawn.entries[..at].count(earlier => earlier.list == entry.list)}]"
+  for field in entry.numbers.keys() + entry.texts.keys() {
+    var spoiled = copy drawn
+    if entry.numbers.has(field) {
+      spoiled.entries[at].numbers[field] = if field.ends_with("_c") { -273.16 } else { -1e-9 }
+    } else {
+      spoiled.entries[at].texts[field] = "nowhere"
+    }
+
+    expect message_for(spoiled.source()).starts_with("{place}.{field}: ")
+  }
+}
+
+test "a field that's given twice is refused, and neither value is chosen" {
+  field = each(`"power_w": 10`, `"box.power_w": 2`)
+  expect refusal(field, "{field}, {field}5").ends_with(": appears twice")
 }

@@ -13,6 +13,13 @@ data FaultEntry {
 }
 
 fn read_faults(entries: [FaultEntry], names: Names, network: Network) -> List<Fault> fails Mistake {
+  claim if succeeds { are_distinct(result) }
+
+  // No fault in the file is left out.
+  claim if succeeds {
+    result.map(fault => fault.name) == entries.map(entry => entry.name)
+  }
+
   var suspects = List<Fault>()
   for i, entry in entries {
     place = "faults[{i}]"
@@ -100,6 +107,14 @@ fn Names.quantity(self, name: Str, place: Str) -> Quantity fails Mistake {
 // Faults that contradict each other aren't quietly left out, since the engineers may have meant
 // them to combine, and would think that their pair had been tried.
 fn read_exclusive(entries: [List<Text>], suspects: [Fault]) -> List<Group> fails Mistake {
+  claim if succeeds { are_pairs_compatible(suspects, result) }
+
+  // The groups are the file's, with the faults that it names.
+  claim if succeeds {
+    result.size == entries.size
+      and every i, group in result { are_named(group, entries[i], suspects) }
+  }
+
   groups = List.filled_by(entries.size, i => read_group(entries[i], suspects, "exclusive[{i}]"))
   for case in cases.list(suspects.size, groups) {
     :pair(first, second) = case else continue
@@ -113,6 +128,8 @@ fn read_exclusive(entries: [List<Text>], suspects: [Fault]) -> List<Group> fails
 }
 
 fn read_group(members: [Text], suspects: [Fault], place: Str) -> Group fails Mistake {
+  claim if succeeds { are_named(result, members, suspects) }
+
   var group = List<Size>()
   for name in members {
     fault = suspects.find_where(each => each.name == name)

@@ -1,0 +1,54 @@
+// What's true of every model that's accepted. The limits are the README's, written out again so
+// that they don't share a slip in `Range.has`.
+part of model_file
+
+spec fn is_amount(value: F64) -> Bool { value.is_finite() and value >= 0.0 }
+
+spec fn is_temperature(celsius: F64) -> Bool { celsius.is_finite() and celsius >= -273.15 }
+
+// Each number is physically possible.
+spec fn is_physical(network: Network) -> Bool {
+  is_amount(network.solar_flux_w_m2)
+    and every part in network.parts {
+      is_amount(part.power_w) and is_amount(part.sunlit_area_m2) and 0.0 <= part.absorptivity <= 1.0
+    }
+    and every boundary in network.boundaries { is_temperature(boundary.temperature_c) }
+    and every link in network.links {
+      is_amount(link.conductance_w_k) and is_amount(link.radiation_m2)
+    }
+    and every heater in network.heaters {
+      is_amount(heater.power_w) and is_temperature(heater.setpoint_c)
+    }
+}
+
+// Something was observed, and each range could be met. Otherwise every case would be consistent, or
+// none could be.
+spec fn can_judge(observed: [Observation]) -> Bool {
+  observed.size > 0 and every range in observed { range.min_c <= range.max_c }
+}
+
+// Each fault does something, and has a name that can't be taken for another case's.
+spec fn are_distinct(suspects: [Fault]) -> Bool {
+  every at, fault in suspects {
+    fault.changes.size + fault.stuck.size > 0
+      and fault.name != "nominal"
+      and not fault.name.has('+')
+      and every earlier in 0..at { suspects[earlier].name != fault.name }
+  }
+}
+
+// No pair that's tried contradicts itself, which is what `faults.order_is_ignored` needs.
+spec fn are_pairs_compatible(suspects: [Fault], exclusive: [Group]) -> Bool {
+  every first: Size {
+    every second: Size {
+      if cases.is_permitted(:pair(first, second), suspects.size, exclusive) {
+        faults.are_compatible(suspects[first], suspects[second])
+      }
+    }
+  }
+}
+
+spec fn are_named(group: [Size], names: [Text], suspects: [Fault]) -> Bool {
+  group.size == names.size
+    and every at, fault in group { fault < suspects.size and suspects[fault].name == names[at] }
+}
