@@ -36,5 +36,5 @@
   have a `+`.
 - Heaters on one part with the same setpoint share a duty. A heater with no power counts as off.
 - A heat path is shown if it carries at least a tenth as much as the largest on its side of the
-  unit's budget. It follows the largest flow at each part: onward to a boundary, or back to a
-  boundary or a part whose own source is larger than any flow into it.
+  unit's budget, and at least a microwatt. It follows the largest flow at each part: onward to a
+  boundary, or back to a boundary or a part whose own source is larger than any flow into it.

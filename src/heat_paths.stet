@@ -93,7 +93,7 @@ fn Flows.upstream(self, network: Network, state: State, last: Hop) -> Inflow {
   while network.is_part(node) {
     (own, own_w) = own_sources(network, state, node).max_by(((_, watts)) => watts)
       else panic("there are three sources")
-    if @into[node].max_by(hop => hop.watts) is some(previous) and previous.watts > own_w {
+    if @into[node].max_by(hop => hop.watts) is some(previous) and previous.watts >= own_w {
       hops.push(previous)
       node = previous.from
     } else {

@@ -66,6 +66,21 @@ test "where no heat flows, there are no paths" {
   expect found.inflows.is_empty() and found.outflows.is_empty()
 }
 
+// Whole kelvins make the flows exact, so that they can tie.
+fn budget_at(take kelvins: List<F64>) -> Budget {
+  budget(model_file.parse(sample).network, State { kelvins }, 0)
+}
+
+test "a path goes on past a part whose own source only equals the flow into it" {
+  found = budget_at([300.0, 302.0, 303.0, 290.0, 280.0, 280.0])
+  expect found.inflows[1].route.hops.map(hop => hop.watts) == [1.0, 2.0]
+}
+
+test "a path that carries exactly a tenth of the largest is shown" {
+  found = budget_at([300.0, 350.0, 399.0, 290.0, 280.0, 280.0])
+  expect found.inflows.map(inflow => inflow.route.watts) == [50.0, 5.0]
+}
+
 // The heat in a solved network, worked out with none of the code that's being tested.
 data PlainHeat {
   // What goes from each node to each other, or 0 if it goes the other way.
