@@ -141,6 +141,73 @@ test "--show explains any case, whatever its verdict" with scenarios {
   })
 }
 
+// The unit isn't the first part, nor its heater the first heater, and each side of its budget has a
+// path that's too small to show. It gains 15 W, and loses 0.75 W for each degree above 0 °C.
+const sunlit = `
+  {
+    "unit": "box",
+    "solar_flux_w_m2": 1000,
+    "parts": [
+      {"name": "panel", "sunlit_area_m2": 0.009},
+      {"name": "arm", "power_w": 1},
+      {"name": "box", "power_w": 4.5},
+      {"name": "plate"}
+    ],
+    "boundaries": [{"name": "wall", "temperature_c": 0}],
+    "links": [
+      {"from": "panel", "to": "arm", "conductance_w_k": 1},
+      {"from": "arm", "to": "box", "conductance_w_k": 1},
+      {"from": "box", "to": "plate", "conductance_w_k": 1.4},
+      {"from": "plate", "to": "wall", "conductance_w_k": 1.4},
+      {"from": "box", "to": "wall", "conductance_w_k": 0.05}
+    ],
+    "heaters": [
+      {"name": "dead", "part": "plate", "power_w": 0, "setpoint_c": 50},
+      {"name": "weak", "part": "box", "power_w": 0.5, "setpoint_c": 50}
+    ],
+    "observed": [{"part": "box", "min_c": 19}]
+  }
+  `
+
+const sunlit_report = """
+  1 case: 1 consistent, 0 undecided, 0 ruled out.
+  The nominal case is consistent, so the observations don't need a fault.
+
+  Observed
+    box  at least 19 °C
+
+  Consistent
+    nominal  box at 20.00 °C
+
+  == nominal: consistent ==
+
+  Temperatures
+    panel  39.00 °C  nominal 39.00 °C
+    arm    30.00 °C  nominal 30.00 °C
+    box    20.00 °C  nominal 20.00 °C  observed at least 19 °C: fits
+    plate  10.00 °C  nominal 10.00 °C
+
+  Heaters
+    dead  0.00 W  off (no power)
+    weak  0.50 W  fully on
+
+  Heat into box
+    10.00 W  67%  sunlight: panel -[9.00 W]-> arm -[10.00 W]-> box
+     4.50 W  30%  dissipation
+     0.50 W   3%  smaller paths
+
+  Heat out of box
+    14.00 W  93%  box -[14.00 W]-> plate -[14.00 W]-> wall
+     1.00 W   7%  smaller paths
+
+  """
+
+test "the unit's paths are shown, with the smaller ones added up" with scenarios {
+  with_tool(() => {
+    expect run_command("-", input: sunlit) == CommandResult { stdout: sunlit_report }
+  })
+}
+
 test "--show refuses a case that isn't tried" with scenarios {
   (name, problem) = each(
     ("welded+snapped", "those faults are mutually exclusive"),
@@ -218,12 +285,22 @@ test "a damaged model is refused or reported, and never crashes" (position: u16,
 }
 
 // A line of --json.
-data Reported is Json { faults: List<Text>, verdict: Text, reason: Text?, solution: json.RawJson? }
-data Temperatures is Json { temperatures_c: Map<Text, F64> }
+data Reported is Json { faults: List<Text>, verdict: Text, reason: Text?, solution: Solved? }
 
-fn Reported.temperatures(self) -> Map<Text, F64> {
-  (@solution else return Map()).decode<Temperatures>().temperatures_c
+data Solved {
+  temperatures_c: Map<Text, F64>,
+  misses: List<ReportedMiss>,
+  heaters: List<ReportedHeater>,
+  heat_in: List<ReportedPath>,
+  heat_out: List<ReportedPath>,
 }
+
+data ReportedMiss { part: Text, miss_k: F64 }
+data ReportedHeater { name: Text, state: Text, duty: F64, mean_power_w: F64 }
+data ReportedPath { source: Text?, watts: F64, hops: List<ReportedHop> }
+data ReportedHop { from: Text, to: Text, watts: F64 }
+
+fn Reported.temperatures(self) -> Map<Text, F64> { (@solution else return Map()).temperatures_c }
 
 fn output_for(model: DrawnModel, options: Str = "") -> Text {
   result = run_command("- {options}", input: model.source())
@@ -274,6 +351,31 @@ test "a case has the temperatures of a model with its faults built in" (seed: u3
 
       // Two changes to one number may be rounded in the other order, which can move the last digit.
       for part, celsius in found { expect celsius.is_near(expected[part], 1.5e-6) }
+    }
+  })
+}
+
+test "--json gives a case's own misses and heaters, and the unit's paths" (seed: u32)
+    with scenarios {
+  var rng = random.new(seed)
+  model = random_model(edit rng)
+  with_tool(() => {
+    for line in reported(model) {
+      solved = line.solution else continue
+      celsius = solved.temperatures_c
+      missed =
+        model.observed.filter(range => not (range.min_c <= celsius[range.part] <= range.max_c))
+      expect solved.misses.map(miss => miss.part) == missed.map(range => range.part)
+
+      entries = Map.of(model.built_in(line.faults).entries, entry => (entry.name, entry.numbers))
+      for heater in solved.heaters {
+        expect heater.mean_power_w.is_near(heater.duty * entries[heater.name]["power_w"], 1e-6)
+      }
+
+      for path in solved.heat_out { expect path.hops[0].from == model.unit }
+      for path in solved.heat_in {
+        if path.hops.last() is some(last) { expect last.to == model.unit }
+      }
     }
   })
 }

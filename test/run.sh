@@ -31,3 +31,10 @@ expect_text err 'no such file or folder'
 
 expect_exit 0 "$PROGRAM" --help
 expect_text out usage
+
+if [ -w /dev/full ]; then
+  for format in '' --json; do
+    expect_exit 3 sh -c '"$@" > /dev/full' sh "$PROGRAM" "$example" $format
+    expect_text err 'the report is incomplete'
+  done
+fi
