@@ -136,17 +136,7 @@ fn with_stuck(nominal: Network, heaters: [StuckHeater]) -> Network {
   }
 
   var network = copy nominal
-  for at, stuck in heaters {
-    invariant network.heaters.size == nominal.heaters.size
-    invariant every index, heater in nominal.heaters {
-      identical(network.heaters[index], Heater {
-        ..heater,
-        control: control_after(heater.control, index, heaters[..at]),
-      })
-    }
-
-    network.heaters[stuck.index].control = stuck.control
-  }
+  for stuck in heaters { network.heaters[stuck.index].control = stuck.control }
 
   network
 }

@@ -35,7 +35,6 @@ proof fn same_stuck(nominal: Network, first: Fault, second: Fault) {
       == control_after(heater.control, index, second.stuck + first.stuck)
   } by {
     control_after_both(heater.control, index, first.stuck, second.stuck)
-    control_after_both(heater.control, index, second.stuck, first.stuck)
   }
 }
 
