@@ -28,7 +28,7 @@
   heater's power out by more than 0.1% plus 1 mW for each joined part, the case is undecided.
   Otherwise the temperatures hold, but a heat path through that joint may be wrong or cut short.
 - A fault that makes a value impossible, such as an absorptivity above 1, is a mistake in the model.
-  A pair that does so is undecided.
+  A pair that does so is undecided. Only the value after all of the changes counts.
 - Two faults that set one value differently, or stick one heater both on and off, have to be
   declared exclusive, or the model is refused.
 - A temperature can be set or added to, but not scaled.

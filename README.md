@@ -65,14 +65,42 @@ a named link of 0 and have the fault set it.
 - The nominal case, each fault and each permitted pair has exactly one finding.
 - No finding combines mutually exclusive faults.
 - A case is consistent exactly if it converged and its temperatures are inside every observed range.
+  Converting them to °C is only tested.
 - A case is undecided exactly if it didn't converge, so such a case is never ruled out.
 
-**Checked on every case:** before a solution counts as converged, each heater has to obey its
-thermostat, and each part has to be within about 10⁻⁹ K of balancing with its neighbors. It's proved
-that no converged case skips this check. The check itself is only tested.
+**Proved,** of the faults:
+- A converged case's network has every change and stuck heater of each of its faults, and is
+  otherwise the nominal one. That the order is set, scale and add is only tested, and so are the
+  limits that make a changed value impossible.
+- A pair gives exactly the same network, or the same impossible value, whichever fault is first.
+  That a whole model's results ignore the order of its faults is only tested.
 
-**Only tested:** reading the model, applying faults and that their order doesn't matter, that the
-solver converges and agrees with a slow model, converting its answer to °C, the heat paths, and
-printing the reports.
+**Proved,** of any model that's accepted:
+- Its network's numbers are physically possible. It has an observed range, and none is backward.
+- Each fault has its own name and lists a change or a heater, and no permitted pair sets a value or
+  sticks a heater in two ways.
+
+That a model says what its file does, that a good file is accepted, and that other mistakes are
+refused, is only tested.
+
+**Proved,** of the reports:
+- The JSON report has one line for each finding, with that case's faults and its own verdict, unless
+  output is lost. The rest of the line is only tested.
+- The cases that are chosen to be explained are exactly the consistent ones that need all of their
+  faults. Printing them, like all of the text report, is only tested.
+
+No proof rules out a crash, or covers how the command passes its options and findings along.
+
+**Checked on every case:** before a solution counts as converged, each heater has to obey its
+thermostat, and each part has to be within about 10⁻⁹ K of balancing with its neighbors. Parts with
+a joint so stiff that this could hide heat also have to balance together. It's proved that no
+converged case skips this check. The check itself is only tested.
+
+**Only tested,** on random models as well as examples:
+- The solver converges, and agrees with a slow model.
+- Each side of the unit's budget adds up, and each heat path is joined and follows the largest flow.
+  That stops holding at a joint of more than about 10¹⁰ W/K (see NOTES.md).
+- The text report lists each case once, under its own verdict.
+- A case has the temperatures of a model with its faults' numbers written in.
 
 On four cores, 1,000 parts with 100 faults (about 5,000 cases) take some 40 seconds and 150 MB.
