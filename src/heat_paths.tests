@@ -53,6 +53,13 @@ test "parallel links are one hop, the larger branch is followed and a small path
   expect found.other_out_w.is_near(1.0, 1e-9)
 }
 
+test "a path is followed across a rigid joint, with the heat that really crosses it" {
+  joint = `"to": "bracket", "conductance_w_k": `
+  (network, found) = traced(sample.replace("{joint}1", joint + each("1e12", "1e14", "1e16")))
+  expect found.inflows.map(inflow => inflow.route.steps(network))
+    == ["panel 9 bracket, bracket 10 unit", ""]
+}
+
 test "a warm boundary can be the source" {
   (network, found) =
     traced(sample.replace(`"floor", "temperature_c": 0`, `"floor", "temperature_c": 5000`))

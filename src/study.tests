@@ -51,6 +51,24 @@ test "a case that runs out of iterations is undecided, however near or far it go
   expect verdicts(sample, 1).all(((_, verdict)) => verdict == :undecided)
 }
 
+test "a rigid joint doesn't hide the little heat that warms a well insulated part" {
+  // The plate's 0.9 mW can only leave through its mount, which takes a rise of 90 K.
+  source = `
+    {
+      "unit": "box",
+      "parts": [{"name": "box"}, {"name": "plate", "power_w": 0.0009}],
+      "boundaries": [{"name": "wall", "temperature_c": 0}],
+      "links": [
+        {"from": "box", "to": "plate", "conductance_w_k": 1e11},
+        {"from": "plate", "to": "wall", "conductance_w_k": 1e-5}
+      ],
+      "heaters": [{"name": "patch", "part": "box", "power_w": 1, "setpoint_c": 10}],
+      "observed": [{"part": "box", "min_c": 90, "max_c": 90}]
+    }
+    `
+  expect verdicts(source) == [(:nominal, :consistent)]
+}
+
 test "a pair that makes a value impossible is undecided" {
   source = sample.replace(`"box.power_w": 5`, `"box.power_w": -6`).replace(": 20,", ": -6,")
   finding = run(model_file.parse(source), 100)[7]
