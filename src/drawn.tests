@@ -61,3 +61,40 @@ pub fn random_network(edit rng: random.Rng, max_parts: Int, decades: F64) -> Net
 
   network
 }
+
+// Scales every power and link by one factor, down to a millionth, which changes no temperature.
+pub fn shrunk(edit rng: random.Rng, take network: Network) -> Network {
+  factor = magnitude(edit rng, -6.0, 0.0)
+  network.solar_flux_w_m2 *= factor
+  for edit part in network.parts { part.power_w *= factor }
+  for edit heater in network.heaters { heater.power_w *= factor }
+  for edit link in network.links {
+    link.conductance_w_k *= factor
+    link.radiation_m2 *= factor
+  }
+
+  network
+}
+
+// Cuts each part in two, shares its links and heaters between the halves, and joins them so rigidly
+// that no temperature changes. In a network of n parts, the other half of part i is part n + i.
+pub fn cut_and_joined(edit rng: random.Rng, whole: Network) -> Network {
+  size = whole.parts.size
+  var network = Network { ..whole, parts: whole.parts + List.filled(size, Part { name: "half" }) }
+  for edit heater in network.heaters { heater.part = after_cut(edit rng, heater.part, size) }
+  for edit link in network.links {
+    link.from = after_cut(edit rng, link.from, size)
+    link.to = after_cut(edit rng, link.to, size)
+  }
+
+  for part in 0..size {
+    conductance_w_k = magnitude(edit rng, 11.0, 16.0)
+    network.links.push(Link { from: part, to: size + part, conductance_w_k })
+  }
+
+  network
+}
+
+fn after_cut(edit rng: random.Rng, node: Size, part_count: Size) -> Size {
+  if node >= part_count or rng.chance(0.5) { node + part_count } else { node }
+}

@@ -1,5 +1,5 @@
 import random
-import ./drawn { random_network }
+import ./drawn { cut_and_joined, random_network, shrunk }
 import ./model_file
 
 // The unit is at 20 °C. It has 5 W of its own, and gets 10 W of sunlight by way of the bracket. It
@@ -203,4 +203,20 @@ test "a path in is joined, and follows the largest flow back to its source" (see
       }
     },
   )
+}
+
+test "across rigid joints, each budget balances and each path out reaches a boundary" (seed: u32) {
+  var rng = random.new(seed)
+  whole = random_network(edit rng, 8, 1.0)
+  network = cut_and_joined(edit rng, shrunk(edit rng, whole))
+  state = steady.solve(network, steady.plan_for(network), 1000)
+  for part in 0..network.parts.size {
+    found = budget(network, state, part)
+    in_w = found.inflows.sum(inflow => inflow.route.watts) + found.other_in_w
+    out_w = found.outflows.sum(route => route.watts) + found.other_out_w
+    expect in_w.is_near(out_w, rounding_w + 1e-9 * out_w)
+    for route in found.outflows {
+      expect not network.is_part(route.hops[route.hops.size - 1].to)
+    }
+  }
 }

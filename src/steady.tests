@@ -1,5 +1,5 @@
 import random
-import ./drawn { random_network }
+import ./drawn { cut_and_joined, random_network, shrunk }
 import ./network { Boundary, Control, Link, Part }
 
 const sigma = 5.670374419e-8
@@ -205,6 +205,20 @@ test "converges on stiff networks, and the boundaries take all of the heat" (see
   }
 
   expect gained.is_near(0.0, 1e-6)
+}
+
+test "no temperature depends on a network's scale, or on rigid joints inside its parts" (
+  seed: u32,
+) {
+  var rng = random.new(seed)
+  whole = random_network(edit rng, 8, 1.0)
+  (expected, found) = (solved(whole), solved(cut_and_joined(edit rng, shrunk(edit rng, whole))))
+  for part in 0..whole.parts.size {
+    for half in [part, whole.parts.size + part] {
+      // The rounding of each may move its last digit.
+      expect found.celsius(half).is_near(expected.celsius(part), 1.5e-6)
+    }
+  }
 }
 
 test "the check rejects a state that's wrong at any one part or heater" (seed: u32) {
