@@ -24,9 +24,10 @@
   judged.
 - A part may have several observed ranges, and has to fit them all.
 - A case is undecided if any part, observed or not, has no heat path to a boundary.
-- Across a joint of more than about 10¹⁰ W/K, a float can't tell how much heat flows. If that puts a
-  heater's power out by more than 0.1% plus 1 mW for each joined part, the case is undecided.
-  Otherwise the temperatures hold, but a heat path through that joint may be wrong or cut short.
+- A case may be undecided if a joint conducts more than about 10¹⁶ W/K, or if parts that radiate to
+  each other pass a million kelvins, since the heat between them can't then be worked out.
+- A thermostat can't tell its setpoint from a temperature within 10⁻⁹ K of it. So where a rigid
+  joint keeps a part that near, its heater may be off while the heat comes across the joint.
 - A fault that makes a value impossible, such as an absorptivity above 1, is a mistake in the model.
   A pair that does so is undecided. Only the value after all of the changes counts.
 - Two faults that set one value differently, or stick one heater both on and off, have to be

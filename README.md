@@ -92,14 +92,15 @@ refused, is only tested.
 No proof rules out a crash, or covers how the command passes its options and findings along.
 
 **Checked on every case:** before a solution counts as converged, each heater has to obey its
-thermostat, and each part has to be within about 10⁻⁹ K of balancing with its neighbors. Parts with
-a joint so stiff that this could hide heat also have to balance together. It's proved that no
-converged case skips this check. The check itself is only tested.
+thermostat, and the heat at each part has to balance to within 10⁻¹² of what passes through it, plus
+at most 10⁻¹² W for each link. It's proved that no converged case skips this check. The check itself
+is only tested.
 
 **Only tested,** on random models as well as examples:
 - The solver converges, and agrees with a slow model.
 - Each side of the unit's budget adds up, and each heat path is joined and follows the largest flow.
-  That stops holding at a joint of more than about 10¹⁰ W/K (see NOTES.md).
+- Rigid joints of up to 10¹⁶ W/K change no temperature and unbalance no budget, even in a model of
+  microwatts.
 - The text report lists each case once, under its own verdict.
 - A case has the temperatures of a model with its faults' numbers written in.
 

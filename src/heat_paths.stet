@@ -60,7 +60,7 @@ type Flows { into: List<List<Hop>>, out_of: List<List<Hop>> }
 fn Flows.new(network: Network, state: State) -> Flows {
   var totals = Map<(Size, Size), F64>()
   for link in network.links {
-    flow = link.flow_w(state.kelvins)
+    flow = link.flow_w(state.temperatures)
     if flow > 0.0 { totals.get_or_insert((link.from, link.to), 0.0) += flow }
     if flow < 0.0 { totals.get_or_insert((link.to, link.from), 0.0) -= flow }
   }

@@ -1,6 +1,7 @@
 import random
 import ./drawn { cut_and_joined, random_network, shrunk }
 import ./model_file
+import ./temperature { Temperature }
 
 // The unit is at 20 °C. It has 5 W of its own, and gets 10 W of sunlight by way of the bracket. It
 // loses 14 W through the plate, over two links, and 1 W through a cable.
@@ -74,8 +75,12 @@ test "where no heat flows, there are no paths" {
 }
 
 // Whole kelvins make the flows exact, so that they can tie.
-fn budget_at(take kelvins: List<F64>) -> Budget {
-  budget(model_file.parse(sample).network, State { kelvins }, 0)
+fn budget_at(kelvins: [F64]) -> Budget {
+  budget(
+    model_file.parse(sample).network,
+    State { temperatures: kelvins.map(kelvin => Temperature(kelvin)) },
+    0,
+  )
 }
 
 test "a path goes on past a part whose own source only equals the flow into it" {
@@ -96,10 +101,10 @@ data PlainHeat {
 }
 
 fn PlainHeat.new(network: Network, state: State) -> PlainHeat {
-  var between = List.filled(state.kelvins.size, List.filled(state.kelvins.size, 0.0))
+  var between = List.filled(network.node_count(), List.filled(network.node_count(), 0.0))
   for link in network.links {
     for (from, to) in [(link.from, link.to), (link.to, link.from)] {
-      (a, b) = (state.kelvins[from], state.kelvins[to])
+      (a, b) = (state.temperatures[from].kelvin, state.temperatures[to].kelvin)
       if a <= b { continue }
       between[from][to] += link.conductance_w_k * (a - b)
       between[from][to] += 5.670374419e-8 * link.radiation_m2 * (a.powi(4) - b.powi(4))

@@ -2,6 +2,7 @@
 //
 // Its nodes are numbered with the parts first and the boundaries after them.
 import graph
+import ./temperature { Temperature }
 
 const stefan_boltzmann = 5.670374419e-8  // W/(m² K⁴)
 pub const absolute_zero_c = -273.15
@@ -22,6 +23,14 @@ pub data Heater {
   power_w: F64,
   setpoint_c: F64,
   control: Control = :thermostat,
+}
+
+pub fn Heater.can_come_on(self) -> Bool {
+  @power_w > 0.0 and match @control {
+    :thermostat => @setpoint_c > absolute_zero_c
+    :stuck_on => true
+    :stuck_off => false
+  }
 }
 
 pub data Network {
@@ -49,11 +58,14 @@ pub fn Network.sunlight_w(self, part: Size) -> F64 {
   @solar_flux_w_m2 * @parts[part].sunlit_area_m2 * @parts[part].absorptivity
 }
 
+fn Link.carries_heat(self) -> Bool { @conductance_w_k > 0.0 or @radiation_m2 > 0.0 }
+
 // The heat that flows from `from` to `to`, which is negative if it goes the other way. The
 // difference of fourth powers is factored, so that it's accurate for close temperatures.
-pub fn Link.flow_w(self, kelvins: [F64]) -> F64 {
-  (a, b) = (kelvins[@from], kelvins[@to])
-  (a - b) * (@conductance_w_k + stefan_boltzmann * @radiation_m2 * (a + b) * (a * a + b * b))
+pub fn Link.flow_w(self, temperatures: [Temperature]) -> F64 {
+  (a, b) = (temperatures[@from].kelvin, temperatures[@to].kelvin)
+  drop_k = temperatures[@from].minus(temperatures[@to])
+  drop_k * (@conductance_w_k + stefan_boltzmann * @radiation_m2 * (a + b) * (a * a + b * b))
 }
 
 // How much more heat leaves an end that's at this temperature, for each kelvin that it warms.
@@ -63,11 +75,11 @@ pub fn Link.slope_w_k(self, kelvin: F64) -> F64 {
 
 // For each part, the heat that it gains less the heat that it loses. A heater's duty is the
 // fraction of the time that it's on.
-pub fn Network.surpluses_w(self, kelvins: [F64], duties: [F64]) -> List<F64> {
+pub fn Network.surpluses_w(self, temperatures: [Temperature], duties: [F64]) -> List<F64> {
   var surpluses = List.filled_by(@parts.size, part => @parts[part].power_w + @sunlight_w(part))
   for index, heater in @heaters { surpluses[heater.part] += duties[index] * heater.power_w }
   for link in @links {
-    flow = link.flow_w(kelvins)
+    flow = link.flow_w(temperatures)
     if @is_part(link.from) { surpluses[link.from] -= flow }
     if @is_part(link.to) { surpluses[link.to] += flow }
   }
@@ -80,7 +92,7 @@ pub fn Network.isolated_part(self) -> Size? {
   var groups = graph.UnionFind.new()
   outside = @parts.size
   for link in @links {
-    if link.conductance_w_k > 0.0 or link.radiation_m2 > 0.0 {
+    if link.carries_heat() {
       _ = groups.union(min(link.from, outside), min(link.to, outside))
     }
   }
@@ -90,4 +102,33 @@ pub fn Network.isolated_part(self) -> Size? {
   }
 
   none
+}
+
+// For each node, whether it's at absolute zero because no heat can reach it.
+pub fn Network.frozen_nodes(self) -> List<Bool> {
+  is_sink = List.filled(@parts.size, false)
+    + @boundaries.map(boundary => boundary.temperature_c == absolute_zero_c)
+  var groups = graph.UnionFind.new()
+  for link in @links {
+    if link.carries_heat() and not is_sink[link.from] and not is_sink[link.to] {
+      _ = groups.union(link.from, link.to)
+    }
+  }
+
+  var warm = Set<Int>()
+  for node in 0..@node_count() {
+    is_source = if @is_part(node) {
+      @parts[node].power_w + @sunlight_w(node) > 0.0
+    } else {
+      not is_sink[node]
+    }
+
+    if is_source { warm.add(groups.find(node)) }
+  }
+
+  for heater in @heaters {
+    if heater.can_come_on() { warm.add(groups.find(heater.part)) }
+  }
+
+  List.filled_by(@node_count(), node => not warm.has(groups.find(node)))
 }

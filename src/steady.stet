@@ -1,23 +1,24 @@
 // Finds a network's steady state, by Newton's method on the fourth-power heat balance.
-import graph
 import ./elimination { Column, Coupling, Plan }
-import ./network { Heater, Link, Network, absolute_zero_c, to_kelvin, tolerance_k }
+import ./network { Heater, Network, absolute_zero_c, to_kelvin, tolerance_k }
+import ./temperature { Temperature }
 import ./thermostats { Thermostats }
 
 const first_guess_k = 293.15
 
-// Rounding across a rigid joint may put its heaters out by this many watts, plus this fraction.
-const max_imbalance_w = 0.001
-const max_imbalance_fraction = 0.001
+const max_imbalance_fraction = 1e-12
+const max_idle_imbalance_w = 1e-12
 
 // A temperature for each node, and for each heater the fraction of the time that it's on.
-pub data State { kelvins: List<F64>, duties: List<F64> = [] }
+pub data State { temperatures: List<Temperature>, duties: List<F64> = [] }
 
 pub type NoState = isolated(part: Size) | out_of_iterations | overflowed | failed_check
 
 // A temperature as it's reported and judged. It's rounded to a millionth of a degree, so that the
 // solver's last digits can't put a part that's exactly at the end of a range outside it.
-pub fn State.celsius(self, node: Size) -> F64 { (@kelvins[node] + absolute_zero_c).round_to(6) }
+pub fn State.celsius(self, node: Size) -> F64 {
+  (@temperatures[node].kelvin + absolute_zero_c).round_to(6)
+}
 
 pub type Activity = off | cycling | fully_on
 
@@ -42,65 +43,37 @@ pub fn solve(network: Network, plan: Plan, max_iterations: Int) -> State fails N
   state
 }
 
-// Whether every heater obeys its thermostat, and every part and every rigid body is within the
-// tolerance of the temperature at which its heat would balance.
+// Whether every heater obeys its thermostat, and the heat balances at every part.
 pub fn is_steady(network: Network, state: State) -> Bool {
   for index, heater in network.heaters {
-    if not is_obedient(heater, state.kelvins[heater.part], state.duties[index]) { return false }
+    kelvin = state.temperatures[heater.part].kelvin
+    if not is_obedient(heater, kelvin, state.duties[index]) { return false }
   }
 
+  allowed_w = allowed_imbalances_w(network, state.temperatures)
+  for part, surplus in network.surpluses_w(state.temperatures, state.duties) {
+    is_balanced = surplus.is_finite() and surplus.abs() <= allowed_w[part]
+    if not (is_balanced and state.temperatures[part].kelvin >= 0.0) { return false }
+  }
+
+  true
+}
+
+// How far from balancing each node may be. A link adds a tiny fraction of its flow. In case it has
+// none, it also adds what the tolerance between its ends would drive, but only up to a limit, since
+// across a rigid joint that could be any amount of heat.
+fn allowed_imbalances_w(network: Network, temperatures: [Temperature]) -> List<F64> {
   var allowed_w = List.filled(network.node_count(), 0.0)
   for link in network.links {
-    slack = slack_w(link, state)
-    allowed_w[link.from] += slack
-    allowed_w[link.to] += slack
+    warmer = max(temperatures[link.from].kelvin, temperatures[link.to].kelvin)
+    idle_w = min(link.slope_w_k(warmer) * tolerance_k(warmer), max_idle_imbalance_w)
+    slack_w = max_imbalance_fraction * link.flow_w(temperatures).abs() + idle_w
+    allowed_w[link.from] += slack_w
+    allowed_w[link.to] += slack_w
   }
 
-  surpluses_w = network.surpluses_w(state.kelvins, state.duties)
-  for part, surplus in surpluses_w {
-    is_balanced = surplus.is_finite() and surplus.abs() <= allowed_w[part]
-    if not (is_balanced and state.kelvins[part] >= 0.0) { return false }
-  }
-
-  are_bodies_balanced(network, state, surpluses_w)
+  allowed_w
 }
-
-// The heat that a link can carry with no more than the tolerance between its ends.
-fn slack_w(link: Link, state: State) -> F64 {
-  warmer = max(state.kelvins[link.from], state.kelvins[link.to])
-  link.slope_w_k(warmer) * tolerance_k(warmer)
-}
-
-// A joint is rigid if its slack could hide heat that matters. The parts at its ends then each seem
-// to balance, even at the wrong temperature, so they also have to balance together, as one body.
-fn are_bodies_balanced(network: Network, state: State, surpluses_w: [F64]) -> Bool {
-  var bodies = graph.UnionFind.new()
-  var allowed_w = List.filled(network.node_count(), max_imbalance_w)
-  for link in network.links {
-    slack = slack_w(link, state)
-    if slack > max_imbalance_w and network.is_part(link.from) and network.is_part(link.to) {
-      _ = bodies.union(link.from, link.to)
-    } else {
-      allowed_w[link.from] += slack
-      allowed_w[link.to] += slack
-    }
-  }
-
-  for index, heater in network.heaters {
-    allowed_w[heater.part] += max_imbalance_fraction * state.duties[index] * heater.power_w
-  }
-
-  var totals = List.filled(network.parts.size, Balance {})
-  for part, surplus in surpluses_w {
-    edit total = totals[bodies.find(part)]
-    total.surplus_w += surplus
-    total.allowed_w += allowed_w[part]
-  }
-
-  totals.all(total => total.surplus_w.abs() <= total.allowed_w)
-}
-
-data Balance { surplus_w: F64 = 0.0, allowed_w: F64 = 0.0 }
 
 fn is_obedient(heater: Heater, kelvin: F64, duty: F64) -> Bool {
   if heater.power_w == 0.0 { return duty == 0.0 }
@@ -117,29 +90,45 @@ fn is_obedient(heater: Heater, kelvin: F64, duty: F64) -> Bool {
 // Takes Newton steps until the heat balances, then corrects the guesses about the heaters, and goes
 // on until they're all right.
 fn iterate(network: Network, plan: Plan, max_iterations: Int) -> State fails NoState {
-  var kelvins = List.filled(network.parts.size, first_guess_k)
-  for boundary in network.boundaries { kelvins.push(to_kelvin(boundary.temperature_c)) }
+  known_k = known_kelvins(network)
+  var temperatures = known_k.map(kelvin => Temperature(kelvin else first_guess_k))
   var thermostats = Thermostats(network)
   for _ in 0..max_iterations {
-    is_fixed = thermostats.hold(network, edit kelvins)
+    var is_fixed = known_k.map(kelvin => kelvin is not none)
+    thermostats.hold(edit temperatures, edit is_fixed)
     var duties = thermostats.full_duties(network)
-    changes = newton_step(network, plan, kelvins, duties, is_fixed)
-    if not move_toward(edit kelvins, changes) { continue }
+    changes = newton_step(network, plan, temperatures, duties, is_fixed)
+    if not move_toward(edit temperatures, changes) { continue }
 
-    surpluses_w = network.surpluses_w(kelvins, duties)
-    if thermostats.correct(kelvins, surpluses_w) { continue }
+    // After a step that's too small to matter, the heat across a rigid joint may still be wrong.
+    surpluses_w = network.surpluses_w(temperatures, duties)
+    allowed_w = allowed_imbalances_w(network, temperatures)
+    is_balanced = every part, surplus in surpluses_w {
+      is_fixed[part] or surplus.abs() <= allowed_w[part]
+    }
+
+    if not is_balanced or thermostats.correct(temperatures, surpluses_w) { continue }
     thermostats.add_cycling(surpluses_w, edit duties)
-    return State { kelvins, duties }
+    return State { temperatures, duties }
   }
 
   fail NoState.out_of_iterations
+}
+
+// The temperatures that need no solving. Newton steps would never bring a frozen part all the way
+// to 0 K, and on the way its radiation would become too weak for a float to show beside a joint.
+fn known_kelvins(network: Network) -> List<F64?> {
+  is_frozen = network.frozen_nodes()
+  parts: List<F64?> =
+    List.filled_by(network.parts.size, part => if is_frozen[part] { 0.0 } else { none })
+  parts + network.boundaries.map(boundary => some(to_kelvin(boundary.temperature_c)))
 }
 
 // Solves the heat balance, made linear around these temperatures, for the change in each part.
 fn newton_step(
   network: Network,
   plan: Plan,
-  kelvins: [F64],
+  temperatures: [Temperature],
   duties: [F64],
   is_fixed: [Bool],
 ) -> List<F64> {
@@ -147,7 +136,7 @@ fn newton_step(
   for link in network.links {
     for (near, far) in [(link.from, link.to), (link.to, link.from)] {
       if is_fixed[near] { continue }
-      weight = link.slope_w_k(kelvins[near])
+      weight = link.slope_w_k(temperatures[near].kelvin)
       if is_fixed[far] {
         columns[near].leak += weight
       } else {
@@ -156,8 +145,8 @@ fn newton_step(
     }
   }
 
-  // The equation of a part that's held at a setpoint says that it doesn't change.
-  var surpluses_w = network.surpluses_w(kelvins, duties)
+  // The equation of a part whose temperature is fixed says that it doesn't change.
+  var surpluses_w = network.surpluses_w(temperatures, duties)
   for part in 0..network.parts.size {
     if is_fixed[part] {
       columns[part].leak = 1.0
@@ -170,13 +159,13 @@ fn newton_step(
 
 // Takes a Newton step, and returns whether it was small enough to stop. Far from the answer a
 // fourth power makes the step overshoot, so no temperature may do more than halve or double.
-fn move_toward(edit kelvins: [F64], changes: [F64]) -> Bool fails NoState {
+fn move_toward(edit temperatures: [Temperature], changes: [F64]) -> Bool fails NoState {
   var is_settled = true
   for part, change in changes {
     if not change.is_finite() { fail NoState.overflowed }
-    kelvin = kelvins[part]
+    kelvin = temperatures[part].kelvin
     if change.abs() > tolerance_k(kelvin) { is_settled = false }
-    kelvins[part] = (kelvin + change).clamp(kelvin / 2.0, kelvin * 2.0)
+    temperatures[part] = temperatures[part].plus(change.clamp(-kelvin / 2.0, kelvin))
   }
 
   is_settled

@@ -16,6 +16,12 @@ fn box(take part: Part, conductance_w_k: F64, radiation_m2: F64, outside_c: F64)
   }
 }
 
+fn State.kelvins(self) -> List<F64> { @temperatures.map(each => each.kelvin) }
+
+fn state_at(kelvins: [F64], take duties: List<F64> = []) -> State {
+  State { temperatures: kelvins.map(kelvin => Temperature(kelvin)), duties }
+}
+
 fn powered(power_w: F64) -> Part { Part { name: "box", power_w } }
 
 test "conduction warms a part by its power over the conductance" {
@@ -25,7 +31,7 @@ test "conduction warms a part by its power over the conductance" {
 test "a sunlit plate reaches its radiative equilibrium" {
   plate = Part { name: "plate", sunlit_area_m2: 2.0, absorptivity: 0.25 }
   expected = (1361.0 * 2.0 * 0.25 / (sigma * 1.6)).pow(0.25)
-  expect solved(box(plate, 0.0, 1.6, -273.15)).kelvins[0].is_near(expected, 1e-9)
+  expect solved(box(plate, 0.0, 1.6, -273.15)).kelvins()[0].is_near(expected, 1e-9)
 }
 
 test "an unpowered part cools to the temperature of space, even at absolute zero" {
@@ -42,9 +48,9 @@ test "there's no state without a way out for the heat, enough iterations or room
 
 test "the check rejects a temperature that's off by a millionth of a degree, or isn't a number" {
   network = box(powered(10.0), 0.5, 0.0, 0.0)
-  expect is_steady(network, State { kelvins: [293.15, 273.15] })
+  expect is_steady(network, state_at([293.15, 273.15]))
   wrong = each(293.150001, 293.149999, F64.nan(), F64.infinity())
-  expect not is_steady(network, State { kelvins: [wrong, 273.15] })
+  expect not is_steady(network, state_at([wrong, 273.15]))
 }
 
 fn heater(power_w: F64, setpoint_c: F64, control: Control = :thermostat) -> Heater {
@@ -103,7 +109,7 @@ test "the check rejects a balance in which a heater disobeys" {
     (heater(20.0, 5.0, :stuck_on), 0.25),
     (heater(20.0, 5.0, :stuck_off), 0.25),
   )
-  state = State { kelvins: [273.15 + 20.0 * duty, 273.15], duties: [duty] }
+  state = state_at([273.15 + 20.0 * duty, 273.15], [duty])
   expect not is_steady(heated([wrong]), state)
 }
 
@@ -124,15 +130,19 @@ fn jointed(joint_w_k: F64) -> Network {
   }
 }
 
-test "a joint that's too stiff for a float gives no state, and not heat from nowhere" {
-  for stiff in [1e6, 1e9, 1e10, 1e13] { expect solved(jointed(stiff)).celsius(1) == 5.0 }
-  expect solved(jointed(each(1e15, 1e30))) fails NoState.failed_check
+test "a rigid joint gives the right state, and not heat from nowhere" {
+  expect solved(jointed(each(1e6, 1e9, 1e10, 1e13, 1e15, 1e30))).celsius(1) == 5.0
 }
 
-test "rounding across a rigid joint may only put a duty out a little" {
-  heaters: List<Heater> = [heater(20.0, 10.0)]
-  expect solved(Network { ..jointed(1e12), heaters }).duties[0].is_near(0.5, 0.0005)
-  expect solved(Network { ..jointed(1e13), heaters }) fails NoState.failed_check
+test "a rigid joint doesn't put a duty out" {
+  network = Network { ..jointed(each(1e12, 1e13, 1e16)), heaters: [heater(20.0, 10.0)] }
+  expect solved(network).duties[0].is_near(0.5, 1e-9)
+}
+
+test "the check rejects a state in which a rigid joint hides a little missing heat" {
+  var network = jointed(each(1e9, 1e15, 1e30))
+  network.links[1].conductance_w_k = 1e-9
+  expect not is_steady(network, state_at([283.15, 283.15, 273.15], [0.0]))
 }
 
 // The heat that a part's heaters would give it if it were at `kelvin`.
@@ -187,7 +197,7 @@ fn expect_agreement(seed: u32) {
   var rng = random.new(seed)
   network = random_network(edit rng, 6, 0.5)
   state = solved(network)
-  for node, kelvin in plain_kelvins(network) { expect state.kelvins[node].is_near(kelvin, 1e-6) }
+  for node, kelvin in plain_kelvins(network) { expect state.kelvins()[node].is_near(kelvin, 1e-6) }
 }
 
 test "agrees with a slow model" (seed: u32) { expect_agreement(seed) }
@@ -201,15 +211,13 @@ test "converges on stiff networks, and the boundaries take all of the heat" (see
   var gained = network.parts.sum(it => it.power_w + 1361.0 * it.sunlit_area_m2 * it.absorptivity)
   for index, each in network.heaters { gained += each.power_w * state.duties[index] }
   for node in network.parts.size..network.node_count() {
-    gained += plain_loss(network, state.kelvins, node, state.kelvins[node])
+    gained += plain_loss(network, state.kelvins(), node, state.kelvins()[node])
   }
 
   expect gained.is_near(0.0, 1e-6)
 }
 
-test "no temperature depends on a network's scale, or on rigid joints inside its parts" (
-  seed: u32,
-) {
+fn expect_unchanged_by_joints(seed: u32) {
   var rng = random.new(seed)
   whole = random_network(edit rng, 8, 1.0)
   (expected, found) = (solved(whole), solved(cut_and_joined(edit rng, shrunk(edit rng, whole))))
@@ -219,6 +227,14 @@ test "no temperature depends on a network's scale, or on rigid joints inside its
       expect found.celsius(half).is_near(expected.celsius(part), 1.5e-6)
     }
   }
+}
+
+test "no temperature depends on a network's scale, or on rigid joints in its parts" (seed: u32) {
+  expect_unchanged_by_joints(seed)
+}
+
+test "rigidly joined parts cool all the way to absolute zero" {
+  expect_unchanged_by_joints(each(15564263, 59755074))
 }
 
 test "the check rejects a state that's wrong at any one part or heater" (seed: u32) {

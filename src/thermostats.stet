@@ -6,6 +6,7 @@
 // part is. The solver balances the heat for those guesses, and `correct` moves the wrong ones by a
 // rung.
 import ./network { Network, to_kelvin, tolerance_k }
+import ./temperature { Temperature }
 
 data Stage { setpoint_k: F64, power_w: F64, heaters: List<Size> }
 
@@ -25,11 +26,9 @@ type Direction = warmer | cooler
 pub fn Thermostats.new(network: Network) -> Thermostats {
   var stages = Map<Size, List<Stage>>()
   for index, heater in network.heaters {
-    if heater.control is not :thermostat or heater.power_w == 0.0 { continue }
+    // A heater that's set to 0 K needs no stage, and a part held there couldn't warm by doubling.
+    if heater.control is not :thermostat or not heater.can_come_on() { continue }
     setpoint_k = to_kelvin(heater.setpoint_c)
-
-    // Such a heater never comes on, and a part that was held at 0 K couldn't warm by doubling.
-    if setpoint_k == 0.0 { continue }
     edit ladder = stages.get_or_insert(heater.part, [])
     if edit ladder.first_where(stage => stage.setpoint_k == setpoint_k) is some(stage) {
       stage.power_w += heater.power_w
@@ -46,16 +45,13 @@ pub fn Thermostats.new(network: Network) -> Thermostats {
   }
 }
 
-// Sets each held part to its setpoint, and returns whether each node's temperature is now fixed.
-pub fn Thermostats.hold(self, network: Network, edit kelvins: [F64]) -> List<Bool> {
-  var is_fixed = List.filled_by(network.node_count(), node => not network.is_part(node))
+// Fixes each held part at its setpoint.
+pub fn Thermostats.hold(self, edit temperatures: [Temperature], edit is_fixed: [Bool]) {
   for thermostat in @all {
     if not thermostat.is_holding { continue }
-    kelvins[thermostat.part] = thermostat.stages[thermostat.fully_on].setpoint_k
+    temperatures[thermostat.part] = Temperature(thermostat.stages[thermostat.fully_on].setpoint_k)
     is_fixed[thermostat.part] = true
   }
-
-  is_fixed
 }
 
 // Each heater's duty, with those that cycle left at 0. A heater that has no power counts as off.
@@ -89,8 +85,8 @@ pub fn Thermostats.add_cycling(self, surpluses_w: [F64], edit duties: [F64]) {
 // Correcting them all at once can go round in circles. So parts are only cooled when none needs to
 // be warmed, which is Howard's policy iteration. Warming one part never cools another, so each time
 // that the warming stops, the network is cooler than the last time, and no set of guesses returns.
-pub fn Thermostats.correct(edit self, kelvins: [F64], surpluses_w: [F64]) -> Bool {
-  needs = @all.map(each => each.need(kelvins[each.part], surpluses_w[each.part]))
+pub fn Thermostats.correct(edit self, temperatures: [Temperature], surpluses_w: [F64]) -> Bool {
+  needs = @all.map(each => each.need(temperatures[each.part].kelvin, surpluses_w[each.part]))
   for direction in [Direction.warmer, Direction.cooler] {
     if not needs.has(direction) { continue }
     for at, need in needs {
