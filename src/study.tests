@@ -74,3 +74,30 @@ test "a pair that makes a value impossible is undecided" {
   finding = run(model_file.parse(source), 100)[7]
   expect finding.verdict == :undecided and finding.solution is :unconverged(:impossible(_))
 }
+
+// Two faults each take a part of the strap's 1 W/K, and together they take all of it.
+const frayed = `
+  {
+    "unit": "box",
+    "parts": [{"name": "box", "power_w": 10}],
+    "boundaries": [{"name": "wall", "temperature_c": 0}],
+    "links": [
+      {"name": "strap", "from": "box", "to": "wall", "conductance_w_k": 1},
+      {"from": "box", "to": "wall", "conductance_w_k": 0.25}
+    ],
+    "faults": [
+      {"name": "left", "add": {"strap.conductance_w_k": -0.32}},
+      {"name": "right", "add": {"strap.conductance_w_k": -0.68}}
+    ],
+    "observed": [{"part": "box", "min_c": 39, "max_c": 41}]
+  }
+  `
+
+test "a pair that takes away exactly all of a value is possible" {
+  expect verdicts(frayed)[3] == (:pair(0, 1), :consistent)
+}
+
+test "a pair that takes away exactly all of a part's only link leaves it with no heat path" {
+  source = frayed.replace("0.25", "0").replace("-0.32", "-0.18").replace("-0.68", "-0.82")
+  expect run(model_file.parse(source), 100)[3].solution == :unconverged(:no_state(:isolated(0)))
+}
