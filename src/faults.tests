@@ -1,3 +1,4 @@
+import random
 import ./network { Boundary, Heater, Link, Part }
 
 const nominal = Network {
@@ -82,5 +83,39 @@ test "a pair that makes two values impossible names the same one in either order
   expect apply(nominal, each([first, second], [second, first])) fails OutOfRange {
     quantity: Quantity { property: :dissipation, .. },
     ..,
+  }
+}
+
+// It's worked out in whole numbers of ten-thousandths of a unit, and aimed at the ends of the
+// range.
+test "a changed number is the one that working in decimals gives" (seed: u32) {
+  var rng = random.new(seed)
+  (property, low, high) = each(
+    (Property.conductance, 0, Int.max_value()),
+    (Property.absorptivity, 0, 10_000),
+    (Property.temperature, -2_731_500, Int.max_value()),
+  )
+  (hundredths, percent) = (rng.between(0, 100), rng.between(0, 300))
+  first_added = rng.between(-10_000, 10_000)
+  target =
+    (if property is :absorptivity and rng.chance(0.5) { high } else { low }) + rng.between(-1, 1)
+  second_added = target - hundredths * percent - first_added
+  faults = [
+    changing(property, :set, F64.from_decimal(hundredths, -2)),
+    changing(property, :scale, F64.from_decimal(percent, -2)),
+    changing(property, :add, F64.from_decimal(first_added, -4)),
+    changing(property, :add, F64.from_decimal(second_added, -4)),
+  ]
+
+  expected = F64.from_decimal(target, -4)
+  if low <= target <= high {
+    expect value_of(apply(nominal, faults), faults[0].changes[0].quantity) == expected
+  } else {
+    _ = apply(nominal, faults) catch e {
+      expect e.value == expected
+      return
+    }
+
+    panic("{expected} was accepted")
   }
 }
