@@ -71,7 +71,7 @@ a named link of 0 and have the fault set it.
 **Proved,** of the faults:
 - A converged case's network has every change and stuck heater of each of its faults, and is
   otherwise the nominal one. That the order is set, scale and add is only tested, and so are the
-  limits that make a changed value impossible.
+  decimal arithmetic and the limits that make a changed value impossible.
 - A pair gives exactly the same network, or the same impossible value, whichever fault is first.
   That a whole model's results ignore the order of its faults is only tested.
 

@@ -36,7 +36,7 @@ fn changes(model: Model, finding: Finding, network: Network) -> Text {
   for change in model.faults_in(finding.case).flat_map(fault => fault.changes) {
     before = faults.value_of(model.network, change.quantity)
     after = faults.value_of(network, change.quantity)
-    rows.push_unique([change.quantity.name(), "from {before} to {after.round_to(12)}"])
+    rows.push_unique([change.quantity.name(), "from {before} to {after}"])
   }
 
   section("Changes", rows)

@@ -2,6 +2,7 @@
 part faults/meaning, faults/either_order
 
 import ./network { Boundary, Control, Heater, Link, Network, Part, absolute_zero_c }
+import ./on_paper
 
 pub type Kind = part | boundary | link | heater
 
@@ -112,8 +113,8 @@ fn with_changes(take network: Network, changes: [Change]) -> Network fails OutOf
     edit value = value_of(edit network, change.quantity)
     match change.operation {
       :set => value = change.amount
-      :scale => value *= change.amount
-      :add => value += change.amount
+      :scale => value = on_paper.product(value, change.amount)
+      :add => value = on_paper.sum(value, change.amount)
     }
   }
 

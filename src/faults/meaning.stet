@@ -39,8 +39,8 @@ spec fn value_after(value: F64, property: Property, index: Int, changes: [Change
   if last.quantity.property != property or last.quantity.index != index { return before }
   match last.operation {
     :set => last.amount
-    :scale => before * last.amount
-    :add => before + last.amount
+    :scale => on_paper.product(before, last.amount)
+    :add => on_paper.sum(before, last.amount)
   }
 }
 

@@ -1,0 +1,36 @@
+// Arithmetic on numbers as they're written in decimals, with the answer rounded to a float. So
+// 0.3 - 0.1 - 0.2 is 0, and not a trace that would keep a link alive or make it impossible.
+import big { Integer }
+
+pub fn sum(a: F64, b: F64) -> F64 {
+  (some(x), some(y)) = (Written.of(a), Written.of(b)) else return a + b
+  exponent = min(x.exponent, y.exponent)
+  Written { digits: x.digits_at(exponent).add(y.digits_at(exponent)), exponent }.to_float()
+}
+
+pub fn product(a: F64, b: F64) -> F64 {
+  (some(x), some(y)) = (Written.of(a), Written.of(b)) else return a * b
+  Written { digits: x.digits.mul(y.digits), exponent: x.exponent + y.exponent }.to_float()
+}
+
+// The number digits × 10^exponent.
+data Written { digits: Integer, exponent: Int }
+
+// It's none for a number that isn't finite.
+fn Written.of(value: F64) -> Written? {
+  (digits, exponent) = try value.decimal_digits()
+  Written { digits: Integer.from_int(digits), exponent }
+}
+
+fn Written.digits_at(self, lower_exponent: Int) -> Integer {
+  @digits.mul(Integer.from_int(10).pow(@exponent - lower_exponent))
+}
+
+// It's infinite if it's too large for a float.
+fn Written.to_float(self) -> F64 {
+  "{@digits}e{@exponent}".to_float() else F64(@digits.sign()) * F64.infinity()
+}
+
+expect sum(0.1, 0.2) == 0.3 and product(0.1, 3.0) == 0.3
+expect sum(1e308, 5e-324) == 1e308 and product(1e-300, 1e-300) == 0.0
+expect sum(product(-1e300, 1e300), 1.0) == -F64.infinity()
