@@ -246,6 +246,45 @@ test "a narrow miss isn't shown as none" with scenarios {
   })
 }
 
+// A well insulated sensor, whose heater adds 1 mW to its own 4 mW to hold it at 10 °C.
+const sensor = `
+  {
+    "unit": "sensor",
+    "parts": [{"name": "sensor", "power_w": 0.004}],
+    "boundaries": [{"name": "wall", "temperature_c": 0}, {"name": "floor", "temperature_c": 0}],
+    "links": [
+      {"from": "sensor", "to": "wall", "conductance_w_k": 0.00046},
+      {"from": "sensor", "to": "floor", "conductance_w_k": 0.00004}
+    ],
+    "heaters": [{"name": "patch", "part": "sensor", "power_w": 5, "setpoint_c": 10}],
+    "observed": [{"part": "sensor", "min_c": 9}]
+  }
+  `
+
+const sensor_heat = """
+  Heaters
+    patch  0.0010 W  cycling, on under 0.1% of the time
+
+  Heat into sensor
+    0.0040 W  80%  dissipation
+    0.0010 W  20%  heaters
+
+  Heat out of sensor
+     0.0046 W  92%  sensor -[0.0046 W]-> wall
+    0.00040 W   8%  smaller paths
+
+  """
+
+test "a little heat isn't shown as none, nor a cycling heater as never or always on"
+    with scenarios {
+  with_tool(() => {
+    report = run_command("-", input: sensor).stdout
+    expect report.ends_with(sensor_heat)
+    expect run_command("-", input: sensor.replace(": 5,", ": 0.0010001,")).stdout
+      .contains("cycling, on over 99.9% of the time")
+  })
+}
+
 test "with too few iterations, nothing is ruled out" with scenarios {
   with_tool(() => {
     report = run_command("box.json --max-iterations 1").stdout
