@@ -528,3 +528,47 @@ test "the consistent cases that need all their faults are explained" (seed: u32)
 }
 
 fn degrees(celsius: F64) -> Text { "{celsius.to_fixed(2).replace("-0.00", "0.00")} °C" }
+
+// The model without its faults, and with all of its heat flows scaled by one factor.
+fn scaled(model: DrawnModel, factor: F64) -> DrawnModel {
+  var small = model.built_in([])
+  for edit entry in small.entries {
+    for field in ["power_w", "sunlit_area_m2", "conductance_w_k", "radiation_m2"] {
+      if edit entry.numbers.get(field) is some(value) { value *= factor }
+    }
+  }
+
+  small
+}
+
+fn number_in(cell: Str) -> F64 {
+  cell.trim_suffix(" W").trim_suffix("%").to_float() else panic("'{cell}' isn't a number")
+}
+
+// It has two digits or more. The JSON's own figure is rounded to a microwatt.
+fn expect_watts(cell: Str, watts: F64) {
+  expect number_in(cell).is_near(watts, 0.05 * watts + 1e-6)
+}
+
+test "at any scale, the text's watts are the JSON's, and its shares add up" (seed: u32)
+    with scenarios {
+  var rng = random.new(seed)
+  model = scaled(random_model(edit rng), (10.0).pow(-6.0 * rng.float()))
+  with_tool(() => {
+    solved = reported(model)[0].solution else panic("the nominal case converges")
+    report = output_for(model, "--show nominal")
+    heaters = table_under("Heaters", report)
+    for at, heater in solved.heaters { expect_watts(heaters[at][1], heater.mean_power_w) }
+    expect not report.contains("on 0.0%") and not report.contains("on 100.0%")
+
+    for (side, paths) in [("into", solved.heat_in), ("out of", solved.heat_out)] {
+      rows = table_under("Heat {side} {model.unit}", report)
+      for at, path in paths { expect_watts(rows[at][0], path.watts) }
+
+      // Each share is rounded to a whole percent, and a remainder that rounds to 0 may be left out.
+      if not rows.is_empty() {
+        expect rows.sum(row => number_in(row[1])).is_near(100.0, 0.5 * F64(paths.size + 1))
+      }
+    }
+  })
+}
