@@ -40,3 +40,5 @@
 - A heat path is shown if it carries at least a tenth as much as the largest on its side of the
   unit's budget, and at least a microwatt. It follows the largest flow at each part: onward to a
   boundary, or back to a boundary or a part whose own source is larger than any flow into it.
+  The text adds up the rest as "smaller paths", if that's at least 5 mW or 0.5% of its side.
+- The text shows watts to two places, or to two digits if that takes more.

@@ -101,7 +101,7 @@ is only tested.
 - Each side of the unit's budget adds up, and each heat path is joined and follows the largest flow.
 - Rigid joints of up to 10¹⁶ W/K change no temperature and unbalance no budget, even in a model of
   microwatts.
-- The text report lists each case once, under its own verdict.
+- The text report lists each case once, under its own verdict, and its watts are the JSON's.
 - A case has the temperatures of a model with its faults' numbers written in.
 
 On four cores, 1,000 parts with 100 faults (about 5,000 cases) take some 40 seconds and 150 MB.

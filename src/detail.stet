@@ -64,7 +64,11 @@ fn temperatures(model: Model, state: State, nominal: Finding) -> Text {
 fn heaters(network: Network, state: State) -> Text {
   rows = List.filled_by(network.heaters.size, index => {
     heater = network.heaters[index]
-    [heater.name, "{fixed(state.duties[index] * heater.power_w)} W", activity(heater, state, index)]
+    [
+      heater.name,
+      wording.watts(state.duties[index] * heater.power_w),
+      activity(heater, state, index),
+    ]
   })
 
   section("Heaters", rows, [:left, :right])
@@ -74,7 +78,7 @@ fn activity(heater: Heater, state: State, index: Size) -> Text {
   cause = if heater.control is :thermostat { "" } else { " (stuck)" }
   match state.activity(index) {
     :off => if heater.power_w == 0.0 { "off (no power)" } else { "off{cause}" }
-    :cycling => "cycling, on {(100.0 * state.duties[index]).to_fixed(1)}% of the time"
+    :cycling => "cycling, on {wording.duty(state.duties[index])} of the time"
     :fully_on => "fully on{cause}"
   }
 }
@@ -88,10 +92,11 @@ fn paths(network: Network, state: State, unit: Size) -> Text {
 }
 
 fn path_table(heading: Str, take amounts: List<(F64, Text)>, other_w: F64) -> Text {
+  if amounts.is_empty() { return "" }
   total_w = amounts.sum(((watts, _)) => watts) + other_w
-  if other_w >= 0.005 { amounts.push((other_w, "smaller paths")) }
+  if other_w >= min(0.005, 0.005 * total_w) { amounts.push((other_w, "smaller paths")) }
   rows = amounts.map(((watts, text)) => {
-    ["{fixed(watts)} W", "{(watts / total_w * 100.0).to_fixed(0)}%", text]
+    [wording.watts(watts), "{(watts / total_w * 100.0).to_fixed(0)}%", text]
   })
 
   section(heading, rows, [:right, :right])
@@ -105,7 +110,7 @@ fn origin(network: Network, inflow: Inflow) -> Text {
 fn chain(network: Network, route: Route) -> Text {
   var text = copy network.name(route.hops[0].from)
   for hop in route.hops {
-    text.add(" -[{fixed(hop.watts)} W]-> {network.name(hop.to)}")
+    text.add(" -[{wording.watts(hop.watts)}]-> {network.name(hop.to)}")
   }
 
   text

@@ -7,6 +7,20 @@ pub fn fixed(value: F64) -> Text {
   (if value.abs() < 0.005 { 0.0 } else { value }).to_fixed(2)
 }
 
+// Two decimal places, or as many as it takes to show two digits. Less than a nanowatt is none.
+pub fn watts(watts: F64) -> Text {
+  if watts < 1e-9 { return "0.00 W" }
+  places = 1.0 - watts.round_to(12).log10().floor()
+  "{watts.to_fixed(places.to_int_clamped(2, 10))} W"
+}
+
+// The share of the time that a cycling heater is on, which is never shown as none or all.
+pub fn duty(duty: F64) -> Text {
+  if duty < 0.001 { return "under 0.1%" }
+  if duty > 0.999 { return "over 99.9%" }
+  "{(100.0 * duty).to_fixed(1)}%"
+}
+
 pub fn range(observation: Observation) -> Text {
   if not observation.min_c.is_finite() { return "at most {observation.max_c} °C" }
   if not observation.max_c.is_finite() { return "at least {observation.min_c} °C" }
