@@ -91,10 +91,10 @@ refused, is only tested.
 
 No proof rules out a crash, or covers how the command passes its options and findings along.
 
-**Checked on every case:** before a solution counts as converged, each heater has to obey its
-thermostat, and the heat at each part has to balance to within 10⁻¹² of what passes through it, plus
-at most 10⁻¹² W for each link. It's proved that no converged case skips this check. The check itself
-is only tested.
+**Checked on every case:** before a solution counts as converged, each boundary has to be at that
+case's temperature, each heater has to obey its thermostat, and the heat at each part has to balance
+to within 10⁻¹² of the flows in its links, plus at most 10⁻¹² W for each link. It's proved that no
+converged case skips this check. The check itself is only tested.
 
 **Only tested,** on random models as well as examples:
 - The solver converges, and agrees with a slow model.

@@ -43,8 +43,14 @@ pub fn solve(network: Network, plan: Plan, max_iterations: Int) -> State fails N
   state
 }
 
-// Whether every heater obeys its thermostat, and the heat balances at every part.
+// Whether every boundary is at its temperature, every heater obeys its thermostat, and the heat
+// balances at every part.
 pub fn is_steady(network: Network, state: State) -> Bool {
+  for index, boundary in network.boundaries {
+    kelvin = state.temperatures[network.parts.size + index].kelvin
+    if kelvin != to_kelvin(boundary.temperature_c) { return false }
+  }
+
   for index, heater in network.heaters {
     kelvin = state.temperatures[heater.part].kelvin
     if not is_obedient(heater, kelvin, state.duties[index]) { return false }

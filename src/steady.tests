@@ -237,13 +237,19 @@ test "rigidly joined parts cool all the way to absolute zero" {
   expect_unchanged_by_joints(each(15564263, 59755074))
 }
 
-test "the check rejects a state that's wrong at any one part or heater" (seed: u32) {
+test "the check rejects a state that's wrong at any one part, boundary or heater" (seed: u32) {
   var rng = random.new(seed)
   network = random_network(edit rng, 8, 0.5)
   state = solved(network)
   for part in 0..network.parts.size {
     var warmed = copy network
     warmed.parts[part].power_w += 1e-4
+    expect not is_steady(warmed, state)
+  }
+
+  for boundary in 0..network.boundaries.size {
+    var warmed = copy network
+    warmed.boundaries[boundary].temperature_c += 1e-6
     expect not is_steady(warmed, state)
   }
 
