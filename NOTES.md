@@ -8,6 +8,13 @@
 - **Is a fault's size known?** Each fault is tried at the one size that the model gives, so "ruled
   out" means ruled out at that size. To try several sizes, list each as a fault, and make them
   mutually exclusive.
+- **Should a fault that has no effect alone be refused?** Scaling the `radiation_m2` of a link that
+  only conducts, or darkening a part with no sunlit area, is accepted. That fault gets the nominal
+  verdict, so a slip in the model can look like "ruled out". Refusing it would also refuse a fault
+  that only matters in a pair, such as one that widens a path which another opens.
+- **Should the limit on Newton steps grow with the model?** It's 1,000 unless `--max-iterations` is
+  given. A row of about 300 heaters that all end up fully on needs more, and is undecided with a
+  message that names the option. A higher default would make a case that never converges slower.
 
 ## Rules that must always hold
 1. A case is called consistent only if it converged and its temperatures are inside every observed

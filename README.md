@@ -37,7 +37,7 @@ Each arrow shows all of the heat between its two ends, wherever that heat began.
 `--json` prints a line of JSON for each case. `--max-iterations N` gives each case N Newton steps in
 place of 1,000, which a chain of hundreds of heaters may need. The exit code is 0 for a report,
 whatever its verdicts, 1 for a mistake in the model, 2 for a wrong command line or a file that can't
-be read, and 3 if output was lost.
+be read, 3 if output was lost, and 141 if its reader went away, as with `| head`.
 
 ## The model
 A model is a JSON object, like [examples/battery.json](examples/battery.json). Fields in brackets
@@ -65,7 +65,7 @@ a named link of 0 and have the fault set it.
 - The nominal case, each fault and each permitted pair has exactly one finding.
 - No finding combines mutually exclusive faults.
 - A case is consistent exactly if it converged and its temperatures are inside every observed range.
-  Converting them to °C is only tested.
+  Converting them to °C, and rounding them to a millionth of a degree, is only tested.
 - A case is undecided exactly if it didn't converge, so such a case is never ruled out.
 
 **Proved,** of the faults:
