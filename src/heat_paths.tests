@@ -93,7 +93,7 @@ test "a path that carries exactly a tenth of the largest is shown" {
   expect found.inflows.map(inflow => inflow.route.watts) == [50.0, 5.0]
 }
 
-// The heat in a solved network, worked out with none of the code that's being tested.
+// The heat in a solved network, worked out without the code for flows and paths.
 data PlainHeat {
   // What goes from each node to each other, or 0 if it goes the other way.
   between: List<List<F64>>,
@@ -105,9 +105,13 @@ fn PlainHeat.new(network: Network, state: State) -> PlainHeat {
   for link in network.links {
     for (from, to) in [(link.from, link.to), (link.to, link.from)] {
       (a, b) = (state.temperatures[from].kelvin, state.temperatures[to].kelvin)
-      if a <= b { continue }
-      between[from][to] += link.conductance_w_k * (a - b)
-      between[from][to] += 5.670374419e-8 * link.radiation_m2 * (a.powi(4) - b.powi(4))
+      drop = state.temperatures[from].minus(state.temperatures[to])
+      if drop <= 0.0 { continue }
+
+      // Subtracting the fourth powers themselves would lose a nanowatt between two hot parts.
+      fourths = drop * (a * a * a + a * a * b + a * b * b + b * b * b)
+      between[from][to] += link.conductance_w_k * drop
+        + 5.670374419e-8 * link.radiation_m2 * fourths
     }
   }
 
@@ -166,6 +170,13 @@ test "each side of a budget has its dominant paths and adds up, and the sides ag
     expect_side(heat.between[part], shown_out, found.other_out_w)
     expect (shown_in.sum() + found.other_in_w).is_near(shown_out.sum() + found.other_out_w, 1e-6)
   })
+}
+
+test "a hop between two parts at over 4,000 K has the right watts" {
+  each_budget(
+    2533554579,
+    (heat, _, found) => for route in found.outflows { expect_joined(heat, route.hops) },
+  )
 }
 
 test "a path out is joined, and follows the largest flow to a boundary" (seed: u32) {
