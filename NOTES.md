@@ -1,20 +1,7 @@
 # Notes
 
 ## Open questions about the spec
-- **Does a thermostat need a dead band, or a sensor on another part?** Either can give a network
-  several steady states, and then one solution couldn't rule a fault out. So a thermostat has one
-  setpoint (use the middle of its band) and senses the part that it heats. A cycling heater is
-  averaged over time: it holds its part at the setpoint with a duty between 0 and 100%.
-- **Is a fault's size known?** Each fault is tried at the one size that the model gives, so "ruled
-  out" means ruled out at that size. To try several sizes, list each as a fault, and make them
-  mutually exclusive.
-- **Should a fault that has no effect alone be refused?** Scaling the `radiation_m2` of a link that
-  only conducts, or darkening a part with no sunlit area, is accepted. That fault gets the nominal
-  verdict, so a slip in the model can look like "ruled out". Refusing it would also refuse a fault
-  that only matters in a pair, such as one that widens a path which another opens.
-- **Should the limit on Newton steps grow with the model?** It's 1,000 unless `--max-iterations` is
-  given. A row of about 300 heaters that all end up fully on needs more, and is undecided with a
-  message that names the option. A higher default would make a case that never converges slower.
+None.
 
 ## Rules that must always hold
 1. A case is called consistent only if it converged and its temperatures are inside every observed
@@ -25,6 +12,13 @@
 5. In a converged case, the heat balances at every part and every heater obeys its thermostat.
 6. A pair's result doesn't depend on which of its faults is listed first.
 7. A mistake in the model is refused with a message. It's never skipped or guessed at.
+8. A model never gets a report if a fault's change has nothing to act on, whatever the order of its
+   faults. A field is left out if it's missing or `null`, and a fault's partners are itself and the
+   faults that it may be paired with. Just these two changes are such slips:
+   - Scaling a part's `power_w` or `sunlit_area_m2`, or a link's `conductance_w_k` or
+     `radiation_m2`, that's left out and that no partner sets above 0.
+   - Changing a part's `absorptivity`, if its `sunlit_area_m2` is left out and no partner sets it
+     above 0 or adds more than 0 to it.
 
 ## Other rules
 - A range includes its ends. Temperatures are rounded to a millionth of a degree before they're
@@ -33,10 +27,17 @@
 - A case is undecided if any part, observed or not, has no heat path to a boundary.
 - A case may be undecided if a joint conducts more than about 10¹⁶ W/K, or if parts that radiate to
   each other pass a million kelvins, since the heat between them can't then be worked out.
+- The limit is 1,000 Newton steps for a model of any size, unless `--max-iterations` is given. A
+  case that needs more is undecided, and its reason names the option.
+- A thermostat has one setpoint, with no dead band, and senses the part that it heats. A cycling
+  heater is averaged over time: it holds its part at the setpoint with a duty between 0 and 100%.
 - A thermostat can't tell its setpoint from a temperature within 10⁻⁹ K of it. So where a rigid
   joint keeps a part that near, its heater may be off while the heat comes across the joint.
 - A fault that makes a value impossible, such as an absorptivity above 1, is a mistake in the model.
   A pair that does so is undecided. Only the value after all of the changes counts.
+- Each change is judged by itself, so a slip is refused even if its fault's other changes work.
+- A slip is reported only if the model has no other mistake, and from the first fault that has one.
+- A link's `conductance_w_k` or `radiation_m2` may be `null`, but a part's numbers may not.
 - Changes are worked in decimals, as on paper, so taking 0.1 and 0.2 from 0.3 leaves exactly 0.
 - Two faults that set one value differently, or stick one heater both on and off, have to be
   declared exclusive, or the model is refused.

@@ -17,6 +17,9 @@ Each case gets one of three verdicts.
 | ruled out | It converged, and a temperature is outside a range. |
 | undecided | It didn't converge, so it's still possible. The report says why. |
 
+A fault is tried at the size that the model gives, so "ruled out" means ruled out at that size. To
+try several sizes, list each as a fault, and make them mutually exclusive.
+
 The report lists every case. It then explains each consistent case that needs all of its faults, or
 else the cases that `--show` names. Here is part of the example's:
 
