@@ -63,6 +63,17 @@ are optional, and an unknown field is refused.
 added to. `stuck_on` and `stuck_off` list heaters. For a fault that opens a new path, give the model
 a named link of 0 and have the fault set it.
 
+A change that has nothing to act on is a mistake, since its fault could be ruled out without really
+being tried. A field is *left out* if its part or link doesn't give it, or a link gives `null`. A
+fault's *partners* are itself and every fault that it may be paired with. These two slips are refused:
+- Scaling a part's `power_w` or `sunlit_area_m2`, or a link's `conductance_w_k` or `radiation_m2`,
+  when it's left out and no partner sets it above 0. Adding doesn't count, as it comes after scaling.
+- Setting, scaling or adding to a part's `absorptivity`, when its `sunlit_area_m2` is left out and
+  no partner sets that area above 0 or adds more than 0 to it.
+
+A field that's written as 0 is taken as meant. So is a solar flux of 0, a scale of 1, adding 0, and
+setting a value to what it was. Such a fault may change nothing, and then gets the nominal verdict.
+
 ## How far to trust it
 **Proved,** of the findings that the reports are written from:
 - The nominal case, each fault and each permitted pair has exactly one finding.

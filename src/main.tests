@@ -572,3 +572,137 @@ test "at any scale, the text's watts are the JSON's, and its shares add up" (see
     }
   })
 }
+
+// A battery that's 1 K above 20 °C for each watt that it gains.
+const strapped_battery = `
+  {
+    "unit": "battery",
+    "solar_flux_w_m2": 1000,
+    "parts": [{PART "name": "battery"}],
+    "boundaries": [{"name": "wall", "temperature_c": 20}],
+    "links": [{LINK "name": "strap", "from": "battery", "to": "wall", "conductance_w_k": 1}],
+    "faults": [FAULTS],
+    "exclusive": [GROUP],
+    "observed": [{"part": "battery", "min_c": 38, "max_c": 42}]
+  }
+  `
+
+// `part` and `link` are further fields, each with a comma after it.
+fn strapped(faults: [Str], part: Str = "", link: Str = "", group: Str = "") -> Text {
+  strapped_battery
+    .replace("FAULTS", faults.join(","))
+    .replace("GROUP", group)
+    .replace("PART", part)
+    .replace("LINK", link)
+}
+
+fn expect_refused(source: Str, message: Str) {
+  for arguments in ["-", "- --json"] {
+    expect run_command(arguments, input: source)
+      == CommandResult { exit_code: 1, stderr: "heatcase: {message}\n" }
+  }
+}
+
+// Each case's verdict, and the battery's temperature in it.
+fn outcomes(source: Str) -> List<Text> {
+  result = run_command("- --json", input: source)
+  expect result.exit_code == 0 and result.stderr == ""
+  result.stdout.lines().map(text => {
+    line = json.decode_strict<Reported>(text)
+    "{line.name()}: {line.label()} at {line.temperatures()["battery"]}"
+  })
+}
+
+const scale_advice = "so scaling it changes nothing. Give it as 0 if that's meant"
+const area_advice = "so its absorptivity changes nothing. Give the area as 0 if that's meant"
+
+test "a slip of one field in the example is refused" with scenarios {
+  example = battery.utf8_lossy()
+  with_tool(() => {
+    expect_refused(
+      example.replace("insulation.radiation_m2", "insulation.conductance_w_k"),
+      "faults[0].scale: 'insulation' gives no conductance_w_k, {scale_advice}",
+    )
+    expect_refused(
+      example.replace("battery-radiator.absorptivity", "battery.absorptivity"),
+      "faults[3].set: 'battery' gives no sunlit_area_m2, {area_advice}",
+    )
+  })
+}
+
+test "a field that's missing or null can't be scaled, but a written 0 can" with scenarios {
+  loose = `{"name": "loose", "scale": {"strap.radiation_m2": 0.5}}`
+  both = `{"name": "loose", "scale": {"strap.conductance_w_k": 0.5, "strap.radiation_m2": 0.5}}`
+  part = `"power_w": 10,`
+  message = "faults[0].scale: 'strap' gives no radiation_m2, {scale_advice}"
+  with_tool(() => {
+    expect_refused(strapped([loose], part), message)
+    expect_refused(strapped([both], part, `"radiation_m2": null,`), message)
+    expect outcomes(strapped([loose], part, `"radiation_m2": 0,`))
+      == ["nominal: ruled out at 30", "loose: ruled out at 30"]
+  })
+}
+
+test "absorptivity needs an area, even if the fault's other changes work" with scenarios {
+  loose = `{"name": "loose", "scale": {"strap.conductance_w_k": 0.5}}`
+  burnt = `{"name": "burnt", "set": {"battery.absorptivity": 0.9}, "add": {"battery.power_w": 5}}`
+  with_tool(() => {
+    expect_refused(
+      strapped([loose, burnt], `"power_w": 10,`),
+      "faults[1].set: 'battery' gives no sunlit_area_m2, {area_advice}",
+    )
+  })
+}
+
+const dark = `{"name": "dark", "set": {"battery.absorptivity": 0.75}}`
+
+test "a scale can act on what a partner sets, but not on what it adds" with scenarios {
+  surge = `{"name": "surge", "scale": {"battery.power_w": 2}}`
+  with_tool(() => {
+    expect outcomes(strapped([surge, `{"name": "left-on", "set": {"battery.power_w": 10}}`])) == [
+      "nominal: ruled out at 20",
+      "surge: ruled out at 20",
+      "left-on: ruled out at 30",
+      "surge + left-on: consistent at 40",
+    ]
+    expect_refused(
+      strapped([`{"name": "left-on", "add": {"battery.power_w": 10}}`, surge, dark]),
+      "faults[1].scale: 'battery' gives no power_w, {scale_advice}",
+    )
+  })
+}
+
+test "absorptivity can act on an area that another fault adds, unless they're exclusive"
+    with scenarios {
+  bare = `{"name": "bare", "add": {"battery.sunlit_area_m2": 0.016}}`
+  part = `"power_w": 8, "absorptivity": 0.25,`
+  with_tool(() => {
+    expect outcomes(strapped([dark, bare], part)) == [
+      "nominal: ruled out at 28",
+      "dark: ruled out at 28",
+      "bare: ruled out at 32",
+      "dark + bare: consistent at 40",
+    ]
+    expect_refused(
+      strapped([dark, bare], part, group: `["dark", "bare"]`),
+      "faults[0].set: 'battery' gives no sunlit_area_m2, {area_advice}",
+    )
+  })
+}
+
+test "a fault is its own partner, even in an exclusive group" with scenarios {
+  surge = `{"name": "surge", "set": {"battery.power_w": 10}, "scale": {"battery.power_w": 2}}`
+  idle = `{"name": "idle", "add": {"battery.power_w": 0}, "scale": {"strap.conductance_w_k": 1}}`
+  with_tool(() => {
+    expect outcomes(strapped([surge, idle], group: `["surge", "idle"]`))
+      == ["nominal: ruled out at 20", "surge: consistent at 40", "idle: ruled out at 20"]
+  })
+}
+
+test "a written area or solar flux of 0 is taken as meant" with scenarios {
+  (area, flux) = each(("0", "1000"), ("1", "0"))
+  source = strapped([dark], "\"sunlit_area_m2\": {area},").replace("1000", flux)
+  with_tool(() => {
+    expect outcomes(source) == ["nominal: ruled out at 20", "dark: ruled out at 20"]
+  })
+}

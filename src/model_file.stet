@@ -1,5 +1,5 @@
 // Reads a model from JSON, and refuses one that has a mistake in it.
-part model_file/fault_entries, model_file/soundness
+part model_file/fault_entries, model_file/slips, model_file/soundness
 
 import json { Json }
 import ./cases { Group }
@@ -21,12 +21,9 @@ data ModelFile is Json {
   exclusive: List<List<Text>> = [],
 }
 
-data PartEntry {
-  name: Text,
-  power_w: F64 = 0.0,
-  sunlit_area_m2: F64 = 0.0,
-  absorptivity: F64 = 1.0,
-}
+data PartEntry { name: Text, power_w: F64?, sunlit_area_m2: F64?, absorptivity: F64 = 1.0 }
+
+PartEntry is Json { null_is_none = false }
 
 data BoundaryEntry { name: Text, temperature_c: F64 }
 data LinkEntry { name: Text?, from: Text, to: Text, conductance_w_k: F64?, radiation_m2: F64? }
@@ -47,7 +44,7 @@ pub fn parse(source: [u8]) -> Model fails Mistake {
   network = read_network(file, names)
   if file.observed.is_empty() { fail mistake("observed", "needs at least one range") }
   suspects = read_faults(file.faults, names, network)
-  Model {
+  model = Model {
     network,
     unit: names.index_of(:part, file.unit, "unit"),
     observed: List.filled_by(file.observed.size, i => {
@@ -56,6 +53,10 @@ pub fn parse(source: [u8]) -> Model fails Mistake {
     faults: suspects,
     exclusive: read_exclusive(file.exclusive, suspects),
   }
+
+  // This comes last, so that any other mistake is the one that's reported.
+  check_slips(file, model.faults, model.exclusive)
+  model
 }
 
 fn mistake(place: Str, problem: Str) -> Mistake { Mistake { message: "{place}: {problem}" } }
@@ -130,8 +131,8 @@ fn read_network(file: ModelFile, names: Names) -> Network fails Mistake {
 fn PartEntry.to_part(self, place: Str) -> Part fails Mistake {
   Part {
     name: @name,
-    power_w: checked(@power_w, :not_negative, "{place}.power_w"),
-    sunlit_area_m2: checked(@sunlit_area_m2, :not_negative, "{place}.sunlit_area_m2"),
+    power_w: checked(@power_w else 0.0, :not_negative, "{place}.power_w"),
+    sunlit_area_m2: checked(@sunlit_area_m2 else 0.0, :not_negative, "{place}.sunlit_area_m2"),
     absorptivity: checked(@absorptivity, :fraction, "{place}.absorptivity"),
   }
 }

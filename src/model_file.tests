@@ -164,3 +164,22 @@ test "a field that's given twice is refused, and neither value is chosen" {
   field = each(`"power_w": 10`, `"box.power_w": 2`)
   expect refusal(field, "{field}, {field}5").ends_with(": appears twice")
 }
+
+test "a part's number can be left out, but can't be null" {
+  field = each("power_w", "sunlit_area_m2", "absorptivity")
+  expect refusal(`"power_w": 10`, "\"{field}\": null") == "parts[1].{field}: is null"
+}
+
+test "any other mistake is reported ahead of a slip" {
+  slipped = sample.replace("paint.radiation_m2", "paint.conductance_w_k")
+  expect message_for(slipped).starts_with("faults[0].scale: 'paint' gives no conductance_w_k")
+
+  (before, after) = each(
+    (`"unit": "box"`, `"unit": "space"`),
+    (": 30", ": 36"),
+    (`"box.power_w": 2`, `"box.absorptivity": 2`),
+    (`["open", "welded"]`, `["open"]`),
+    (`["open", "welded"]`, ""),
+  )
+  expect message_for(slipped.replace(before, after)) == refusal(before, after)
+}

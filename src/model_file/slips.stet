@@ -1,0 +1,77 @@
+// Refuses a slip: a change that has nothing to act on, alone or in any pair. Its fault could
+// otherwise be ruled out without really being tried.
+part of model_file
+
+// The quantities that a fault changes by an amount above 0, and how it changes each.
+type PositiveChanges = Set<(Quantity, Operation)>
+
+fn positive_changes(fault: Fault) -> PositiveChanges {
+  var found = PositiveChanges()
+  for change in fault.changes {
+    if change.amount > 0.0 { found.add((change.quantity, change.operation)) }
+  }
+
+  found
+}
+
+fn check_slips(file: ModelFile, suspects: [Fault], exclusive: [Group]) fails Mistake {
+  positive = suspects.map(fault => positive_changes(fault))
+  for at, fault in suspects {
+    for change in fault.changes {
+      needed = needed_by(change) else continue
+      if not file.leaves_out(needed) { continue }
+
+      // Adding comes after scaling, so it gives a scale nothing to act on, but it can give an area.
+      is_supplied = does_partner_make((needed, :set), at, positive, exclusive)
+        or (change.quantity.property is :absorptivity
+          and does_partner_make((needed, :add), at, positive, exclusive))
+      if not is_supplied {
+        fail mistake("faults[{at}].{change.operation.name}", slip_problem(change, needed))
+      }
+    }
+  }
+}
+
+// The quantity that has to be above 0 for the change to do anything, if there's one.
+fn needed_by(change: Change) -> Quantity? {
+  if change.quantity.property is :absorptivity {
+    return Quantity { ..change.quantity, property: :sunlit_area }
+  }
+
+  if change.operation is :scale { change.quantity } else { none }
+}
+
+// A fault's partners are itself and each fault that it may be paired with.
+fn does_partner_make(
+  change: (Quantity, Operation),
+  fault: Size,
+  positive: [PositiveChanges],
+  exclusive: [Group],
+) -> Bool {
+  for other, changes in positive {
+    if not changes.has(change) { continue }
+    if other == fault or not cases.are_exclusive(exclusive, fault, other) { return true }
+  }
+
+  false
+}
+
+// Whether the quantity is 0 only because the file doesn't give it. A written 0 is taken as meant.
+fn ModelFile.leaves_out(self, quantity: Quantity) -> Bool {
+  match quantity.property {
+    :dissipation => @parts[quantity.index].power_w is none
+    :sunlit_area => @parts[quantity.index].sunlit_area_m2 is none
+    :conductance => @links[quantity.index].conductance_w_k is none
+    :radiation => @links[quantity.index].radiation_m2 is none
+    :absorptivity | :temperature | :heater_power | :setpoint => false
+  }
+}
+
+fn slip_problem(change: Change, needed: Quantity) -> Text {
+  gap = "'{needed.owner}' gives no {needed.property.field}"
+  if change.quantity.property is :absorptivity {
+    "{gap}, so its absorptivity changes nothing. Give the area as 0 if that's meant"
+  } else {
+    "{gap}, so scaling it changes nothing. Give it as 0 if that's meant"
+  }
+}
