@@ -96,6 +96,60 @@ pub fn DrawnModel.built_in(self, names: [Text]) -> DrawnModel {
   model
 }
 
+// The same model, with some of the zeros that it needn't write left out.
+pub fn DrawnModel.without_zeros(self, edit rng: random.Rng) -> DrawnModel {
+  var model = copy self
+  for edit entry in model.entries {
+    if entry.list != "parts" and entry.list != "links" { continue }
+    entry.numbers.retain(
+      (field, value) => value != 0.0 or field == "absorptivity" or rng.chance(0.5)
+    )
+  }
+
+  model
+}
+
+// A message for each change of one fault that has nothing to act on.
+pub fn DrawnModel.slips_in(self, at: Size) -> List<Text> {
+  fault = @faults[at]
+  names = @cases().filter(case => case.has(fault.name)).flat_map(case => case)
+  partners = @faults.filter(other => names.has(other.name))
+  var slips = List<Text>()
+  for quantity, _ in fault.scale {
+    if @gives(quantity) or partners.any(other => is_positive(other.set, quantity)) { continue }
+    (owner, some(field)) = quantity.cut_last('.') else panic("a quantity has a dot")
+    slips.push(
+      "faults[{at}].scale: '{owner}' gives no {field}, "
+        + "so scaling it changes nothing. Give it as 0 if that's meant"
+    )
+  }
+
+  for entry in @entries {
+    area = "{entry.name}.sunlit_area_m2"
+    is_supplied =
+      partners.any(other => is_positive(other.set, area) or is_positive(other.add, area))
+    if @gives(area) or is_supplied { continue }
+    for (operation, amounts) in [("set", fault.set), ("scale", fault.scale), ("add", fault.add)] {
+      if amounts.has("{entry.name}.absorptivity") {
+        slips.push(
+          "faults[{at}].{operation}: '{entry.name}' gives no sunlit_area_m2, "
+            + "so its absorptivity changes nothing. Give the area as 0 if that's meant"
+        )
+      }
+    }
+  }
+
+  slips
+}
+
+fn DrawnModel.gives(self, quantity: Str) -> Bool {
+  @entries.any(entry => entry.numbers.any((field, _) => "{entry.name}.{field}" == quantity))
+}
+
+fn is_positive(amounts: Map<Text, F64>, quantity: Str) -> Bool {
+  amounts.get(quantity) is some(amount) and amount > 0.0
+}
+
 // A model that has no mistakes. It's small, so that its faults often touch the same things.
 pub fn random_model(edit rng: random.Rng) -> DrawnModel {
   network = random_network(edit rng, 3, 0.5)

@@ -183,3 +183,22 @@ test "any other mistake is reported ahead of a slip" {
   )
   expect message_for(slipped.replace(before, after)) == refusal(before, after)
 }
+
+test "leaving out zeros changes nothing, or else the first slip is refused" (seed: u32) {
+  var rng = random.new(seed)
+  drawn = random_model(edit rng)
+  for _ in 0..10 {
+    var full = copy drawn
+    rng.shuffle(edit full.faults)
+    group = full.faults.map(fault => fault.name).filter(_ => rng.chance(0.7))
+    if group.size >= 2 { full.exclusive.push(group) }
+
+    sparse = full.without_zeros(edit rng)
+    slips = List.filled_by(sparse.faults.size, at => sparse.slips_in(at))
+    if slips.first_where(messages => not messages.is_empty()) is some(first) {
+      expect first.has(message_for(sparse.source()))
+    } else {
+      expect parse(sparse.source()) == parse(full.source())
+    }
+  }
+}
