@@ -65,9 +65,10 @@ a named link of 0 and have the fault set it.
 
 A change that has nothing to act on is a mistake, since its fault could be ruled out without really
 being tried. A field is *left out* if its part or link doesn't give it, or a link gives `null`. A
-fault's *partners* are itself and every fault that it may be paired with. These two slips are refused:
+fault's *partners* are itself and every fault that it may be paired with. Two slips are refused:
 - Scaling a part's `power_w` or `sunlit_area_m2`, or a link's `conductance_w_k` or `radiation_m2`,
-  when it's left out and no partner sets it above 0. Adding doesn't count, as it comes after scaling.
+  when it's left out and no partner sets it above 0. Adding comes after scaling, so it doesn't
+  count.
 - Setting, scaling or adding to a part's `absorptivity`, when its `sunlit_area_m2` is left out and
   no partner sets that area above 0 or adds more than 0 to it.
 
@@ -93,9 +94,10 @@ setting a value to what it was. Such a fault may change nothing, and then gets t
 - Its network's numbers are physically possible. It has an observed range, and none is backward.
 - Each fault has its own name and lists a change or a heater, and no permitted pair sets a value or
   sticks a heater in two ways.
+- None of its faults has either slip, and the check for slips refuses nothing else.
 
-That a model says what its file does, that a good file is accepted, and that other mistakes are
-refused, is only tested.
+That a model says what its file does, that a good file is accepted, that other mistakes are refused,
+and which mistake a message names, is only tested.
 
 **Proved,** of the reports:
 - The JSON report has one line for each finding, with that case's faults and its own verdict, unless

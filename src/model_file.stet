@@ -35,6 +35,13 @@ pub fn parse(source: [u8]) -> Model fails Mistake {
   claim if succeeds { can_judge(result.observed) }
   claim if succeeds { are_distinct(result.faults) }
   claim if succeeds { are_pairs_compatible(result.faults, result.exclusive) }
+  claim if succeeds {
+    not has_slip(
+      json.decode_strict<ModelFile>(source, accepts_non_finite: false),
+      result.faults,
+      result.exclusive,
+    )
+  }
 
   file = json.decode_strict<ModelFile>(source, accepts_non_finite: false) catch e {
     fail mistake(if e.path.is_empty() { "the model" } else { e.path }, "{e.reason}")

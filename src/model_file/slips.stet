@@ -6,8 +6,21 @@ part of model_file
 type PositiveChanges = Set<(Quantity, Operation)>
 
 fn positive_changes(fault: Fault) -> PositiveChanges {
+  claim every quantity: Quantity {
+    every operation: Operation {
+      result.has((quantity, operation)) == has_positive_change(fault.changes, quantity, operation)
+    }
+  }
+
   var found = PositiveChanges()
-  for change in fault.changes {
+  for at, change in fault.changes {
+    invariant every quantity: Quantity {
+      every operation: Operation {
+        found.has((quantity, operation))
+          == has_positive_change(fault.changes[..at], quantity, operation)
+      }
+    }
+
     if change.amount > 0.0 { found.add((change.quantity, change.operation)) }
   }
 
@@ -15,17 +28,29 @@ fn positive_changes(fault: Fault) -> PositiveChanges {
 }
 
 fn check_slips(file: ModelFile, suspects: [Fault], exclusive: [Group]) fails Mistake {
+  claim fails == has_slip(file, suspects, exclusive)
+
   positive = suspects.map(fault => positive_changes(fault))
   for at, fault in suspects {
-    for change in fault.changes {
+    invariant every earlier in 0..at {
+      every change in suspects[earlier].changes {
+        not is_slip(change, earlier, file, suspects, exclusive)
+      }
+    }
+
+    for done, change in fault.changes {
+      invariant every earlier in 0..done {
+        not is_slip(fault.changes[earlier], at, file, suspects, exclusive)
+      }
+
       needed = needed_by(change) else continue
       if not file.leaves_out(needed) { continue }
 
       // Adding comes after scaling, so it gives a scale nothing to act on, but it can give an area.
-      is_supplied = does_partner_make((needed, :set), at, positive, exclusive)
+      can_act = does_partner_make((needed, :set), at, positive, exclusive)
         or (change.quantity.property is :absorptivity
           and does_partner_make((needed, :add), at, positive, exclusive))
-      if not is_supplied {
+      if not can_act {
         fail mistake("faults[{at}].{change.operation.name}", slip_problem(change, needed))
       }
     }

@@ -52,3 +52,64 @@ spec fn are_named(group: [Size], names: [Text], suspects: [Fault]) -> Bool {
   group.size == names.size
     and every at, fault in group { fault < suspects.size and suspects[fault].name == names[at] }
 }
+
+// Whether a change has nothing to act on, by the README's two rules.
+spec fn has_slip(file: ModelFile, suspects: [Fault], exclusive: [Group]) -> Bool {
+  any at, fault in suspects {
+    any change in fault.changes { is_slip(change, at, file, suspects, exclusive) }
+  }
+}
+
+spec fn is_slip(
+  change: Change,
+  fault: Size,
+  file: ModelFile,
+  suspects: [Fault],
+  exclusive: [Group],
+) -> Bool {
+  if change.quantity.property is :absorptivity {
+    area = Quantity { ..change.quantity, property: :sunlit_area }
+    is_left_out(area, file)
+      and not is_supplied(area, :set, fault, suspects, exclusive)
+      and not is_supplied(area, :add, fault, suspects, exclusive)
+  } else {
+    change.operation is :scale
+      and is_left_out(change.quantity, file)
+      and not is_supplied(change.quantity, :set, fault, suspects, exclusive)
+  }
+}
+
+spec fn is_left_out(quantity: Quantity, file: ModelFile) -> Bool {
+  match quantity.property {
+    :dissipation => file.parts.get(quantity.index) is some(part) and part.power_w is none
+    :sunlit_area => file.parts.get(quantity.index) is some(part) and part.sunlit_area_m2 is none
+    :conductance => file.links.get(quantity.index) is some(link) and link.conductance_w_k is none
+    :radiation => file.links.get(quantity.index) is some(link) and link.radiation_m2 is none
+    else => false
+  }
+}
+
+// Whether the fault, or one that it's tried with, makes this change by an amount above 0.
+spec fn is_supplied(
+  quantity: Quantity,
+  operation: Operation,
+  fault: Size,
+  suspects: [Fault],
+  exclusive: [Group],
+) -> Bool {
+  any other, partner in suspects {
+    (other == fault
+        or cases.is_permitted(
+          :pair(min(fault, other), max(fault, other)),
+          suspects.size,
+          exclusive,
+        ))
+      and has_positive_change(partner.changes, quantity, operation)
+  }
+}
+
+spec fn has_positive_change(changes: [Change], quantity: Quantity, operation: Operation) -> Bool {
+  any change in changes {
+    change.quantity == quantity and change.operation == operation and change.amount > 0.0
+  }
+}
