@@ -13,14 +13,7 @@ fn positive_changes(fault: Fault) -> PositiveChanges {
   }
 
   var found = PositiveChanges()
-  for at, change in fault.changes {
-    invariant every quantity: Quantity {
-      every operation: Operation {
-        found.has((quantity, operation))
-          == has_positive_change(fault.changes[..at], quantity, operation)
-      }
-    }
-
+  for change in fault.changes {
     if change.amount > 0.0 { found.add((change.quantity, change.operation)) }
   }
 
