@@ -4,12 +4,17 @@
 None.
 
 ## Rules that must always hold
-1. A case is called consistent only if it converged and its temperatures are inside every observed
-   range.
-2. A case that didn't converge is listed as undecided. It's never ruled out.
-3. Each fault and each permitted pair is tried exactly once.
+A case has a trial at each size of its sweep, or each combination of its two sweeps' sizes. With no
+sweep it has one trial.
+
+1. A case is called consistent exactly if one of its trials converged with its temperatures inside
+   every observed range. The trial that it shows is such a one.
+2. Any other case is listed as undecided if a trial didn't converge or a gap is open. It's never
+   ruled out. A gap lies between two neighboring trials or, with two sweeps, four that form a square.
+   It's open unless all of them miss one and the same observed range on the same side.
+3. Each fault and each permitted pair is tried, counted and listed exactly once, as one case.
 4. Mutually exclusive faults are never combined.
-5. In a converged case, the heat balances at every part and every heater obeys its thermostat.
+5. In a converged trial, the heat balances at every part and every heater obeys its thermostat.
 6. A pair's result doesn't depend on which of its faults is listed first.
 7. A mistake in the model is refused with a message. It's never skipped or guessed at.
 8. A model never gets a report if a fault's change has nothing to act on, whatever the order of its
@@ -20,6 +25,10 @@ None.
    - Changing a part's `absorptivity`, if its `sunlit_area_m2` is left out and no partner sets it
      above 0 or adds more than 0 to it.
 
+   A sweep is above 0 if its `to` is.
+9. Each trial has the temperatures of a model with its sizes written in, whatever the order of the
+   faults.
+
 ## Other rules
 - A range includes its ends. Temperatures are rounded to a millionth of a degree before they're
   judged.
@@ -28,17 +37,21 @@ None.
 - A case may be undecided if a joint conducts more than about 10¹⁶ W/K, or if parts that radiate to
   each other pass a million kelvins, since the heat between them can't then be worked out.
 - The limit is 1,000 Newton steps for a model of any size, unless `--max-iterations` is given. A
-  case that needs more is undecided, and its reason names the option.
+  trial that needs more is undecided, and its reason names the option.
 - A thermostat has one setpoint, with no dead band, and senses the part that it heats. A cycling
   heater is averaged over time: it holds its part at the setpoint with a duty between 0 and 100%.
 - A thermostat can't tell its setpoint from a temperature within 10⁻⁹ K of it. So where a rigid
   joint keeps a part that near, its heater may be off while the heat comes across the joint.
 - A fault that makes a value impossible, such as an absorptivity above 1, is a mistake in the model.
-  A pair that does so is undecided. Only the value after all of the changes counts.
+  A pair's trial that does so is undecided. Only the value after all of the changes counts.
 - Each change is judged by itself, so a slip is refused even if its fault's other changes work.
 - A slip is reported only if the model has no other mistake, and from the first fault that has one.
 - A link's `conductance_w_k` or `radiation_m2` may be `null`, but a part's numbers may not.
 - Changes are worked in decimals, as on paper, so taking 0.1 and 0.2 from 0.3 leaves exactly 0.
+- A sweep's sizes are counted on paper. Any that are too close for a float to tell apart, at about
+  16 digits, are then tried as one size.
+- A miss of under half a millionth of a degree has a margin that rounds to 0. It's still a miss, so
+  that trial is never shown in place of a consistent one.
 - Two faults that set one value differently, or stick one heater both on and off, have to be
   declared exclusive, or the model is refused.
 - A temperature can be set or added to, but not scaled.
