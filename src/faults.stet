@@ -57,11 +57,36 @@ pub type Operation = set | scale | add
 pub data Change { quantity: Quantity, operation: Operation, amount: F64 }
 pub data StuckHeater { name: Text, index: Size, control: Control }
 
+// The amounts, rising, that one of a fault's changes may have. The change itself holds the largest.
+pub data Sweep { quantity: Quantity, operation: Operation, sizes: List<F64> }
+
 pub data Fault {
   name: Text,
   description: Text = "",
   changes: List<Change> = [],
   stuck: List<StuckHeater> = [],
+  sweep: Sweep? = none,
+}
+
+// A fault with no sweep has just one size.
+pub fn Fault.size_count(self) -> Size {
+  if @sweep is some(sweep) { sweep.sizes.size } else { 1 }
+}
+
+// The fault with one of its sizes written in, in place of its sweep.
+pub fn Fault.at_size(self, position: Size) -> Fault {
+  sweep = @sweep else return self
+  changes = @changes.map(change => {
+    Change { ..change, amount: if @sweeps(change) { sweep.sizes[position] } else { change.amount } }
+  })
+
+  Fault { ..self, changes, sweep: none }
+}
+
+fn Fault.sweeps(self, change: Change) -> Bool {
+  @sweep is some(sweep)
+    and sweep.quantity == change.quantity
+    and sweep.operation == change.operation
 }
 
 pub data OutOfRange { quantity: Quantity, value: F64 }
@@ -70,7 +95,8 @@ pub fn OutOfRange.message(self) -> Text {
   "{@quantity.name()} would be {@value}, but {@quantity.property.range.rule}"
 }
 
-// Returns the network with these faults in it. They mustn't contradict each other.
+// Returns the network with these faults in it. They mustn't contradict each other, and any sizes
+// have to be written in first, by `at_size`.
 pub fn apply(nominal: Network, faults: [Fault]) -> Network fails OutOfRange {
   // Each change of each fault is made, each heater that one names is stuck, and all else is kept.
   claim if succeeds {
@@ -142,14 +168,16 @@ fn with_stuck(nominal: Network, heaters: [StuckHeater]) -> Network {
   network
 }
 
-// Names a quantity that the two faults set to different values, or a heater that they stick in
-// different ways. Such faults have no meaning together.
+// Names a quantity that the two faults set to different values, as they do if either sweeps it, or
+// a heater that they stick in different ways. Such faults have no meaning together.
 pub fn contradiction(first: Fault, second: Fault) -> Text? {
   claim (result is none) == are_compatible(first, second)
 
   for ours in first.changes {
     is_contradicted = ours.operation is :set and second.changes.any(theirs => {
-      theirs.operation is :set and theirs.quantity == ours.quantity and theirs.amount != ours.amount
+      theirs.operation is :set
+        and theirs.quantity == ours.quantity
+        and (theirs.amount != ours.amount or first.sweeps(ours) or second.sweeps(theirs))
     })
 
     if is_contradicted { return ours.quantity.name() }

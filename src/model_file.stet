@@ -3,9 +3,10 @@ part model_file/fault_entries, model_file/slips, model_file/soundness
 
 import json { Json }
 import ./cases { Group }
-import ./faults { Change, Fault, Kind, Operation, Property, Quantity, Range, StuckHeater }
+import ./faults { Change, Fault, Kind, Operation, Property, Quantity, Range, StuckHeater, Sweep }
 import ./model { Model, Observation }
 import ./network { Boundary, Control, Heater, Link, Network, Part }
+import ./on_paper
 
 pub data Mistake { message: Text }
 

@@ -202,3 +202,99 @@ test "leaving out zeros changes nothing, or else the first slip is refused" (see
     }
   }
 }
+
+fn sweep(from: Str, to: Str, step: Str) -> Text {
+  "\{\"from\": {from}, \"to\": {to}, \"step\": {step}}"
+}
+
+// The sample, with this as the power that its second fault adds to the box's 10 W.
+fn adding(amount: Str) -> Text {
+  sample.replace(`"box.power_w": 2`, `"box.power_w": ` + amount)
+}
+
+fn sizes_of(from: Str, to: Str, step: Str) -> List<F64> {
+  (parse(adding(sweep(from, to, step))).faults[1].sweep else panic("it has a sweep")).sizes
+}
+
+test "a sweep's sizes are its steps, worked in decimals, and its end" {
+  expect sizes_of("5", "12", "2") == [5.0, 7.0, 9.0, 11.0, 12.0]
+  expect sizes_of("0", "0.9", "0.3") == [0.0, 0.3, 0.6, 0.9]
+  expect sizes_of("-0.3", "0.15", "0.1") == [-0.3, -0.2, -0.1, 0.0, 0.1, 0.15]
+  expect sizes_of("1", "2", "1e308") == [1.0, 2.0]
+  expect sizes_of("5e-324", "1.7e308", "1e308") == [5e-324, 1e308, 1.7e308]
+}
+
+test "sizes that a float can't tell apart are one size" {
+  expect sizes_of("100", "101", "0.4999999999999999") == [100.0, 100.5, 101.0]
+  expect sizes_of("1e16", "10000000000000002", "0.5") == [1e16, 1e16 + 2.0]
+}
+
+test "a sweep may have 101 sizes, and no more" {
+  expect sizes_of("0", "1", "0.01").size == 101 and sizes_of("0", "99.5", "1").size == 101
+  too_long = each(sweep("0", "100.5", "1"), sweep("0", "101", "1"), sweep("1", "2", "5e-324"))
+  expect message_for(adding(too_long))
+    == "faults[1].add.box.power_w: has more than 101 sizes, so try a larger step"
+}
+
+test "a sweep needs just its three numbers, and has to rise" {
+  (amount, problem) = each(
+    (`{"to": 2, "step": 1}`, ".from: is needed"),
+    (`{"from": 1, "step": 1}`, ".to: is needed"),
+    (`{"from": 1, "to": 2}`, ".step: is needed"),
+    (`{"from": 1, "to": 2, "step": null}`, ".step: is null"),
+    (`{"from": 1, "to": "Infinity", "step": 1}`, ".to: must be a finite number"),
+    (`{"from": 1, "to": 2, "step": 1, "by": 1}`, ".by: line 16: "),
+    (`{"from": 2, "to": 2, "step": 1}`, ": 'from' must be below 'to'"),
+    (`{"from": 2, "to": 1, "step": -1}`, ": 'from' must be below 'to'"),
+    (`{"from": 1, "to": 2, "step": 0}`, ": 'step' must be above 0"),
+    (`{"from": 1, "to": 2, "step": -1}`, ": 'step' must be above 0"),
+  )
+  expect message_for(adding(amount)).starts_with("faults[1].add.box.power_w{problem}")
+}
+
+test "a fault may have only one sweep" {
+  amount = sweep("1", "2", "1")
+  source = each(adding(amount).replace("40", amount), adding(amount + `, "lid.power_w": ` + amount))
+  expect message_for(source) == "faults[1]: has 2 sweeps, but may have only one"
+}
+
+test "a fault has to be possible at each of its sizes" {
+  expect message_for(adding(sweep("-10", "0", "1"))) == "accepted"
+  expect message_for(adding(sweep("-11", "0", "1")))
+    == "faults[1]: box.power_w would be -1, but must be 0 or more"
+  expect refusal(`"box.power_w": 2`, `"lid.absorptivity": ` + sweep("0", "0.55", "0.1"))
+    == "faults[1]: lid.absorptivity would be 1.05, but must be from 0 to 1"
+}
+
+test "a fault at one of its sizes is the fault with that size written in" {
+  // It also sets the value that its sweep adds to, and that amount mustn't move.
+  swept = parse(adding(sweep("1", "3", "1")).replace("patch.power_w", "box.power_w"))
+  expect swept.faults[1].at_size(1)
+    == parse(sample.replace("patch.power_w", "box.power_w")).faults[1]
+}
+
+test "a swept set disagrees with any other fault's set of that value, even the same sweep" {
+  swept = `{"from": 30, "to": 40, "step": 5}`
+  (ours, theirs) = each((swept, swept), (swept, "40"), ("40", swept))
+  source = sample
+    .replace("40", ours)
+    .replace(`"stuck_on": ["patch"]`, `"set": {"patch.power_w": ` + theirs + "}")
+  expect message_for(source)
+    == "exclusive: needs a group with 'short' and 'welded', since they disagree about 'patch.power_w'"
+  expect message_for(source.replace(`["open",`, `["short",`)) == "accepted"
+}
+
+test "faults that set a value alike still agree if one sweeps what it adds to it" {
+  source = adding(sweep("1", "3", "1"))
+    .replace("box.power_w", "patch.power_w")
+    .replace(`"stuck_on": ["patch"]`, `"set": {"patch.power_w": 40}`)
+  expect message_for(source) == "accepted"
+}
+
+test "for slips, a sweep is above 0 if its end is" {
+  slipped = sample.replace(`"paint.radiation_m2": 0.25`, `"lid.power_w": ` + sweep("1", "2", "1"))
+  setting = `"patch.power_w": 40}, "add": {"box.power_w"`
+  (to, start) = each(("0.5", "accepted"), ("0", "faults[0].scale: 'lid' gives no power_w"))
+  supply = `"lid.power_w": ` + sweep("-1", to, "1") + `}, "add": {"lid.power_w"`
+  expect message_for(slipped.replace(setting, supply)).starts_with(start)
+}

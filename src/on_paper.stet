@@ -13,6 +13,21 @@ pub fn product(a: F64, b: F64) -> F64 {
   Written { digits: x.digits.mul(y.digits), exponent: x.exponent + y.exponent }.to_float()
 }
 
+// `from` and each further step that's below `to`, but no more than `max_count` numbers. Each is
+// rounded just once, so no error builds up.
+pub fn steps_below(from: F64, to: F64, step: F64, max_count: Size) -> List<F64> {
+  (some(start), some(end), some(stride)) = (Written.of(from), Written.of(to), Written.of(step))
+    else panic("only finite numbers have steps")
+  exponent = min(start.exponent, min(end.exponent, stride.exponent))
+  var steps = List<F64>(), next = Written { digits: start.digits_at(exponent), exponent }
+  while steps.size < max_count and next.digits.compare(end.digits_at(exponent)) < 0 {
+    steps.push(next.to_float())
+    next.digits = next.digits.add(stride.digits_at(exponent))
+  }
+
+  steps
+}
+
 // The number digits × 10^exponent.
 data Written { digits: Integer, exponent: Int }
 

@@ -1,12 +1,13 @@
 // What faults mean, in the terms that the claims use.
 part of faults
 
-// Neither sets a value, or sticks a heater, differently from the other.
+// Neither sets a value, or sticks a heater, differently from the other. A sweep agrees with
+// nothing.
 pub spec fn are_compatible(first: Fault, second: Fault) -> Bool {
   are_values_agreed = every a in first.changes {
     every b in second.changes {
       if a.operation is :set and b.operation is :set and a.quantity == b.quantity {
-        a.amount == b.amount
+        a.amount == b.amount and not is_swept(a, first) and not is_swept(b, second)
       }
     }
   }
@@ -14,6 +15,11 @@ pub spec fn are_compatible(first: Fault, second: Fault) -> Bool {
   are_values_agreed and every a in first.stuck {
     every b in second.stuck { a.index != b.index or a.control == b.control }
   }
+}
+
+spec fn is_swept(change: Change, fault: Fault) -> Bool {
+  sweep = fault.sweep else return false
+  change.quantity == sweep.quantity and change.operation == sweep.operation
 }
 
 // How the heater at `index` is controlled once these heaters have stuck.

@@ -1,15 +1,30 @@
 // Reads the faults, and the groups of them that exclude each other.
 part of model_file
 
+const max_sizes = 101
+
 // The keys of the maps are quantities, such as "battery.power_w".
 data FaultEntry {
   name: Text,
   description: Text = "",
-  set: Map<Text, F64> = Map(),
-  scale: Map<Text, F64> = Map(),
-  add: Map<Text, F64> = Map(),
+  set: Map<Text, Amount> = Map(),
+  scale: Map<Text, Amount> = Map(),
+  add: Map<Text, Amount> = Map(),
   stuck_on: List<Text> = [],
   stuck_off: List<Text> = [],
+}
+
+type Amount = number(F64) | sweep(SweepEntry)
+
+Amount is Json { tag = :untagged }
+
+data SweepEntry { from: F64, to: F64, step: F64 }
+
+fn Amount.largest(self) -> F64 {
+  match self {
+    :number(number) => number
+    :sweep(sweep) => sweep.to
+  }
 }
 
 fn read_faults(entries: [FaultEntry], names: Names, network: Network) -> List<Fault> fails Mistake {
@@ -29,15 +44,19 @@ fn read_faults(entries: [FaultEntry], names: Names, network: Network) -> List<Fa
       fail mistake(place, "changes nothing")
     }
 
-    if faults.contradiction(fault, fault) is some(heater) {
-      fail mistake(place, "has '{heater}' stuck both on and off")
-    }
-
-    _ = faults.apply(network, [fault]) catch e { fail mistake(place, e.message()) }
+    for position in 0..fault.size_count() { check_alone(fault.at_size(position), network, place) }
     suspects.push(fault)
   }
 
   suspects
+}
+
+fn check_alone(fault: Fault, network: Network, place: Str) fails Mistake {
+  if faults.contradiction(fault, fault) is some(heater) {
+    fail mistake(place, "has '{heater}' stuck both on and off")
+  }
+
+  _ = faults.apply(network, [fault]) catch e { fail mistake(place, e.message()) }
 }
 
 // A case is named "nominal", or by its faults with a '+' between them.
@@ -53,6 +72,13 @@ fn check_fault_name(name: Str, earlier: [Fault], place: Str) fails Mistake {
 }
 
 fn FaultEntry.to_fault(self, names: Names, place: Str) -> Fault fails Mistake {
+  sweeps = read_sweeps(@set, :set, names, place)
+    + read_sweeps(@scale, :scale, names, place)
+    + read_sweeps(@add, :add, names, place)
+  if sweeps.size > 1 {
+    fail mistake(place, "has {sweeps.size} sweeps, but may have only one")
+  }
+
   Fault {
     name: @name,
     description: @description,
@@ -61,11 +87,12 @@ fn FaultEntry.to_fault(self, names: Names, place: Str) -> Fault fails Mistake {
       + read_changes(@add, :add, names, place),
     stuck: read_stuck(@stuck_on, :stuck_on, names, place)
       + read_stuck(@stuck_off, :stuck_off, names, place),
+    sweep: sweeps.first(),
   }
 }
 
 fn read_changes(
-  amounts: Map<Text, F64>,
+  amounts: Map<Text, Amount>,
   operation: Operation,
   names: Names,
   fault_place: Str,
@@ -77,8 +104,33 @@ fn read_changes(
       fail mistake(place, "a temperature in °C can't be scaled, so use set or add")
     }
 
-    Change { quantity, operation, amount }
+    Change { quantity, operation, amount: amount.largest() }
   })
+}
+
+fn read_sweeps(
+  amounts: Map<Text, Amount>,
+  operation: Operation,
+  names: Names,
+  fault_place: Str,
+) -> List<Sweep> fails Mistake {
+  place = "{fault_place}.{operation.name}"
+  amounts.filter_map((name, amount) => {
+    :sweep(entry) = amount else return none
+    Sweep { quantity: names.quantity(name, place), operation, sizes: entry.sizes("{place}.{name}") }
+  })
+}
+
+fn SweepEntry.sizes(self, place: Str) -> List<F64> fails Mistake {
+  if @from >= @to { fail mistake(place, "'from' must be below 'to'") }
+  if @step <= 0.0 { fail mistake(place, "'step' must be above 0") }
+  var sizes = on_paper.steps_below(@from, @to, @step, max_sizes) + [@to]
+  if sizes.size > max_sizes {
+    fail mistake(place, "has more than {max_sizes} sizes, so try a larger step")
+  }
+
+  sizes.dedup()  // Sizes that differ on paper may round to one float.
+  sizes
 }
 
 fn read_stuck(
