@@ -20,7 +20,7 @@ pub fn write(model: Model, finding: Finding, nominal: Finding) -> Text {
   match finding.solution {
     :unconverged(obstacle) => text.add("There's no solution: {obstacle.message(model.network)}.\n")
     :converged(state) => {
-      network = model.solved_network(finding.case)
+      network = model.solved_network(finding.case, finding.shown)
       text.add(changes(model, finding, network))
       text.add(temperatures(model, state, nominal))
       text.add(heaters(network, state))

@@ -71,7 +71,8 @@ fn case_entry(model: Model, finding: Finding) -> CaseEntry {
 
   match finding.solution {
     :unconverged(obstacle) => entry.reason = obstacle.message(model.network)
-    :converged(state) => entry.solution = solution(model, model.solved_network(finding.case), state)
+    :converged(state) =>
+      entry.solution = solution(model, model.solved_network(finding.case, finding.shown), state)
   }
 
   entry

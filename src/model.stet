@@ -2,6 +2,8 @@
 import ./cases { Case, Group }
 import ./faults { Fault, OutOfRange }
 import ./network { Network }
+import ./on_paper
+import ./trials { Side, Trial }
 
 // A range that includes its ends. An end that wasn't given is infinite.
 pub data Observation { part: Size, min_c: F64, max_c: F64 }
@@ -10,6 +12,16 @@ pub fn Observation.has(self, celsius: F64) -> Bool { @min_c <= celsius <= @max_c
 
 // How far a temperature is above the range, or below it if that's negative.
 pub fn Observation.miss_k(self, celsius: F64) -> F64 { celsius - celsius.clamp(@min_c, @max_c) }
+
+pub fn Observation.side(self, celsius: F64) -> Side {
+  if @has(celsius) { :inside } else if celsius < @min_c { :below } else { :above }
+}
+
+// How far a temperature is inside the range's nearer end, to a millionth of a degree. It's negative
+// for a miss.
+pub fn Observation.margin_k(self, celsius: F64) -> F64 {
+  min(on_paper.sum(celsius, -@min_c), on_paper.sum(@max_c, -celsius)).round_to(6)
+}
 
 pub data Model {
   network: Network,
@@ -29,13 +41,23 @@ pub fn Model.faults_in(self, case: Case) -> List<Fault> {
   case.faults().map(fault => @faults[fault])
 }
 
-pub fn Model.network_in(self, case: Case) -> Network fails OutOfRange {
-  faults.apply(@network, @faults_in(case))
+// How many sizes each of a case's faults has, with 1 where there's no fault.
+pub fn Model.size_counts(self, case: Case) -> (Size, Size) {
+  match case {
+    :nominal => (1, 1)
+    :single(fault) => (@faults[fault].size_count(), 1)
+    :pair(first, second) => (@faults[first].size_count(), @faults[second].size_count())
+  }
 }
 
-// The network of a case that's known to have converged.
-pub fn Model.solved_network(self, case: Case) -> Network {
-  @network_in(case) catch _ { panic("a case that converged has a network") }
+pub fn Model.network_in(self, case: Case, trial: Trial) -> Network fails OutOfRange {
+  (present, positions) = (@faults_in(case), [trial.first, trial.second])
+  faults.apply(@network, List.filled_by(present.size, at => present[at].at_size(positions[at])))
+}
+
+// The network of a trial that's known to have converged.
+pub fn Model.solved_network(self, case: Case, trial: Trial) -> Network {
+  @network_in(case, trial) catch _ { panic("a trial that converged has a network") }
 }
 
 pub fn Model.case_name(self, case: Case) -> Text {

@@ -6,8 +6,9 @@ import ./faults { Fault, OutOfRange }
 import ./model { Model, Observation }
 import ./network { Network }
 import ./steady { NoState, State }
+import ./trials { Choice, Grid, Reading, Trial }
 
-pub type Obstacle = impossible(OutOfRange) | no_state(NoState)
+pub type Obstacle = impossible(OutOfRange) | no_state(NoState) | open_gap
 pub type Solution = converged(State) | unconverged(Obstacle)
 
 pub table Verdict | label: Str {
@@ -18,7 +19,8 @@ pub table Verdict | label: Str {
 
 pub type Finding {
   pub readonly case: Case,
-  pub readonly solution: Solution,
+  pub readonly shown: Trial,
+  pub readonly solution: Solution,  // The shown trial's, unless an open gap is in the way.
   pub readonly verdict: Verdict,
 }
 
@@ -56,14 +58,51 @@ pub fn run(model: Model, max_iterations: Int) -> List<Finding> {
 
   // A converged state has passed the check of the heat balance, with all of that case's faults.
   claim every finding in result {
-    if finding.solution is :converged(state) { is_steady_in(model, finding.case, state) }
+    if finding.solution is :converged(state) {
+      is_steady_in(model, finding.case, finding.shown, state)
+    }
   }
 
   plan = steady.plan_for(model.network)
   parallel.map(cases.list(model.faults.size, model.exclusive), case => {
-    solution = solve(model, case, plan, max_iterations)
-    Finding { case, verdict: judge(solution, model.observed), solution }
+    examine(model, case, plan, max_iterations)
   })
+}
+
+fn examine(model: Model, case: Case, plan: Plan, max_iterations: Int) -> Finding {
+  var choice = Choice { trial: Trial {} }
+  if model.size_counts(case) != (1, 1) {
+    choice = try_all_sizes(model, case, plan, max_iterations).choose()
+  }
+
+  solution: Solution = if choice.is_at_open_gap {
+    :unconverged(:open_gap)
+  } else {
+    solve(model, case, choice.trial, plan, max_iterations)
+  }
+
+  Finding { case, shown: choice.trial, verdict: judge(solution, model.observed), solution }
+}
+
+fn try_all_sizes(model: Model, case: Case, plan: Plan, max_iterations: Int) -> Grid {
+  (first_count, second_count) = model.size_counts(case)
+  readings = parallel.filled_by(first_count, first => {
+    parallel.filled_by(second_count, second => {
+      reading_of(solve(model, case, Trial { first, second }, plan, max_iterations), model.observed)
+    })
+  })
+
+  does_second_lead = case is :pair(a, b) and model.faults[b].name < model.faults[a].name
+  Grid { first_count, second_count, does_second_lead, readings }
+}
+
+fn reading_of(solution: Solution, observed: [Observation]) -> Reading? {
+  :converged(state) = solution else return none
+  margins_k = observed.map(range => range.margin_k(state.celsius(range.part)))
+  Reading {
+    margin_k: margins_k.min() else panic("a model has an observation"),
+    sides: observed.map(range => range.side(state.celsius(range.part))),
+  }
 }
 
 spec fn is_inside_all(state: State, observed: [Observation]) -> Bool {
@@ -71,20 +110,23 @@ spec fn is_inside_all(state: State, observed: [Observation]) -> Bool {
 }
 
 // It lists the faults itself, so that the claims fail if `network_in` leaves one out.
-fn is_steady_in(model: Model, case: Case, state: State) -> Bool {
+fn is_steady_in(model: Model, case: Case, trial: Trial, state: State) -> Bool {
   present: List<Fault> = match case {
     :nominal => []
-    :single(fault) => [model.faults[fault]]
-    :pair(first, second) => [model.faults[first], model.faults[second]]
+    :single(fault) => [model.faults[fault].at_size(trial.first)]
+    :pair(first, second) => [
+      model.faults[first].at_size(trial.first),
+      model.faults[second].at_size(trial.second),
+    ]
   }
 
   steady.is_steady(faults.apply(model.network, present), state) catch _ { false }
 }
 
-fn solve(model: Model, case: Case, plan: Plan, max_iterations: Int) -> Solution {
-  claim if result is :converged(state) { is_steady_in(model, case, state) }
+fn solve(model: Model, case: Case, trial: Trial, plan: Plan, max_iterations: Int) -> Solution {
+  claim if result is :converged(state) { is_steady_in(model, case, trial, state) }
 
-  network = model.network_in(case) catch e { return :unconverged(:impossible(e)) }
+  network = model.network_in(case, trial) catch e { return :unconverged(:impossible(e)) }
   state = steady.solve(network, plan, max_iterations) catch e { return :unconverged(:no_state(e)) }
   :converged(state)
 }
@@ -145,5 +187,6 @@ pub fn Obstacle.message(self, network: Network) -> Text {
     :no_state(:out_of_iterations) => "it didn't converge within --max-iterations"
     :no_state(:overflowed) => "its numbers are too large or too small to solve"
     :no_state(:failed_check) => "the solver's answer failed the check of the heat balance"
+    :open_gap => "a fit may lie between sizes, so try a smaller step"
   }
 }

@@ -1,3 +1,4 @@
+import json
 import ./model_file
 
 // The box is at 10 °C, and each fault's name says what it does to that.
@@ -100,4 +101,92 @@ test "a pair that takes away exactly all of a value is possible" {
 test "a pair that takes away exactly all of a part's only link leaves it with no heat path" {
   source = frayed.replace("0.25", "0").replace("-0.32", "-0.18").replace("-0.68", "-0.82")
   expect run(model_file.parse(source), 100)[3].solution == :unconverged(:no_state(:isolated(0)))
+}
+
+// The box is 1 K above the wall for each of its watts, so with no fault it's at 10 °C.
+const swept = `
+  {
+    "unit": "box",
+    "parts": [{"name": "box", "power_w": 10}, {"name": "lid"}],
+    "boundaries": [{"name": "wall", "temperature_c": 0}],
+    "links": [
+      {"name": "strap", "from": "box", "to": "wall", "conductance_w_k": 1},
+      {"from": "lid", "to": "wall", "conductance_w_k": 1}
+    ],
+    "faults": [FAULTS],
+    "observed": [RANGES]
+  }
+  `
+
+fn adding(name: Str, quantity: Str, from: F64, to: F64, step: F64) -> Text {
+  sweep = json.object().put("from", from).put("to", to).put("step", step).finish()
+  "\{\"name\": \"{name}\", \"add\": \{\"{quantity}\": {sweep}}}"
+}
+
+fn range_of(part: Str, min_c: F64, max_c: F64) -> Text {
+  json.object().put("part", part).put("min_c", min_c).put("max_c", max_c).finish()
+}
+
+// The finding of the case that has all of these faults.
+fn found(suspects: [Text], ranges: [Text], max_iterations: Int = 100) -> Finding {
+  source = swept.replace("FAULTS", suspects.join(",")).replace("RANGES", ranges.join(","))
+  run(model_file.parse(source), max_iterations).last() else panic("there's a case")
+}
+
+// The verdict, and the positions of the shown sizes.
+fn Finding.brief(self) -> (Verdict, Int, Int) { (@verdict, @shown.first, @shown.second) }
+
+// It puts the box at 10, 12, 14 and 16 °C.
+fn short() -> Text { adding("short", "box.power_w", 0.0, 6.0, 2.0) }
+
+test "a sweep shows the trial with the greatest margin, or the earlier of two" {
+  expect found([short()], [range_of("box", 11.0, 16.0)]).brief() == (:consistent, 2, 0)
+  expect found([short()], [range_of("box", 13.7, 16.3)]).brief() == (:consistent, 2, 0)
+  expect found([short()], [range_of("box", 17.0, 18.0)]).brief() == (:ruled_out, 3, 0)
+  expect found([short()], [range_of("lid", 17.0, 18.0)]).brief() == (:ruled_out, 0, 0)
+}
+
+test "a miss whose margin rounds to 0 isn't shown in place of a fit" {
+  expect found([short()], [range_of("box", 12.0000001, 14.0)]).brief() == (:consistent, 2, 0)
+}
+
+test "a gap is open unless its trials miss one and the same range on the same side" {
+  stepped_over = range_of("box", 12.5, 13.5)
+  expect found([short()], [stepped_over]).brief() == (:undecided, 1, 0)
+  expect found([short()], [stepped_over]).solution == :unconverged(:open_gap)
+  expect found([short()], [range_of("box", 12.5, 99.0), range_of("box", 0.0, 13.5)]).brief()
+    == (:undecided, 1, 0)
+  expect found([short()], [stepped_over, range_of("lid", 0.1, 1.0)]).brief() == (:ruled_out, 1, 0)
+}
+
+test "an undecided trial comes after a consistent one, and before an open gap" {
+  // The box is at 2, 6 and 10 °C with the smaller drain, which comes second. With the larger, the
+  // first trial is impossible.
+  drains = [adding("a", "box.power_w", -4.0, 0.0, 4.0), adding("b", "box.power_w", -8.0, 0.0, 4.0)]
+  expect found(drains, [range_of("box", 9.0, 11.0)]).brief() == (:consistent, 1, 2)
+
+  finding = found(drains, [each(range_of("box", 7.0, 8.0), range_of("box", 20.0, 21.0))])
+  expect finding.brief() == (:undecided, 0, 0) and finding.solution is :unconverged(:impossible(_))
+}
+
+test "a square is open if any one of its corners is on the other side" {
+  // One fault warms the box and one cools it, so its corners are at 10, 5, 20 and 10 °C.
+  warmer = adding("a", "box.power_w", 0.0, 10.0, 10.0)
+  cooler = adding("b", "strap.conductance_w_k", 0.0, 1.0, 1.0)
+  range = each(range_of("box", 6.0, 7.0), range_of("box", 16.0, 17.0))
+  expect found(each([warmer, cooler], [cooler, warmer]), [range]).solution
+    == :unconverged(:open_gap)
+}
+
+test "trials are ordered first by the fault whose name sorts first by bytes" {
+  // Either fault can supply the 2 K, so the one that leads is left at its smallest size.
+  wall = adding("Wall", "wall.temperature_c", 0.0, 2.0, 2.0)
+  expect found([short(), wall], [range_of("box", 11.0, 13.0)]).brief() == (:consistent, 1, 0)
+  expect found([wall, short()], [range_of("box", 11.0, 13.0)]).brief() == (:consistent, 0, 1)
+}
+
+test "each trial has its own allowance of iterations" {
+  fine = adding("short", "box.power_w", 0.0, 100.0, 1.0)
+  expect found([fine], [range_of("box", 200.0, 201.0)], 2).brief() == (:ruled_out, 100, 0)
+  expect found([fine], [range_of("box", 200.0, 201.0)], 1).brief() == (:undecided, 0, 0)
 }

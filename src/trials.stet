@@ -1,0 +1,73 @@
+// The trials of a case that has a sweep, and which of them the case shows.
+
+// For each fault of a case, a position in its sizes. It's 0 where there's no sweep, or no fault.
+pub data Trial { first: Size = 0, second: Size = 0 }
+
+pub type Side = below | inside | above
+
+// What's kept of a trial that converged, with a side for each observed range. A case may have over
+// ten thousand trials, so their temperatures would take too much memory.
+pub data Reading { margin_k: F64, sides: List<Side> }
+
+pub data Grid {
+  first_count: Size,
+  second_count: Size,
+  does_second_lead: Bool,          // Whether trials are ordered first by the second fault's size.
+  readings: List<List<Reading?>>,  // A row for each size of the first fault.
+}
+
+// The trial that a case shows. Unless it's at an open gap, the case has that trial's verdict.
+pub data Choice { trial: Trial, is_at_open_gap: Bool = false }
+
+pub fn Grid.choose(self) -> Choice {
+  trials = @in_order()
+  if @with_greatest_margin(trials.filter(trial => @is_consistent(trial))) is some(trial) {
+    return Choice { trial }
+  }
+
+  if trials.first_where(trial => @reading(trial) is none) is some(trial) { return Choice { trial } }
+  if trials.first_where(trial => @starts_open_gap(trial)) is some(trial) {
+    return Choice { trial, is_at_open_gap: true }
+  }
+
+  Choice { trial: @with_greatest_margin(trials) else panic("a case has a trial") }
+}
+
+fn Grid.in_order(self) -> List<Trial> {
+  var trials = List<Trial>()
+  for first in 0..@first_count {
+    for second in 0..@second_count { trials.push(Trial { first, second }) }
+  }
+
+  if @does_second_lead { trials.sort_by(trial => (trial.second, trial.first)) }
+  trials
+}
+
+fn Grid.reading(self, trial: Trial) -> read Reading? { @readings[trial.first][trial.second] }
+
+fn Grid.is_consistent(self, trial: Trial) -> Bool {
+  @reading(trial) is some(reading) and reading.sides.all(side => side is :inside)
+}
+
+fn Grid.converged(self, trial: Trial) -> read Reading {
+  @reading(trial) else panic("an undecided trial has no margin and no gap")
+}
+
+// A tie goes to the earlier trial.
+fn Grid.with_greatest_margin(self, trials: [Trial]) -> Trial? {
+  trials.max_by(trial => @converged(trial).margin_k)
+}
+
+// A gap reaches from its first trial to the next size of each fault that's swept.
+fn Grid.starts_open_gap(self, near: Trial) -> Bool {
+  far = Trial {
+    first: if @first_count > 1 { near.first + 1 } else { near.first },
+    second: if @second_count > 1 { near.second + 1 } else { near.second },
+  }
+
+  if far.first == @first_count or far.second == @second_count { return false }
+  others = [Trial { ..near, first: far.first }, Trial { ..near, second: far.second }, far]
+  not any range, side in @converged(near).sides {
+    side is not :inside and others.all(other => @converged(other).sides[range] == side)
+  }
+}
