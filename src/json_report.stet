@@ -7,10 +7,11 @@ import ./network { Network }
 import ./steady { State }
 import ./study { Finding }
 
-// An undecided case has a reason, and any other has a solution.
+// An undecided case has a reason, and any other has a solution. Only a case with a sweep has sizes.
 data CaseEntry is Json {
   faults: List<Text>,
   verdict: Text,
+  sizes: List<SizeEntry>? = none,
   reason: Text? = none,
   solution: SolutionEntry? = none,
 }
@@ -23,6 +24,7 @@ data SolutionEntry {
   heat_out: List<PathEntry>,
 }
 
+data SizeEntry { fault: Text, at: F64, fits: List<(F64, F64)> }
 data MissEntry { part: Text, miss_k: F64 }
 data HeaterEntry { name: Text, state: Text, duty: F64, mean_power_w: F64 }
 data PathEntry { source: Text?, watts: F64, hops: List<HopEntry> }
@@ -67,6 +69,11 @@ fn case_entry(model: Model, finding: Finding) -> CaseEntry {
   var entry = CaseEntry {
     faults: model.faults_in(finding.case).map(fault => fault.name),
     verdict: finding.verdict.name,
+  }
+
+  if not finding.sizings.is_empty() {
+    entry.sizes =
+      finding.sizings.map(each => SizeEntry { fault: each.fault, at: each.at, fits: each.fits })
   }
 
   match finding.solution {

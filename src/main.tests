@@ -706,3 +706,204 @@ test "a written area or solar flux of 0 is taken as meant" with scenarios {
     expect outcomes(source) == ["nominal: ruled out at 20", "dark: ruled out at 20"]
   })
 }
+
+fn swept(name: Str, operation: Str, quantity: Str, from: F64, to: F64, step: F64) -> Text {
+  sweep = json.object().put("from", from).put("to", to).put("step", step).finish()
+  "\{\"name\": \"{name}\", \"{operation}\": \{\"{quantity}\": {sweep}}}"
+}
+
+fn swept_short(from: F64, to: F64, step: F64) -> Text {
+  swept("short", "add", "battery.power_w", from, to, step)
+}
+
+fn swept_wall(from: F64, to: F64, step: F64) -> Text {
+  swept("warm-wall", "add", "wall.temperature_c", from, to, step)
+}
+
+const ten_watts = `"power_w": 10,`
+
+// The lines of --json that come after the nominal case's, which has no sizes.
+fn fault_lines(source: Str) -> List<Text> {
+  result = run_command("- --json", input: source)
+  expect result.exit_code == 0 and result.stderr == ""
+  expect result.stdout.starts_with(`{"faults":[],"verdict":"ruled_out","solution":{`)
+  result.stdout.lines()[1..].map(line => copy line)
+}
+
+// The end of a line for the strapped battery.
+fn solved_at(celsius: F64, watts: F64, miss_k: F64? = none) -> Text {
+  miss = miss_k.map(size => `{"part":"battery","miss_k":` + "{size}}") else ""
+  template = `"solution":{"temperatures_c":{"battery":CELSIUS},"misses":[MISS],"heaters":[],`
+    + `"heat_in":[{"source":"dissipation","watts":WATTS,"hops":[]}],`
+    + `"heat_out":[{"watts":WATTS,"hops":[{"from":"battery","to":"wall","watts":WATTS}]}]}}`
+  template.replace("CELSIUS", "{celsius}").replace("WATTS", "{watts}").replace("MISS", miss)
+}
+
+const between_sizes = `"reason":"a fit may lie between sizes, so try a smaller step"}`
+
+test "--json gives a sweep's shown size, its solution there and the sizes that fit" with scenarios {
+  with_tool(() => {
+    expect fault_lines(strapped([swept_short(5.0, 12.0, 2.0)], ten_watts)) == [
+      `{"faults":["short"],"verdict":"consistent",`
+        + `"sizes":[{"fault":"short","at":9,"fits":[[9,12]]}],`
+        + solved_at(39.0, 19.0),
+    ]
+  })
+}
+
+test "--json has sizes under every verdict" with scenarios {
+  (short, leak) =
+    (swept_short(1.0, 13.0, 6.0), swept("leak", "add", "battery.power_w", 0.1, 0.3, 0.1))
+  broken = swept("broken", "scale", "strap.conductance_w_k", 0.0, 0.2, 0.1)
+  loose = swept("loose", "scale", "strap.conductance_w_k", 0.0, 1.0, 0.01)
+  group = `["short", "leak", "broken", "loose"]`
+  with_tool(() => {
+    expect fault_lines(strapped([short, leak, broken, loose], ten_watts, group: group)) == [
+      `{"faults":["short"],"verdict":"undecided",`
+        + `"sizes":[{"fault":"short","at":7,"fits":[]}],`
+        + between_sizes,
+      `{"faults":["leak"],"verdict":"ruled_out",`
+        + `"sizes":[{"fault":"leak","at":0.3,"fits":[]}],`
+        + solved_at(30.3, 10.3, -7.7),
+      `{"faults":["broken"],"verdict":"undecided",`
+        + `"sizes":[{"fault":"broken","at":0,"fits":[]}],`
+        + `"reason":"battery has no heat path to a boundary"}`,
+      `{"faults":["loose"],"verdict":"consistent",`
+        + `"sizes":[{"fault":"loose","at":0.5,"fits":[[0.46,0.55]]}],`
+        + solved_at(40.0, 10.0),
+    ]
+  })
+}
+
+test "a pair of sweeps can fit where neither does alone" with scenarios {
+  source = strapped([swept_wall(0.0, 6.0, 2.0), swept_short(2.0, 6.0, 2.0)], ten_watts)
+  with_tool(() => {
+    expect fault_lines(source) == [
+      `{"faults":["warm-wall"],"verdict":"ruled_out",`
+        + `"sizes":[{"fault":"warm-wall","at":6,"fits":[]}],`
+        + solved_at(36.0, 10.0, -2.0),
+      `{"faults":["short"],"verdict":"ruled_out",`
+        + `"sizes":[{"fault":"short","at":6,"fits":[]}],`
+        + solved_at(36.0, 16.0, -2.0),
+      `{"faults":["warm-wall","short"],"verdict":"consistent","sizes":[`
+        + `{"fault":"warm-wall","at":6,"fits":[[2,6]]},{"fault":"short","at":4,"fits":[[2,6]]}],`
+        + solved_at(40.0, 14.0),
+    ]
+  })
+}
+
+test "a pair of sweeps shows the first trial at an open square" with scenarios {
+  source = strapped([swept_wall(0.0, 6.0, 3.0), swept_short(0.0, 6.0, 3.0)], ten_watts)
+  with_tool(() => {
+    expect fault_lines(source.replace("38", "37").replace("42", "38")) == [
+      `{"faults":["warm-wall"],"verdict":"ruled_out",`
+        + `"sizes":[{"fault":"warm-wall","at":6,"fits":[]}],`
+        + solved_at(36.0, 10.0, -1.0),
+      `{"faults":["short"],"verdict":"ruled_out",`
+        + `"sizes":[{"fault":"short","at":6,"fits":[]}],`
+        + solved_at(36.0, 16.0, -1.0),
+      `{"faults":["warm-wall","short"],"verdict":"undecided","sizes":[`
+        + `{"fault":"warm-wall","at":3,"fits":[]},{"fault":"short","at":0,"fits":[]}],`
+        + between_sizes,
+    ]
+  })
+}
+
+test "a sweep that steps over one range is ruled out by another" with scenarios {
+  source = strapped([swept_short(5.0, 15.0, 10.0)], ten_watts)
+    .replace(`"battery"}]`, `"battery"}, {"name": "deck"}]`)
+    .replace(": 1}]", `: 1}, {"from": "deck", "to": "wall", "conductance_w_k": 1}]`)
+    .replace("42}", `42}, {"part": "deck", "min_c": 24}`)
+  with_tool(() => {
+    expect fault_lines(source) == [
+      `{"faults":["short"],"verdict":"ruled_out","sizes":[{"fault":"short","at":5,"fits":[]}],`
+        + `"solution":{"temperatures_c":{"battery":35,"deck":20},`
+        + `"misses":[{"part":"battery","miss_k":-3},{"part":"deck","miss_k":-4}],"heaters":[],`
+        + `"heat_in":[{"source":"dissipation","watts":15,"hops":[]}],`
+        + `"heat_out":[{"watts":15,"hops":[{"from":"battery","to":"wall","watts":15}]}]}}`,
+    ]
+  })
+}
+
+const swept_report = """
+  4 cases: 1 consistent, 0 undecided, 3 ruled out.
+
+  Observed
+    battery  38 to 42 °C
+
+  Faults
+    warm-wall  ruled out alone  in pairs: 1 consistent
+    short      ruled out alone  in pairs: 1 consistent
+
+  Consistent
+    warm-wall + short  battery at 40.00 °C; warm-wall at 3 (fits 1 to 3); short at 7 (fits 7)
+
+  Ruled out, with the widest miss
+    nominal    battery at 30.00 °C is 8.00 K too cold
+    warm-wall  battery at 33.00 °C is 5.00 K too cold; warm-wall at 3
+    short      battery at 37.00 °C is 1.00 K too cold; short at 7
+
+  == warm-wall + short: consistent ==
+
+  Changes
+    wall.temperature_c  from 20 to 23
+    battery.power_w     from 10 to 17
+
+  Temperatures
+    battery  40.00 °C  nominal 30.00 °C  observed 38 to 42 °C: fits
+
+  Heat into battery
+    17.00 W  100%  dissipation
+
+  Heat out of battery
+    17.00 W  100%  battery -[17.00 W]-> wall
+
+  """
+
+test "the text ends each line with its sizes, and explains the shown trial" with scenarios {
+  source = strapped([swept_wall(1.0, 3.0, 1.0), swept_short(3.0, 7.0, 4.0)], ten_watts)
+  with_tool(() => {
+    expect run_command("-", input: source) == CommandResult { stdout: swept_report }
+  })
+}
+
+test "sizes that fit may form several runs, and --show has no solution at an open gap"
+    with scenarios {
+  source = strapped([swept_wall(0.0, 8.0, 1.0), swept_short(0.0, 14.0, 7.0)], ten_watts)
+  with_tool(() => {
+    report = run_command("- --show short+warm-wall --show short", input: source).stdout
+    expect table_under("Consistent", report)[1][1]
+      == "battery at 40.00 °C; warm-wall at 3 (fits 1 to 5, 8); short at 7 (fits 0 to 7)"
+    expect table_under("Undecided, so still possible", report)[0][1]
+      == "a fit may lie between sizes, so try a smaller step; short at 7"
+    expect table_under("Changes", report).map(row => row[1]) == ["from 20 to 23", "from 10 to 17"]
+    expect report.ends_with(
+      "== short: undecided ==\n"
+        + "There's no solution: a fit may lie between sizes, so try a smaller step.\n"
+    )
+  })
+}
+
+test "the example's tear can be swept" with scenarios {
+  source = battery.utf8_lossy().replace(": 12}", `: {"from": 4, "to": 30, "step": 1}}`)
+  with_tool(() => {
+    expect table_under("Consistent", run_command("-", input: source).stdout)[0]
+      == ["torn-blanket", "battery at 40.75 °C; torn-blanket at 12 (fits 11 to 14)"]
+  })
+}
+
+test "a sweep with 102 sizes is refused, and so are two faults that set the same sweep"
+    with scenarios {
+  loose = swept("loose", "set", "strap.conductance_w_k", 0.2, 0.8, 0.1)
+  with_tool(() => {
+    expect_refused(
+      strapped([swept_wall(0.0, 100.0, 1.0), swept_short(0.0, 100.5, 1.0)], ten_watts),
+      "faults[1].add.battery.power_w: has more than 101 sizes, so try a larger step",
+    )
+    expect_refused(
+      strapped([loose, loose.replace("loose", "cracked")], ten_watts),
+      "exclusive: needs a group with 'loose' and 'cracked', "
+        + "since they disagree about 'strap.conductance_w_k'",
+    )
+  })
+}

@@ -51,7 +51,7 @@ pub fn Model.size_counts(self, case: Case) -> (Size, Size) {
 }
 
 pub fn Model.network_in(self, case: Case, trial: Trial) -> Network fails OutOfRange {
-  (present, positions) = (@faults_in(case), [trial.first, trial.second])
+  (present, positions) = (@faults_in(case), trial.positions())
   faults.apply(@network, List.filled_by(present.size, at => present[at].at_size(positions[at])))
 }
 

@@ -17,11 +17,15 @@ pub table Verdict | label: Str {
   ruled_out       | "ruled out"
 }
 
+// A swept fault's size in the shown trial, and the ends of each run of its sizes that fit.
+pub data Sizing { fault: Text, at: F64, fits: List<(F64, F64)> }
+
 pub type Finding {
   pub readonly case: Case,
   pub readonly shown: Trial,
   pub readonly solution: Solution,  // The shown trial's, unless an open gap is in the way.
   pub readonly verdict: Verdict,
+  pub readonly sizings: List<Sizing>,
 }
 
 pub fn run(model: Model, max_iterations: Int) -> List<Finding> {
@@ -70,9 +74,11 @@ pub fn run(model: Model, max_iterations: Int) -> List<Finding> {
 }
 
 fn examine(model: Model, case: Case, plan: Plan, max_iterations: Int) -> Finding {
-  var choice = Choice { trial: Trial {} }
+  var choice = Choice { trial: Trial {} }, sizings = List<Sizing>()
   if model.size_counts(case) != (1, 1) {
-    choice = try_all_sizes(model, case, plan, max_iterations).choose()
+    grid = try_all_sizes(model, case, plan, max_iterations)
+    choice = grid.choose()
+    sizings = sizings_of(model.faults_in(case), grid, choice.trial)
   }
 
   solution: Solution = if choice.is_at_open_gap {
@@ -81,7 +87,7 @@ fn examine(model: Model, case: Case, plan: Plan, max_iterations: Int) -> Finding
     solve(model, case, choice.trial, plan, max_iterations)
   }
 
-  Finding { case, shown: choice.trial, verdict: judge(solution, model.observed), solution }
+  Finding { case, shown: choice.trial, verdict: judge(solution, model.observed), solution, sizings }
 }
 
 fn try_all_sizes(model: Model, case: Case, plan: Plan, max_iterations: Int) -> Grid {
@@ -103,6 +109,31 @@ fn reading_of(solution: Solution, observed: [Observation]) -> Reading? {
     margin_k: margins_k.min() else panic("a model has an observation"),
     sides: observed.map(range => range.side(state.celsius(range.part))),
   }
+}
+
+fn sizings_of(present: [Fault], grid: Grid, shown: Trial) -> List<Sizing> {
+  (positions, fits) = (shown.positions(), grid.fits())
+  var sizings = List<Sizing>()
+  for index, fault in present {
+    sizes = (fault.sweep else continue).sizes
+    sizings.push(Sizing {
+      fault: fault.name,
+      at: sizes[positions[index]],
+      fits: runs(sizes, fits[index]),
+    })
+  }
+
+  sizings
+}
+
+fn runs(sizes: [F64], fits: [Bool]) -> List<(F64, F64)> {
+  var found = List<(F64, F64)>()
+  for at, size in sizes {
+    if not fits[at] { continue }
+    if at > 0 and fits[at - 1] { found[found.size - 1].1 = size } else { found.push((size, size)) }
+  }
+
+  found
 }
 
 spec fn is_inside_all(state: State, observed: [Observation]) -> Bool {

@@ -1,7 +1,7 @@
 // The text report's account of every case, with a line for each.
 import ./model { Model }
 import ./steady { State }
-import ./study { Finding, Verdict }
+import ./study { Finding, Sizing, Verdict }
 import ./wording { fixed, section }
 
 pub fn write(model: Model, findings: [Finding]) -> Text {
@@ -64,11 +64,19 @@ fn pair_counts(verdicts: [Verdict]) -> Text {
 }
 
 fn remark(model: Model, finding: Finding) -> Text {
-  match finding.solution {
+  outcome = match finding.solution {
     :unconverged(obstacle) => obstacle.message(model.network)
     :converged(state) if finding.verdict is :consistent => temperature(model, state, model.unit)
     :converged(state) => widest_miss(model, state)
   }
+
+  ([outcome] + finding.sizings.map(sizing => sizes(sizing))).join("; ")
+}
+
+fn sizes(sizing: Sizing) -> Text {
+  shown = "{sizing.fault} at {sizing.at}"
+  runs = sizing.fits.map(((low, high)) => if low == high { "{low}" } else { "{low} to {high}" })
+  if runs.is_empty() { shown } else { "{shown} (fits {runs.join(", ")})" }
 }
 
 fn temperature(model: Model, state: State, part: Size) -> Text {

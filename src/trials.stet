@@ -3,6 +3,8 @@
 // For each fault of a case, a position in its sizes. It's 0 where there's no sweep, or no fault.
 pub data Trial { first: Size = 0, second: Size = 0 }
 
+pub fn Trial.positions(self) -> [Size; 2] { [@first, @second] }
+
 pub type Side = below | inside | above
 
 // What's kept of a trial that converged, with a side for each observed range. A case may have over
@@ -31,6 +33,15 @@ pub fn Grid.choose(self) -> Choice {
   }
 
   Choice { trial: @with_greatest_margin(trials) else panic("a case has a trial") }
+}
+
+// For each of the two faults, whether each of its sizes is in a consistent trial.
+pub fn Grid.fits(self) -> [List<Bool>; 2] {
+  consistent = @in_order().filter(trial => @is_consistent(trial))
+  [
+    List.filled_by(@first_count, at => consistent.any(trial => trial.first == at)),
+    List.filled_by(@second_count, at => consistent.any(trial => trial.second == at)),
+  ]
 }
 
 fn Grid.in_order(self) -> List<Trial> {
