@@ -2,7 +2,8 @@
 import json { Json }
 import random
 import server/scenarios { CommandResult, run_command, start_command }
-import ./drawn_model { DrawnModel, random_model }
+import ./drawn_model { DrawnModel, DrawnRange, random_model }
+import ./drawn_sweeps { SweptModel, random_swept_model }
 
 // It only conducts, so it's easy to work by hand. The box loses 0.5 W for each degree above 0 °C,
 // and has 4 W of its own. The heater adds 1 W to hold it at 10 °C.
@@ -324,7 +325,13 @@ test "a damaged model is refused or reported, and never crashes" (position: u16,
 }
 
 // A line of --json.
-data Reported is Json { faults: List<Text>, verdict: Text, reason: Text?, solution: Solved? }
+data Reported is Json {
+  faults: List<Text>,
+  verdict: Text,
+  sizes: List<ReportedSize> = [],
+  reason: Text?,
+  solution: Solved?,
+}
 
 data Solved {
   temperatures_c: Map<Text, F64>,
@@ -334,6 +341,7 @@ data Solved {
   heat_out: List<ReportedPath>,
 }
 
+data ReportedSize { fault: Text, at: F64, fits: List<[F64; 2]> }
 data ReportedMiss { part: Text, miss_k: F64 }
 data ReportedHeater { name: Text, state: Text, duty: F64, mean_power_w: F64 }
 data ReportedPath { source: Text?, watts: F64, hops: List<ReportedHop> }
@@ -906,4 +914,91 @@ test "a sweep with 102 sizes is refused, and so are two faults that set the same
         + "since they disagree about 'strap.conductance_w_k'",
     )
   })
+}
+
+// In whole millionths of a degree.
+fn Reported.margin(self, observed: [DrawnRange]) -> F64 {
+  celsius = @temperatures()
+  distances = observed.map(range => celsius[range.part] - range.min_c)
+    + observed.map(range => range.max_c - celsius[range.part])
+  ((distances.min() else panic("there's a range")) * 1e6).round()
+}
+
+fn is_closed(gap: [Reported], observed: [DrawnRange]) -> Bool {
+  observed.any(range => {
+    celsius = gap.map(trial => trial.temperatures()[range.part])
+    celsius.all(each => each < range.min_c) or celsius.all(each => each > range.max_c)
+  })
+}
+
+// The README's table. It gives the shown trial's number, and whether that's at an open gap.
+fn shown_trial(trials: [Reported], gaps: [List<Int>], observed: [DrawnRange]) -> (Int, Bool) {
+  if trials.all(trial => trial.verdict != "consistent") {
+    if trials.find_where(trial => trial.verdict == "undecided") is some(at) { return (at, false) }
+    for gap in gaps {
+      if not is_closed(gap.map(at => trials[at]), observed) { return (gap[0], true) }
+    }
+  }
+
+  var best = 0, greatest = -F64.infinity()
+  for at, trial in trials {
+    if trial.solution is not none and trial.margin(observed) > greatest {
+      best = at
+      greatest = trial.margin(observed)
+    }
+  }
+
+  (best, false)
+}
+
+// A case's line, put together from those of models that have its sizes written in.
+fn expected_line(model: SweptModel, case: [Text]) -> Reported {
+  positions = model.trials(case)
+  trials = positions.map(trial => {
+    reported(model.written_in(case, trial)).last() else panic("there's a case")
+  })
+
+  (shown, is_open) = shown_trial(trials, drawn_sweeps.gaps(positions), model.plain.observed)
+  var line = copy trials[shown]
+  if is_open {
+    line.verdict = "undecided"
+    line.reason = "a fit may lie between sizes, so try a smaller step"
+    line.solution = none
+  }
+
+  for fault in case {
+    sizes = (model.sweeps.get(fault) else continue).sizes()
+    var fitting = List<F64>()
+    for at, trial in trials {
+      if trial.verdict == "consistent" { fitting.push(sizes[positions[at][fault]]) }
+    }
+
+    runs = sizes.split_where(size => not fitting.has(size)).filter(run => not run.is_empty())
+    fits = runs.map(run => [run[0], run[run.size - 1]])
+    line.sizes.push(ReportedSize { fault, at: sizes[positions[shown][fault]], fits })
+  }
+
+  line
+}
+
+test "a swept case follows from models with its sizes written in, in any order" (seed: u32)
+    with scenarios {
+  var rng = random.new(seed)
+  var model = random_swept_model(edit rng)
+  rng.shuffle(edit model.plain.faults)
+  var reversed = copy model
+  reversed.plain.faults.reverse()
+  with_tool(() => {
+    expected = model.plain.cases().map(case => expected_line(model, case))
+    expect swept_lines(model) == expected
+
+    mirrored = swept_lines(reversed).map(line => Reported { ..line, sizes: line.sizes.reversed() })
+    expect by_faults(mirrored) == by_faults(expected)
+  })
+}
+
+fn swept_lines(model: SweptModel) -> List<Reported> {
+  result = run_command("- --json", input: model.source())
+  expect result.exit_code == 0 and result.stderr == ""
+  result.stdout.lines().map(line => json.decode_strict<Reported>(line))
 }
