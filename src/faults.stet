@@ -75,6 +75,17 @@ pub fn Fault.size_count(self) -> Size {
 
 // The fault with one of its sizes written in, in place of its sweep.
 pub fn Fault.at_size(self, position: Size) -> Fault {
+  // Only the swept change's amount moves, and it becomes that size.
+  claim identical(result, Fault { ..self, changes: result.changes, sweep: none })
+  claim result.changes.size == @changes.size
+  claim every at, change in @changes {
+    if @sweep is some(swept) and is_swept(change, self) {
+      identical(result.changes[at], Change { ..change, amount: swept.sizes[position] })
+    } else {
+      identical(result.changes[at], change)
+    }
+  }
+
   sweep = @sweep else return self
   changes = @changes.map(change => {
     Change { ..change, amount: if @sweeps(change) { sweep.sizes[position] } else { change.amount } }

@@ -1,4 +1,6 @@
 // Solves every case, and judges it against the observations.
+part study/meaning
+
 import parallel
 import ./cases { Case }
 import ./elimination { Plan }
@@ -6,7 +8,7 @@ import ./faults { Fault, OutOfRange }
 import ./model { Model, Observation }
 import ./network { Network }
 import ./steady { NoState, State }
-import ./trials { Choice, Grid, Reading, Trial }
+import ./trials { Choice, Grid, Reading, Side, Trial, gap_end, is_trial }
 
 pub type Obstacle = impossible(OutOfRange) | no_state(NoState) | open_gap
 pub type Solution = converged(State) | unconverged(Obstacle)
@@ -67,13 +69,65 @@ pub fn run(model: Model, max_iterations: Int) -> List<Finding> {
     }
   }
 
+  // So what `examine` claims of a case's trials and gaps holds for every finding.
+  claim every finding in result {
+    identical(finding, examine(model, finding.case, steady.plan_for(model.network), max_iterations))
+  }
+
   plan = steady.plan_for(model.network)
-  parallel.map(cases.list(model.faults.size, model.exclusive), case => {
-    examine(model, case, plan, max_iterations)
-  })
+  listed = cases.list(model.faults.size, model.exclusive)
+  findings = parallel.map(listed, case => examine(model, case, plan, max_iterations))
+  prove findings.map(finding => finding.case) == listed
+  findings
 }
 
 fn examine(model: Model, case: Case, plan: Plan, max_iterations: Int) -> Finding {
+  spec counts = model.size_counts(case)
+  claim result.case == case and result.verdict == judge(result.solution, model.observed)
+  claim if result.solution is :converged(state) { is_steady_in(model, case, result.shown, state) }
+
+  // A case shows one of its own trials, and has its solution unless a gap is really open there.
+  claim is_trial(result.shown, counts)
+  claim if result.solution is :unconverged(:open_gap) {
+    gap_end(result.shown, counts) is some(far)
+      and not is_closed(
+        solve(model, case, result.shown, plan, max_iterations),
+        solve(model, case, Trial { ..result.shown, first: far.first }, plan, max_iterations),
+        solve(model, case, Trial { ..result.shown, second: far.second }, plan, max_iterations),
+        solve(model, case, far, plan, max_iterations),
+        model.observed,
+      )
+  } else {
+    identical(result.solution, solve(model, case, result.shown, plan, max_iterations))
+  }
+
+  // A trial that fits is never overlooked.
+  claim every trial: Trial {
+    if is_trial(trial, counts)
+        and is_fit(solve(model, case, trial, plan, max_iterations), model.observed) {
+      result.verdict is :consistent
+    }
+  }
+
+  // A case is never ruled out while a trial is undecided or a gap is open.
+  claim every trial: Trial {
+    if result.verdict is :ruled_out and is_trial(trial, counts) {
+      solve(model, case, trial, plan, max_iterations) is :converged(_)
+    }
+  }
+
+  claim every near: Trial {
+    if result.verdict is :ruled_out and gap_end(near, counts) is some(far) {
+      is_closed(
+        solve(model, case, near, plan, max_iterations),
+        solve(model, case, Trial { ..near, first: far.first }, plan, max_iterations),
+        solve(model, case, Trial { ..near, second: far.second }, plan, max_iterations),
+        solve(model, case, far, plan, max_iterations),
+        model.observed,
+      )
+    }
+  }
+
   var choice = Choice { trial: Trial {} }, sizings = List<Sizing>()
   if model.size_counts(case) != (1, 1) {
     grid = try_all_sizes(model, case, plan, max_iterations)
@@ -91,6 +145,17 @@ fn examine(model: Model, case: Case, plan: Plan, max_iterations: Int) -> Finding
 }
 
 fn try_all_sizes(model: Model, case: Case, plan: Plan, max_iterations: Int) -> Grid {
+  claim result.counts() == model.size_counts(case)
+  claim every trial: Trial {
+    if is_trial(trial, result.counts()) {
+      is_reading_of(
+        result.at(trial),
+        solve(model, case, trial, plan, max_iterations),
+        model.observed,
+      )
+    }
+  }
+
   (first_count, second_count) = model.size_counts(case)
   readings = parallel.filled_by(first_count, first => {
     parallel.filled_by(second_count, second => {
@@ -103,6 +168,8 @@ fn try_all_sizes(model: Model, case: Case, plan: Plan, max_iterations: Int) -> G
 }
 
 fn reading_of(solution: Solution, observed: [Observation]) -> Reading? {
+  claim is_reading_of(result, solution, observed)
+
   :converged(state) = solution else return none
   margins_k = observed.map(range => range.margin_k(state.celsius(range.part)))
   Reading {
@@ -136,26 +203,9 @@ fn runs(sizes: [F64], fits: [Bool]) -> List<(F64, F64)> {
   found
 }
 
-spec fn is_inside_all(state: State, observed: [Observation]) -> Bool {
-  every range in observed { range.min_c <= state.celsius(range.part) <= range.max_c }
-}
-
-// It lists the faults itself, so that the claims fail if `network_in` leaves one out.
-fn is_steady_in(model: Model, case: Case, trial: Trial, state: State) -> Bool {
-  present: List<Fault> = match case {
-    :nominal => []
-    :single(fault) => [model.faults[fault].at_size(trial.first)]
-    :pair(first, second) => [
-      model.faults[first].at_size(trial.first),
-      model.faults[second].at_size(trial.second),
-    ]
-  }
-
-  steady.is_steady(faults.apply(model.network, present), state) catch _ { false }
-}
-
 fn solve(model: Model, case: Case, trial: Trial, plan: Plan, max_iterations: Int) -> Solution {
   claim if result is :converged(state) { is_steady_in(model, case, trial, state) }
+  claim result is not :unconverged(:open_gap)
 
   network = model.network_in(case, trial) catch e { return :unconverged(:impossible(e)) }
   state = steady.solve(network, plan, max_iterations) catch e { return :unconverged(:no_state(e)) }

@@ -12,6 +12,14 @@ pub proof fn order_is_ignored(nominal: Network, first: Fault, second: Fault) {
   same_stuck(nominal, first, second)
 }
 
+// So that holds in each trial of a pair that has sweeps, too.
+pub proof fn sizes_stay_compatible(first: Fault, second: Fault, ours: Size, theirs: Size) {
+  require are_compatible(first, second)
+  claim if first.at_size(ours) returns one {
+    if second.at_size(theirs) returns other { are_compatible(one, other) }
+  }
+}
+
 type Outcome = possible(Network) | impossible(OutOfRange)
 
 fn outcome(nominal: Network, faults: [Fault]) -> Outcome {
