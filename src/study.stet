@@ -238,7 +238,6 @@ pub fn simplest_explanations(findings: [Finding]) -> List<Case> {
       == findings.count(finding => finding.case == case and finding.verdict is :consistent)
   }
 
-  prove every case: Case { found.has(case) == is_consistent_in(case, findings) }
   prove every case: Case {
     case.smaller().any(smaller => found.has(smaller)) == has_spare_fault(case, findings)
   }

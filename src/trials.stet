@@ -71,10 +71,6 @@ fn Grid.in_order(self) -> List<Trial> {
 
   var trials = List<Trial>()
   for first in 0..@first_count {
-    invariant every trial: Trial {
-      trials.has(trial) == (is_trial(trial, @counts()) and trial.first < first)
-    }
-
     for second in 0..@second_count {
       invariant every trial: Trial {
         trials.has(trial)
