@@ -51,8 +51,9 @@ pub fn Model.size_counts(self, case: Case) -> (Size, Size) {
 }
 
 pub fn Model.network_in(self, case: Case, trial: Trial) -> Network fails OutOfRange {
-  (present, positions) = (@faults_in(case), trial.positions())
-  faults.apply(@network, List.filled_by(present.size, at => present[at].at_size(positions[at])))
+  (present, positions) = (case.faults(), trial.positions())
+  sized = List.filled_by(present.size, at => @faults[present[at]].at_size(positions[at]))
+  faults.apply(@network, sized)
 }
 
 // The network of a trial that's known to have converged.
