@@ -15,10 +15,10 @@ Each case gets one of three verdicts.
 |-|-|
 | consistent | It converged, and its temperatures are inside every observed range. |
 | ruled out | It converged, and a temperature is outside a range. |
-| undecided | It didn't converge, so it's still possible. The report says why. |
+| undecided | It didn't converge, or a sweep may have stepped over a fit, so it's still possible. The report says why. |
 
-A fault is tried at the size that the model gives, so "ruled out" means ruled out at that size. To
-try several sizes, list each as a fault, and make them mutually exclusive.
+A fault is tried at the size that the model gives, so "ruled out" means ruled out at that size. If
+its size isn't known, give it a [sweep](#sweeps).
 
 The report lists every case. It then explains each consistent case that needs all of its faults, or
 else the cases that `--show` names. Here is part of the example's:
@@ -37,10 +37,11 @@ else the cases that `--show` names. Here is part of the example's:
 
 Each arrow shows all of the heat between its two ends, wherever that heat began.
 
-`--json` prints a line of JSON for each case. `--max-iterations N` gives each case N Newton steps in
-place of 1,000, which a chain of hundreds of heaters may need. The exit code is 0 for a report,
-whatever its verdicts, 1 for a mistake in the model, 2 for a wrong command line or a file that can't
-be read, 3 if output was lost, and 141 if its reader went away, as with `| head`.
+`--json` prints a line of JSON for each case. `--max-iterations N` gives each case, or each trial of
+a sweep, N Newton steps in place of 1,000, which a chain of hundreds of heaters may need. The exit
+code is 0 for a report, whatever its verdicts, 1 for a mistake in the model, 2 for a wrong command
+line or a file that can't be read, 3 if output was lost, and 141 if its reader went away, as with
+`| head`.
 
 ## The model
 A model is a JSON object, like [examples/battery.json](examples/battery.json). Fields in brackets
@@ -75,20 +76,65 @@ fault's *partners* are itself and every fault that it may be paired with. Two sl
 A field that's written as 0 is taken as meant. So is a solar flux of 0, a scale of 1, adding 0, and
 setting a value to what it was. Such a fault may change nothing, and then gets the nominal verdict.
 
+## Sweeps
+One amount in each fault's `set`, `scale` or `add` may be a sweep:
+
+    "scale": {"insulation.radiation_m2": {"from": 4, "to": 30, "step": 1}}
+
+Its *sizes* are `from`, each further step that's below `to`, and `to` itself, worked in decimals.
+`from` has to be below `to`, and `step` above 0. There may be up to 101 sizes, and the fault alone
+has to be possible at each. A swept `set` disagrees with any other fault's `set` of that value, so
+the two have to be exclusive. For slips, a sweep is above 0 if its `to` is.
+
+A case has a *trial* at each size, or at each combination of two sweeps' sizes. Trials are ordered by
+rising size, first of the fault whose name sorts first by bytes.
+- A *gap* lies between two neighboring trials or, with two sweeps, four that form a square. It's
+  open unless all of them miss one and the same observed range on the same side.
+- A trial's *margin* is the least distance by which its temperatures are inside any end of an
+  observed range, to a millionth of a degree. A miss is negative.
+
+The case is listed once. The first row that applies gives its verdict, and the trial whose changes,
+temperatures, heaters and heat paths are shown. Ties go to the earlier trial.
+
+| If | Verdict | Shown trial |
+|-|-|-|
+| a trial is consistent | consistent | the consistent one with the greatest margin |
+| a trial is undecided | undecided, with its reason | the first such |
+| a gap is open | undecided: "a fit may lie between sizes, so try a smaller step" | the first at any open gap |
+| otherwise | ruled out | the one with the greatest margin |
+
+A size *fits* if a consistent trial of the case has it. For each swept fault, the reports give the
+shown size and each run of neighboring sizes that fit. With the sweep above in the example:
+
+    torn-blanket  battery at 40.75 °C; torn-blanket at 12 (fits 11 to 14)
+
+    "sizes":[{"fault":"torn-blanket","at":12,"fits":[[11,14]]}]
+
+With two sweeps, each size in a run fits with some size of the other fault, but maybe not with all.
+
+**A temperature that turns back within one step can hide a fit.** The trials on both sides then miss
+on the same side, so the gap is closed and the case may be ruled out. A smaller step may find it.
+
 ## How far to trust it
 **Proved,** of the findings that the reports are written from:
 - The nominal case, each fault and each permitted pair has exactly one finding.
 - No finding combines mutually exclusive faults.
-- A case is consistent exactly if it converged and its temperatures are inside every observed range.
-  Converting them to °C, and rounding them to a millionth of a degree, is only tested.
-- A case is undecided exactly if it didn't converge, so such a case is never ruled out.
+- A case is consistent exactly if one of its trials converged with its temperatures inside every
+  observed range. A case with no sweep has one trial. Converting the temperatures to °C, and
+  rounding them to a millionth of a degree, is only tested.
+- Any other case is undecided exactly if a trial didn't converge or a gap is open, so such a case is
+  never ruled out.
+- A consistent or ruled-out case shows one of its own trials, which has that verdict.
+
+Working out and counting a sweep's sizes, the margins and the order that choose among its trials,
+and the sizes that a report names, are only tested.
 
 **Proved,** of the faults:
-- A converged case's network has every change and stuck heater of each of its faults, and is
-  otherwise the nominal one. That the order is set, scale and add is only tested, and so are the
-  decimal arithmetic and the limits that make a changed value impossible.
-- A pair gives exactly the same network, or the same impossible value, whichever fault is first.
-  That a whole model's results ignore the order of its faults is only tested.
+- A converged trial's network has every change and stuck heater of each of its faults, at that
+  trial's sizes, and is otherwise the nominal one. That the order is set, scale and add is only
+  tested, and so are the decimal arithmetic and the limits that make a changed value impossible.
+- At any sizes, a pair gives exactly the same network, or the same impossible value, whichever fault
+  is first. That a whole model's results ignore the order of its faults is only tested.
 
 **Proved,** of any model that's accepted:
 - Its network's numbers are physically possible. It has an observed range, and none is backward.
@@ -107,10 +153,10 @@ and which mistake a message names, is only tested.
 
 No proof rules out a crash, or covers how the command passes its options and findings along.
 
-**Checked on every case:** before a solution counts as converged, each boundary has to be at that
-case's temperature, each heater has to obey its thermostat, and the heat at each part has to balance
+**Checked on every trial:** before a solution counts as converged, each boundary has to be at that
+trial's temperature, each heater has to obey its thermostat, and the heat at each part has to balance
 to within 10⁻¹² of the flows in its links, plus at most 10⁻¹² W for each link. It's proved that no
-converged case skips this check. The check itself is only tested.
+converged trial skips this check. The check itself is only tested.
 
 **Only tested,** on random models as well as examples:
 - The solver converges, and agrees with a slow model.
@@ -119,5 +165,7 @@ converged case skips this check. The check itself is only tested.
   microwatts.
 - The text report lists each case once, under its own verdict, and its watts are the JSON's.
 - A case has the temperatures of a model with its faults' numbers written in.
+- A swept case's line of JSON follows from models with its sizes written in, in any order of faults.
 
-On four cores, 1,000 parts with 100 faults (about 5,000 cases) take some 40 seconds and 150 MB.
+On four cores, 1,000 parts with 100 faults (about 5,000 cases) take some 40 seconds and 150 MB. A
+trial takes as long as a case, so there one pair of sweeps with 101 sizes each takes some 80 seconds.
