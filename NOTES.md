@@ -10,8 +10,8 @@ sweep it has one trial.
 1. A case is called consistent exactly if one of its trials converged with its temperatures inside
    every observed range. The trial that it shows is such a one.
 2. Any other case is listed as undecided if a trial didn't converge or a gap is open. It's never
-   ruled out. A gap lies between two neighboring trials or, with two sweeps, four that form a square.
-   It's open unless all of them miss one and the same observed range on the same side.
+   ruled out. A gap lies between two neighboring trials or, with two sweeps, four that form a
+   square. It's open unless all of them miss one and the same observed range on the same side.
 3. Each fault and each permitted pair is tried, counted and listed exactly once, as one case.
 4. Mutually exclusive faults are never combined.
 5. In a converged trial, the heat balances at every part and every heater obeys its thermostat.

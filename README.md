@@ -86,8 +86,8 @@ Its *sizes* are `from`, each further step that's below `to`, and `to` itself, wo
 has to be possible at each. A swept `set` disagrees with any other fault's `set` of that value, so
 the two have to be exclusive. For slips, a sweep is above 0 if its `to` is.
 
-A case has a *trial* at each size, or at each combination of two sweeps' sizes. Trials are ordered by
-rising size, first of the fault whose name sorts first by bytes.
+A case has a *trial* at each size, or at each combination of two sweeps' sizes. Trials are ordered
+by rising size, first of the fault whose name sorts first by bytes.
 - A *gap* lies between two neighboring trials or, with two sweeps, four that form a square. It's
   open unless all of them miss one and the same observed range on the same side.
 - A trial's *margin* is the least distance by which its temperatures are inside any end of an
@@ -168,4 +168,5 @@ converged trial skips this check. The check itself is only tested.
 - A swept case's line of JSON follows from models with its sizes written in, in any order of faults.
 
 On four cores, 1,000 parts with 100 faults (about 5,000 cases) take some 40 seconds and 150 MB. A
-trial takes as long as a case, so there one pair of sweeps with 101 sizes each takes some 80 seconds.
+trial takes as long as a case, so there one pair of sweeps with 101 sizes each takes some 80
+seconds.
