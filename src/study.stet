@@ -44,8 +44,8 @@ pub fn run(model: Model, max_iterations: Int) -> List<Finding> {
     }
   }
 
-  // A case is consistent exactly if it converged inside every range, and undecided exactly if it
-  // didn't converge.
+  // A case is consistent exactly if its solution is inside every range, and undecided exactly if it
+  // has an obstacle in place of one.
   claim every finding in result {
     (finding.verdict is :consistent)
       == (finding.solution is :converged(state) and is_inside_all(state, model.observed))
@@ -131,6 +131,20 @@ fn examine(model: Model, case: Case, plan: Plan, max_iterations: Int) -> Finding
   var choice = Choice { trial: Trial {} }, sizings = List<Sizing>()
   if model.size_counts(case) != (1, 1) {
     grid = try_all_sizes(model, case, plan, max_iterations)
+
+    // The readings tell an open gap just as the solutions would.
+    prove every near: Trial {
+      if gap_end(near, counts) is some(far) {
+        grid.is_open_at(near) != is_closed(
+          solve(model, case, near, plan, max_iterations),
+          solve(model, case, Trial { ..near, first: far.first }, plan, max_iterations),
+          solve(model, case, Trial { ..near, second: far.second }, plan, max_iterations),
+          solve(model, case, far, plan, max_iterations),
+          model.observed,
+        )
+      }
+    }
+
     choice = grid.choose()
     sizings = sizings_of(model.faults_in(case), grid, choice.trial)
   }
