@@ -1,19 +1,23 @@
 # Notes
 
 ## Open questions about the spec
-None.
+- Should `--given` be refused if it excludes the only partner that gives another fault's change
+  something to act on? For now it isn't, since the model has no mistake: with that partner out of
+  the question, the change really does nothing. So rule 8 judges the model without `--given`.
 
 ## Rules that must always hold
 A case has a trial at each size of its sweep, or each combination of its two sweeps' sizes. With no
-sweep it has one trial.
+sweep it has one trial. The suspects are all of the faults, except one that `--given` names and any
+that are exclusive with it.
 
 1. A case is called consistent exactly if one of its trials converged with its temperatures inside
    every observed range. The trial that it shows is such a one.
 2. Any other case is listed as undecided if a trial didn't converge or a gap is open. It's never
    ruled out. A gap lies between two neighboring trials or, with two sweeps, four that form a
    square. It's open unless all of them miss one and the same observed range on the same side.
-3. Each fault and each permitted pair is tried, counted and listed exactly once, as one case.
-4. Mutually exclusive faults are never combined.
+3. Each suspect and each permitted pair of them is tried, counted and listed exactly once, as one
+   case.
+4. Mutually exclusive faults are never combined, even if one of them is given.
 5. In a converged trial, the heat balances at every part and every heater obeys its thermostat.
 6. A pair's result doesn't depend on which of its faults is listed first.
 7. A mistake in the model is refused with a message. It's never skipped or guessed at.
@@ -28,6 +32,8 @@ sweep it has one trial.
    A sweep is above 0 if its `to` is.
 9. Each trial has the temperatures of a model with its sizes written in, whatever the order of the
    faults.
+10. Every trial has the given fault's changes and stuck heaters exactly once, whatever the order of
+    the faults.
 
 ## Other rules
 - A range includes its ends. Temperatures are rounded to a millionth of a degree before they're
@@ -43,7 +49,8 @@ sweep it has one trial.
 - A thermostat can't tell its setpoint from a temperature within 10⁻⁹ K of it. So where a rigid
   joint keeps a part that near, its heater may be off while the heat comes across the joint.
 - A fault that makes a value impossible, such as an absorptivity above 1, is a mistake in the model.
-  A pair's trial that does so is undecided. Only the value after all of the changes counts.
+  A trial whose faults do so together, counting a given one, is undecided. Only the value after all
+  of the changes counts.
 - Each change is judged by itself, so a slip is refused even if its fault's other changes work.
 - A slip is reported only if the model has no other mistake, and from the first fault that has one.
 - A link's `conductance_w_k` or `radiation_m2` may be `null`, but a part's numbers may not.
@@ -54,6 +61,8 @@ sweep it has one trial.
   that trial is never shown in place of a consistent one.
 - Two faults that set one value differently, or stick one heater both on and off, have to be
   declared exclusive, or the model is refused.
+- `--show` says that a fault is given before any other problem with that case's name, even if the
+  name has three faults.
 - A temperature can be set or added to, but not scaled.
 - Parts, boundaries, links and heaters share one set of names. A fault's name can't be `nominal` or
   have a `+`.
