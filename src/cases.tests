@@ -9,3 +9,13 @@ test "a group excludes each pair in it, in any order, and groups don't chain" {
   pairs = list(4, [[2, 0, 1], [3, 2]]).filter(case => case is :pair(_, _))
   expect pairs == [:pair(0, 3), :pair(1, 3)]
 }
+
+test "no case has the given fault" {
+  expect list(1, [], given: 0) == [:nominal]
+  expect list(3, [], given: 1) == [:nominal, :single(0), :single(2), :pair(0, 2)]
+}
+
+test "no case has a fault that the given one excludes, and other groups still apply" {
+  expect list(5, [[2, 0], [0, 1], [3, 4]], given: 2)
+    == [:nominal, :single(1), :single(3), :single(4), :pair(1, 3), :pair(1, 4)]
+}

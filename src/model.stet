@@ -29,6 +29,26 @@ pub data Model {
   observed: List<Observation>,
   faults: List<Fault> = [],
   exclusive: List<Group> = [],
+  // A confirmed fault. It's in every trial, but isn't one of any case's faults.
+  given: Size? = none,
+}
+
+pub data BadName { message: Text }
+
+pub fn Model.take_as_given(edit self, name: Str) fails BadName {
+  fault = @fault_named(name)
+  if @faults[fault].sweep is not none {
+    fail BadName { message: "'{name}' has a sweep, so give it one size" }
+  }
+
+  @given = fault
+}
+
+pub fn Model.given_fault(self) -> read Fault? { @faults[try @given] }
+
+// All that acts in a case with these faults of its own: any given fault, and then those.
+pub fn Model.with_given(self, take own: List<Fault>) -> List<Fault> {
+  if @given is some(given) { [@faults[given]] + own } else { own }
 }
 
 pub fn Model.faults_in(self, case: Case) -> List<Fault> {
@@ -53,7 +73,7 @@ pub fn Model.size_counts(self, case: Case) -> (Size, Size) {
 pub fn Model.network_in(self, case: Case, trial: Trial) -> Network fails OutOfRange {
   (present, positions) = (case.faults(), trial.positions())
   sized = List.filled_by(present.size, at => @faults[present[at]].at_size(positions[at]))
-  faults.apply(@network, sized)
+  faults.apply(@network, @with_given(sized))
 }
 
 // The network of a trial that's known to have converged.
@@ -66,30 +86,28 @@ pub fn Model.case_name(self, case: Case) -> Text {
   case.faults().map(fault => @faults[fault].name).join(" + ")
 }
 
-pub data NoSuchCase { message: Text }
-
 // Reads a name that `case_name` could give, with a pair's faults in either order.
-pub fn Model.case_named(self, name: Str) -> Case fails NoSuchCase {
-  claim if succeeds { cases.is_permitted(result, @faults.size, @exclusive) }
+pub fn Model.case_named(self, name: Str) -> Case fails BadName {
+  claim if succeeds { cases.is_permitted(result, @faults.size, @exclusive, none) }
 
   if name == "nominal" { return :nominal }
   (left, right) = name.cut('+')
   first = @fault_named(left.trim())
   second = @fault_named((right else return :single(first)).trim())
   if first == second {
-    fail NoSuchCase { message: "a pair needs two different faults" }
+    fail BadName { message: "a pair needs two different faults" }
   }
 
   if cases.are_exclusive(@exclusive, first, second) {
-    fail NoSuchCase { message: "those faults are mutually exclusive" }
+    fail BadName { message: "those faults are mutually exclusive" }
   }
 
   :pair(min(first, second), max(first, second))
 }
 
-fn Model.fault_named(self, name: Str) -> Size fails NoSuchCase {
+fn Model.fault_named(self, name: Str) -> Size fails BadName {
   @faults.find_where(fault => fault.name == name)
-    else fail NoSuchCase { message: "no fault is named '{name}'" }
+    else fail BadName { message: "no fault is named '{name}'" }
 }
 
 pub fn Model.excluded_pairs(self) -> List<Case> {

@@ -31,10 +31,14 @@ pub type Finding {
 }
 
 pub fn run(model: Model, max_iterations: Int) -> List<Finding> {
-  // Each fault and each permitted pair has exactly one finding, and nothing else has any.
+  // Each suspect and each permitted pair has exactly one finding, and nothing else has any.
   claim every case: Case {
     result.count(finding => finding.case == case)
-      == if cases.is_permitted(case, model.faults.size, model.exclusive) { 1 } else { 0 }
+      == if cases.is_permitted(case, model.faults.size, model.exclusive, model.given) {
+        1
+      } else {
+        0
+      }
   }
 
   // No finding combines two faults that the engineers said can't both be present.
@@ -62,7 +66,8 @@ pub fn run(model: Model, max_iterations: Int) -> List<Finding> {
     }
   }
 
-  // A converged state has passed the check of the heat balance, with all of that case's faults.
+  // A converged state has passed the check of the heat balance, with all of that case's faults and
+  // any given one.
   claim every finding in result {
     if finding.solution is :converged(state) {
       is_steady_in(model, finding.case, finding.shown, state)
@@ -75,7 +80,7 @@ pub fn run(model: Model, max_iterations: Int) -> List<Finding> {
   }
 
   plan = steady.plan_for(model.network)
-  listed = cases.list(model.faults.size, model.exclusive)
+  listed = cases.list(model.faults.size, model.exclusive, model.given)
   findings = parallel.map(listed, case => examine(model, case, plan, max_iterations))
   prove findings.map(finding => finding.case) == listed
   findings

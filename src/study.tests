@@ -190,3 +190,25 @@ test "each trial has its own allowance of iterations" {
   expect found([fine], [range_of("box", 200.0, 201.0)], 2).brief() == (:ruled_out, 100, 0)
   expect found([fine], [range_of("box", 200.0, 201.0)], 1).brief() == (:undecided, 0, 0)
 }
+
+fn found_given(name: Str, source: Str) -> List<Finding> {
+  var model = model_file.parse(source)
+  model.take_as_given(name)
+  run(model, 100)
+}
+
+test "a given fault acts in every case, and is never combined with one that it excludes" {
+  expect found_given("doubled", sample).map(finding => (finding.case, finding.verdict))
+    == [(:nominal, :ruled_out), (:single(0), :consistent)]
+}
+
+test "three faults set, then scale and then add, whichever of them is given" {
+  suspects = `
+    {"name": "add", "add": {"box.power_w": 5}},
+    {"name": "scale", "scale": {"box.power_w": 1.5}},
+    {"name": "set", "set": {"box.power_w": 8}}
+    `
+  source = swept.replace("FAULTS", suspects).replace("RANGES", range_of("box", 17.0, 17.0))
+  expect found_given(each("add", "scale", "set"), source).map(finding => finding.verdict)
+    == [:ruled_out, :ruled_out, :ruled_out, :consistent]
+}

@@ -41,7 +41,7 @@ spec fn are_distinct(suspects: [Fault]) -> Bool {
 spec fn are_pairs_compatible(suspects: [Fault], exclusive: [Group]) -> Bool {
   every first: Size {
     every second: Size {
-      if cases.is_permitted(:pair(first, second), suspects.size, exclusive) {
+      if cases.is_permitted(:pair(first, second), suspects.size, exclusive, none) {
         faults.are_compatible(suspects[first], suspects[second])
       }
     }
@@ -103,6 +103,7 @@ spec fn is_supplied(
           :pair(min(fault, other), max(fault, other)),
           suspects.size,
           exclusive,
+          none,
         ))
       and has_positive_change(partner.changes, quantity, operation)
   }
