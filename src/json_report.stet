@@ -10,6 +10,7 @@ import ./study { Finding }
 // An undecided case has a reason, and any other has a solution. Only a case with a sweep has sizes.
 data CaseEntry is Json {
   faults: List<Text>,
+  given: Text? = none,
   verdict: Text,
   sizes: List<SizeEntry>? = none,
   reason: Text? = none,
@@ -68,6 +69,7 @@ fn case_entry(model: Model, finding: Finding) -> CaseEntry {
 
   var entry = CaseEntry {
     faults: model.faults_in(finding.case).map(fault => fault.name),
+    given: model.given_fault()?.name,
     verdict: finding.verdict.name,
   }
 

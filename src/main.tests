@@ -327,6 +327,7 @@ test "a damaged model is refused or reported, and never crashes" (position: u16,
 // A line of --json.
 data Reported is Json {
   faults: List<Text>,
+  given: Text?,
   verdict: Text,
   sizes: List<ReportedSize> = [],
   reason: Text?,
@@ -1001,4 +1002,107 @@ fn swept_lines(model: SweptModel) -> List<Reported> {
   result = run_command("- --json", input: model.source())
   expect result.exit_code == 0 and result.stderr == ""
   result.stdout.lines().map(line => json.decode_strict<Reported>(line))
+}
+
+const loose_strap = `
+  {"name": "loose", "description": "The strap has come loose",
+   "scale": {"strap.conductance_w_k": 0.8}}
+  `
+
+const soft_short =
+  `{"name": "short", "description": "A cell has a soft short", "add": {"battery.power_w": 4}}`
+
+const warm_wall = `{"name": "warm-wall", "add": {"wall.temperature_c": 3}}`
+
+// It takes all three of its faults to explain the battery.
+fn three_faults() -> Text { strapped([loose_strap, soft_short, warm_wall], ten_watts) }
+
+// Its first two faults take away more power than there is, and its third has a sweep.
+fn drained() -> Text {
+  idle = `{"name": "idle", "add": {"battery.power_w": -6}}`
+  shed = `{"name": "shed", "add": {"battery.power_w": -5}}`
+  strapped([idle, shed, swept("loose", "scale", "strap.conductance_w_k", 0.1, 0.3, 0.1)], ten_watts)
+}
+
+fn printing(lines: [Text]) -> CommandResult { CommandResult { stdout: lines.join("\n") + "\n" } }
+
+test "--json names the given fault, which adds after the others set and scale" with scenarios {
+  surge = `{"name": "surge", "scale": {"battery.power_w": 1.5}}`
+  low_mode = `{"name": "low-mode", "set": {"battery.power_w": 8}}`
+  short = `{"name": "short", "add": {"battery.power_w": 5}}`
+  source = strapped([surge, low_mode, short], ten_watts)
+  with_tool(() => {
+    expect run_command("- --json --given short", input: source) == printing([
+      `{"faults":[],"given":"short","verdict":"ruled_out",` + solved_at(35.0, 15.0, -3.0),
+      `{"faults":["surge"],"given":"short","verdict":"consistent",` + solved_at(40.0, 20.0),
+      `{"faults":["low-mode"],"given":"short","verdict":"ruled_out",` + solved_at(33.0, 13.0, -5.0),
+      `{"faults":["surge","low-mode"],"given":"short","verdict":"ruled_out",`
+        + solved_at(37.0, 17.0, -1.0),
+    ])
+  })
+}
+
+test "a given fault is in each trial of a sweep, and may make a value impossible" with scenarios {
+  impossible = `"reason":"battery.power_w would be -1, but must be 0 or more"}`
+  with_tool(() => {
+    expect run_command("- --json --given idle", input: drained()) == printing([
+      `{"faults":[],"given":"idle","verdict":"ruled_out",` + solved_at(24.0, 4.0, -14.0),
+      `{"faults":["shed"],"given":"idle","verdict":"undecided",` + impossible,
+      `{"faults":["loose"],"given":"idle","verdict":"consistent",`
+        + `"sizes":[{"fault":"loose","at":0.2,"fits":[[0.2,0.2]]}],`
+        + solved_at(40.0, 4.0),
+      `{"faults":["shed","loose"],"given":"idle","verdict":"undecided",`
+        + `"sizes":[{"fault":"loose","at":0.1,"fits":[]}],`
+        + impossible,
+    ])
+  })
+}
+
+test "a wrong --given, or a --show that clashes with it, exits with 2" with scenarios {
+  is_given = "--show: 'short' is given, so leave it out of the case's name"
+  is_excluded = "--show: those faults are mutually exclusive: 'snapped' and the given 'welded'"
+  with_tool(() => {
+    for (source, options, message) in [
+      (three_faults(), "--given nominal", "--given: no fault is named 'nominal'"),
+      (three_faults(), "--given loose+short", "--given: no fault is named 'loose+short'"),
+      (drained(), "--given loose", "--given: 'loose' has a sweep, so give it one size"),
+      (three_faults(), "--given short --show short", is_given),
+      (three_faults(), "--given short --show loose+short", is_given),
+      (three_faults(), "--given short --show 'short + loose'", is_given),
+      (three_faults(), "--given short --show loose+warm-wall+short", is_given),
+      (copy box, "--given welded --show snapped", is_excluded),
+      (copy box, "--given welded --show short+snapped", is_excluded),
+    ] {
+      expect run_command("- {options}", input: source)
+        == CommandResult { exit_code: 2, stderr: "heatcase: {message}\n" }
+    }
+  })
+}
+
+test "--given is refused a second time, even with the same fault" with scenarios {
+  second = each("loose", "short")
+  with_tool(() => {
+    expect run_command("- --given short --given {second}", input: three_faults()) == CommandResult {
+      exit_code: 2,
+      stderr: "heatcase: --given: can be used only once (see --help)\n",
+    }
+  })
+}
+
+test "other options can still be repeated, and the help doesn't say that --given can"
+    with scenarios {
+  with_tool(() => {
+    expect run_command("box.json --max-iterations 1 --max-iterations 99") == run_command("box.json")
+    help = run_command("--help").stdout
+    expect help.contains("take this fault as present in every case\n")
+    expect help.contains("torn+stuck (can be repeated)\n")
+  })
+}
+
+test "a mistake in the model comes before a wrong --given or --show" with scenarios {
+  options = each("--given torn", "--given loose", "--given idle --show idle")
+  with_tool(() => {
+    expect run_command("- {options}", input: drained().replace("38", "43"))
+      == CommandResult { exit_code: 1, stderr: "heatcase: observed[0]: min_c is above max_c\n" }
+  })
 }

@@ -88,12 +88,16 @@ pub fn Model.case_name(self, case: Case) -> Text {
 
 // Reads a name that `case_name` could give, with a pair's faults in either order.
 pub fn Model.case_named(self, name: Str) -> Case fails BadName {
-  claim if succeeds { cases.is_permitted(result, @faults.size, @exclusive, none) }
+  claim if succeeds { cases.is_permitted(result, @faults.size, @exclusive, @given) }
 
   if name == "nominal" { return :nominal }
+  if @given_fault() is some(given) and name.split('+').any(each => each.trim() == given.name) {
+    fail BadName { message: "'{given.name}' is given, so leave it out of the case's name" }
+  }
+
   (left, right) = name.cut('+')
-  first = @fault_named(left.trim())
-  second = @fault_named((right else return :single(first)).trim())
+  first = @suspect_named(left.trim())
+  second = @suspect_named((right else return :single(first)).trim())
   if first == second {
     fail BadName { message: "a pair needs two different faults" }
   }
@@ -103,6 +107,16 @@ pub fn Model.case_named(self, name: Str) -> Case fails BadName {
   }
 
   :pair(min(first, second), max(first, second))
+}
+
+fn Model.suspect_named(self, name: Str) -> Size fails BadName {
+  fault = @fault_named(name)
+  if @given_fault() is some(given) and not cases.is_suspect(fault, @exclusive, @given) {
+    both = "'{name}' and the given '{given.name}'"
+    fail BadName { message: "those faults are mutually exclusive: {both}" }
+  }
+
+  fault
 }
 
 fn Model.fault_named(self, name: Str) -> Size fails BadName {
