@@ -613,8 +613,8 @@ fn expect_refused(source: Str, message: Str) {
 }
 
 // Each case's verdict, and the battery's temperature in it.
-fn outcomes(source: Str) -> List<Text> {
-  result = run_command("- --json", input: source)
+fn outcomes(source: Str, options: Str = "") -> List<Text> {
+  result = run_command("- --json {options}", input: source)
   expect result.exit_code == 0 and result.stderr == ""
   result.stdout.lines().map(text => {
     line = json.decode_strict<Reported>(text)
@@ -1104,5 +1104,132 @@ test "a mistake in the model comes before a wrong --given or --show" with scenar
   with_tool(() => {
     expect run_command("- {options}", input: drained().replace("38", "43"))
       == CommandResult { exit_code: 1, stderr: "heatcase: observed[0]: min_c is above max_c\n" }
+  })
+}
+
+const given_report = """
+  4 cases: 1 consistent, 0 undecided, 3 ruled out.
+  Given in every case: short.
+
+  Observed
+    battery  38 to 42 °C
+
+  Faults
+    loose      ruled out alone  in pairs: 1 consistent
+    warm-wall  ruled out alone  in pairs: 1 consistent
+
+  Consistent
+    loose + warm-wall  battery at 40.50 °C
+
+  Ruled out, with the widest miss
+    nominal    battery at 34.00 °C is 4.00 K too cold
+    loose      battery at 37.50 °C is 0.50 K too cold
+    warm-wall  battery at 37.00 °C is 1.00 K too cold
+
+  == loose + warm-wall: consistent ==
+  short: A cell has a soft short
+  loose: The strap has come loose
+
+  Changes
+    battery.power_w        from 10 to 14
+    strap.conductance_w_k  from 1 to 0.8
+    wall.temperature_c     from 20 to 23
+
+  Temperatures
+    battery  40.50 °C  nominal 34.00 °C  observed 38 to 42 °C: fits
+
+  Heat into battery
+    14.00 W  100%  dissipation
+
+  Heat out of battery
+    14.00 W  100%  battery -[14.00 W]-> wall
+
+  """
+
+test "the text keeps a given fault out of names and tables, but explains it first" with scenarios {
+  options = each("", "--show warm-wall+loose")
+  with_tool(() => {
+    expect run_command("- --given short {options}", input: three_faults())
+      == CommandResult { stdout: given_report }
+  })
+}
+
+const given_alone_report = """
+  2 cases: 1 consistent, 0 undecided, 1 ruled out.
+  Given in every case: welded.
+  The nominal case is consistent, so the observations don't need another fault.
+
+  Observed
+    battery  38 to 42 °C
+
+  Faults
+    short  ruled out alone  in no pairs
+
+  Consistent
+    nominal  battery at 39.00 °C
+
+  Ruled out, with the widest miss
+    short  battery at 43.00 °C is 1.00 K too warm
+
+  == nominal: consistent ==
+  welded: The thermostat has welded shut
+
+  Temperatures
+    battery  39.00 °C  nominal 39.00 °C  observed 38 to 42 °C: fits
+
+  Heaters
+    warmer  9.00 W  fully on (stuck)
+
+  Heat into battery
+    10.00 W  53%  dissipation
+     9.00 W  47%  heaters
+
+  Heat out of battery
+    19.00 W  100%  battery -[19.00 W]-> wall
+
+  """
+
+test "says so when the given fault is enough" with scenarios {
+  welded = `
+    {"name": "welded", "description": "The thermostat has welded shut", "stuck_on": ["warmer"]}
+    `
+  heaters = `"heaters": [{"name": "warmer", "part": "battery", "power_w": 9, "setpoint_c": 10}],`
+  source = strapped([welded, soft_short], ten_watts).replace(`"faults"`, heaters + `"faults"`)
+  with_tool(() => {
+    expect run_command("- --given welded", input: source)
+      == CommandResult { stdout: given_alone_report }
+  })
+}
+
+test "a fault that the given one excludes is only listed as not tried" with scenarios {
+  (given, excluded) = each(("welded", "snapped"), ("snapped", "welded"))
+  with_tool(() => {
+    report = run_command("box.json --given {given}").stdout
+    expect report.starts_with("2 cases: ") and report.count(excluded) == 1
+    expect table_under("Mutually exclusive, so not tried", report) == [[excluded]]
+  })
+}
+
+test "a case can mend a network that the given fault alone leaves undecided" with scenarios {
+  snapped = `{"name": "snapped", "set": {"strap.conductance_w_k": 0}}`
+  touching = `{"name": "touching", "add": {"strap.conductance_w_k": 0.5}}`
+  with_tool(() => {
+    report =
+      run_command("- --given snapped", input: strapped([touching, snapped], ten_watts)).stdout
+    expect table_under("Changes", report) == [["strap.conductance_w_k", "from 1 to 0.5"]]
+    expect report.contains("battery  40.00 °C  nominal undecided")
+  })
+}
+
+test "slips are judged without --given, which may supply a value or exclude its supplier"
+    with scenarios {
+  surge = `{"name": "surge", "scale": {"battery.power_w": 2}}`
+  left_on = `{"name": "left-on", "set": {"battery.power_w": 10}}`
+  source = strapped([surge, left_on, warm_wall], group: `["left-on", "warm-wall"]`)
+  with_tool(() => {
+    expect outcomes(source, "--given left-on")
+      == ["nominal: ruled out at 30", "surge: consistent at 40"]
+    expect outcomes(source, "--given warm-wall")
+      == ["nominal: ruled out at 23", "surge: ruled out at 23"]
   })
 }

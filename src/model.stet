@@ -124,13 +124,23 @@ fn Model.fault_named(self, name: Str) -> Size fails BadName {
     else fail BadName { message: "no fault is named '{name}'" }
 }
 
-pub fn Model.excluded_pairs(self) -> List<Case> {
-  var pairs = List<Case>()
+// The case that each mutually exclusive pair would be, which leaves out a given fault.
+pub fn Model.excluded_cases(self) -> List<Case> {
+  var excluded = List<Case>()
   for first in 0..@faults.size {
     for second in first + 1..@faults.size {
-      if cases.are_exclusive(@exclusive, first, second) { pairs.push(:pair(first, second)) }
+      if not cases.are_exclusive(@exclusive, first, second) { continue }
+      excluded.push(
+        if @given == first {
+          :single(second)
+        } else if @given == second {
+          :single(first)
+        } else {
+          :pair(first, second)
+        }
+      )
     }
   }
 
-  pairs
+  excluded
 }

@@ -1,4 +1,5 @@
 // The text report's account of every case, with a line for each.
+import ./cases
 import ./model { Model }
 import ./steady { State }
 import ./study { Finding, Sizing, Verdict }
@@ -7,8 +8,10 @@ import ./wording { fixed, section }
 pub fn write(model: Model, findings: [Finding]) -> Text {
   counts = Verdict.all.map(verdict => "{count(findings, verdict)} {verdict.label}").join(", ")
   var text = "{findings.size.with_noun("case", "cases")}: {counts}.\n"
+  if model.given_fault() is some(given) { text.add("Given in every case: {given.name}.\n") }
   if findings.any(finding => finding.case is :nominal and finding.verdict is :consistent) {
-    text.add("The nominal case is consistent, so the observations don't need a fault.\n")
+    article = if model.given is none { "a" } else { "another" }
+    text.add("The nominal case is consistent, so the observations don't need {article} fault.\n")
   }
 
   observed =
@@ -22,7 +25,7 @@ pub fn write(model: Model, findings: [Finding]) -> Text {
     text.add(section(heading(verdict), rows))
   }
 
-  excluded = model.excluded_pairs().map(pair => [model.case_name(pair)])
+  excluded = model.excluded_cases().map(case => [model.case_name(case)])
   text + section("Mutually exclusive, so not tried", excluded)
 }
 
@@ -48,9 +51,11 @@ fn fault_table(model: Model, findings: [Finding]) -> Text {
     }
   }
 
-  rows = List.filled_by(model.faults.size, fault => {
-    [model.faults[fault].name, "{alone[fault]} alone", pair_counts(in_pairs[fault])]
-  })
+  var rows = List<[Text; 3]>()
+  for at, fault in model.faults {
+    if not cases.is_suspect(at, model.exclusive, model.given) { continue }
+    rows.push([fault.name, "{alone[at]} alone", pair_counts(in_pairs[at])])
+  }
 
   section("Faults", rows)
 }
