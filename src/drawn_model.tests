@@ -72,6 +72,12 @@ pub fn DrawnModel.cases(self) -> List<List<Text>> {
   cases
 }
 
+// A fault can be in one of these cases only if it may be paired with the given one.
+pub fn DrawnModel.cases_given(self, given: Str) -> List<List<Text>> {
+  partners = @cases().filter(case => case.has(given)).flat_map(case => case)
+  @cases().filter(case => case.all(fault => fault != given and partners.has(fault)))
+}
+
 // The model with these faults' numbers written into it. Only a fault can stick a heater, so one is
 // left if that's needed. Either way, its last case stands for these faults.
 pub fn DrawnModel.built_in(self, names: [Text]) -> DrawnModel {

@@ -356,8 +356,8 @@ fn output_for(model: DrawnModel, options: Str = "") -> Text {
   result.stdout
 }
 
-fn reported(model: DrawnModel) -> List<Reported> {
-  output_for(model, "--json").lines().map(line => json.decode_strict<Reported>(line))
+fn reported(model: DrawnModel, options: Str = "") -> List<Reported> {
+  output_for(model, "--json {options}").lines().map(line => json.decode_strict<Reported>(line))
 }
 
 test "--json has each case once, with the verdict that its numbers give" (seed: u32)
@@ -386,21 +386,22 @@ test "a case has the temperatures of a model with its faults built in" (seed: u3
   var rng = random.new(seed)
   model = random_model(edit rng)
   with_tool(() => {
-    for line in reported(model) {
-      built_in = model.built_in(line.faults)
-      if line.reason is some(reason) and reason.contains(" would be ") {
-        expect run_command("-", input: built_in.source()).stderr.contains(": must be ")
-        continue
-      }
-
-      plain = reported(built_in)
-      (found, expected) = (line.temperatures(), plain[plain.size - 1].temperatures())
-      expect found.keys() == expected.keys()
-
-      // Two changes to one number may be rounded in the other order, which can move the last digit.
-      for part, celsius in found { expect celsius.is_near(expected[part], 1.5e-6) }
-    }
+    for line in reported(model) { expect_built_in(line, model.built_in(line.faults)) }
   })
+}
+
+fn expect_built_in(line: Reported, built_in: DrawnModel) {
+  if line.reason is some(reason) and reason.contains(" would be ") {
+    expect run_command("-", input: built_in.source()).stderr.contains(": must be ")
+    return
+  }
+
+  plain = reported(built_in)
+  (found, expected) = (line.temperatures(), plain[plain.size - 1].temperatures())
+  expect found.keys() == expected.keys()
+
+  // Two changes to one number may be rounded in the other order, which can move the last digit.
+  for part, celsius in found { expect celsius.is_near(expected[part], 1.5e-6) }
 }
 
 test "--json gives a case's own misses and heaters, and the unit's paths" (seed: u32)
@@ -953,10 +954,15 @@ fn shown_trial(trials: [Reported], gaps: [List<Int>], observed: [DrawnRange]) ->
 }
 
 // A case's line, put together from those of models that have its sizes written in.
-fn expected_line(model: SweptModel, case: [Text]) -> Reported {
+fn expected_line(model: SweptModel, case: [Text], given: Text? = none) -> Reported {
   positions = model.trials(case)
   trials = positions.map(trial => {
-    reported(model.written_in(case, trial)).last() else panic("there's a case")
+    lines = match given {
+      some(name) => reported(model.written_in(case + [name], trial), "--given '{name}'")
+      none => reported(model.written_in(case, trial))
+    }
+
+    lines.last() else panic("there's a case")
   })
 
   (shown, is_open) = shown_trial(trials, drawn_sweeps.gaps(positions), model.plain.observed)
@@ -998,8 +1004,8 @@ test "a swept case follows from models with its sizes written in, in any order" 
   })
 }
 
-fn swept_lines(model: SweptModel) -> List<Reported> {
-  result = run_command("- --json", input: model.source())
+fn swept_lines(model: SweptModel, options: Str = "") -> List<Reported> {
+  result = run_command("- --json {options}", input: model.source())
   expect result.exit_code == 0 and result.stderr == ""
   result.stdout.lines().map(line => json.decode_strict<Reported>(line))
 }
@@ -1231,5 +1237,49 @@ test "slips are judged without --given, which may supply a value or exclude its 
       == ["nominal: ruled out at 30", "surge: consistent at 40"]
     expect outcomes(source, "--given warm-wall")
       == ["nominal: ruled out at 23", "surge: ruled out at 23"]
+  })
+}
+
+test "each case has a given fault built in once, in any order" (seed: u32) with scenarios {
+  var rng = random.new(seed)
+  model = random_model(edit rng)
+  given = (rng.choice(model.faults) else return).name
+  var shuffled = copy model
+  rng.shuffle(edit shuffled.faults)
+  with_tool(() => {
+    lines = reported(model, "--given '{given}'")
+    expect lines.map(line => line.faults) == model.cases_given(given)
+    expect lines.all(line => line.given == given)
+    for line in lines { expect_built_in(line, model.built_in(line.faults + [given])) }
+    expect by_faults(reported(shuffled, "--given '{given}'")) == by_faults(lines)
+  })
+}
+
+test "with a given fault, the text's tables have each other fault once" (seed: u32) with scenarios {
+  var rng = random.new(seed)
+  model = random_model(edit rng)
+  given = (rng.choice(model.faults) else return).name
+  with_tool(() => {
+    (lines, report) = (reported(model, "--given '{given}'"), output_for(model, "--given '{given}'"))
+    singles = lines.filter(line => line.faults.size == 1)
+    expect table_under("Faults", report) == singles.map(single => fault_row(single, lines))
+
+    untried = table_under("Mutually exclusive, so not tried", report).map(row => row[0])
+    listed = singles.map(single => single.name()) + untried.filter(name => not name.has('+'))
+    expect (listed + [given]).sorted() == model.faults.map(fault => fault.name)
+    expect not untried.any(name => name.contains(given))
+  })
+}
+
+test "sweeps beside a given fault follow from models with their sizes written in" (seed: u32)
+    with scenarios {
+  var rng = random.new(seed)
+  var model = random_swept_model(edit rng)
+  given = copy (model.plain.faults.first() else return).name
+  _ = model.sweeps.swap_remove(given)  // That leaves it at its largest size.
+  rng.shuffle(edit model.plain.faults)
+  with_tool(() => {
+    expect swept_lines(model, "--given '{given}'")
+      == model.plain.cases_given(given).map(case => expected_line(model, case, given))
   })
 }
