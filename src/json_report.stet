@@ -41,7 +41,7 @@ pub fn print(model: Model, findings: [Finding]) fails io.Error {
 }
 
 fn line(model: Model, finding: Finding) -> Text {
-  // Whoever reads the line finds this case's faults and its own verdict.
+  // Whoever reads the line finds this case's faults, any given fault and its own verdict.
   claim json.try_decode<CaseEntry>(result) is some(entry) and is_about(entry, model, finding)
 
   json.encode(case_entry(model, finding)) + "\n"
@@ -57,7 +57,8 @@ spec fn is_about(entry: CaseEntry, model: Model, finding: Finding) -> Bool {
       and entry.faults[1] == names.get(second)
   }
 
-  has_its_faults and match finding.verdict {
+  has_given = entry.given == if model.given is some(given) { names.get(given) } else { none }
+  has_its_faults and has_given and match finding.verdict {
     :consistent => entry.verdict == "consistent"
     :undecided => entry.verdict == "undecided"
     :ruled_out => entry.verdict == "ruled_out"

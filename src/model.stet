@@ -36,6 +36,13 @@ pub data Model {
 pub data BadName { message: Text }
 
 pub fn Model.take_as_given(edit self, name: Str) fails BadName {
+  // It takes the fault of that name, which has just one size, and changes nothing else.
+  claim if succeeds {
+    @given is some(given) and @faults[given].name == name and @faults[given].sweep is none
+  }
+
+  claim identical(self, Model { ..old self, given: @given })
+
   fault = @fault_named(name)
   if @faults[fault].sweep is not none {
     fail BadName { message: "'{name}' has a sweep, so give it one size" }

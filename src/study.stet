@@ -48,6 +48,16 @@ pub fn run(model: Model, max_iterations: Int) -> List<Finding> {
     }
   }
 
+  // Nor does one have the given fault a second time, or a fault that can't be present with it.
+  claim every finding in result {
+    if model.given is some(given) {
+      every fault in finding.case.faults() {
+        fault != given
+          and every group in model.exclusive { not (group.has(fault) and group.has(given)) }
+      }
+    }
+  }
+
   // A case is consistent exactly if its solution is inside every range, and undecided exactly if it
   // has an obstacle in place of one.
   claim every finding in result {

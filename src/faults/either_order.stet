@@ -12,6 +12,17 @@ pub proof fn order_is_ignored(nominal: Network, first: Fault, second: Fault) {
   same_stuck(nominal, first, second)
 }
 
+// That's still so with a given fault, which comes first wherever the model lists it.
+pub proof fn order_is_ignored_given(nominal: Network, given: Fault, first: Fault, second: Fault) {
+  require are_compatible(first, second)
+  claim if outcome(nominal, [given, first, second]) returns one {
+    if outcome(nominal, [given, second, first]) returns other { identical(one, other) }
+  }
+
+  same_changes_given(given, first, second)
+  same_stuck_given(nominal, given, first, second)
+}
+
 // So that holds in each trial of a pair that has sweeps, too.
 pub proof fn sizes_stay_compatible(first: Fault, second: Fault, ours: Size, theirs: Size) {
   require are_compatible(first, second)
@@ -43,6 +54,34 @@ proof fn same_stuck(nominal: Network, first: Fault, second: Fault) {
       == control_after(heater.control, index, second.stuck + first.stuck)
   } by {
     control_after_both(heater.control, index, first.stuck, second.stuck)
+  }
+}
+
+proof fn same_changes_given(given: Fault, first: Fault, second: Fault) {
+  claim identical(ordered_changes([given, first, second]), ordered_changes([given, second, first]))
+}
+
+proof fn same_stuck_given(nominal: Network, given: Fault, first: Fault, second: Fault) {
+  require are_compatible(first, second)
+  claim if with_stuck(nominal, stuck_heaters([given, first, second])) returns one {
+    if with_stuck(nominal, stuck_heaters([given, second, first])) returns other {
+      identical(one, other)
+    }
+  }
+
+  spec forward = first.stuck + second.stuck
+  spec backward = second.stuck + first.stuck
+  prove identical(stuck_heaters([given, first, second]), given.stuck + forward)
+  prove identical(stuck_heaters([given, second, first]), given.stuck + backward)
+  prove every index, heater in nominal.heaters {
+    control_after(heater.control, index, given.stuck + forward)
+      == control_after(heater.control, index, given.stuck + backward)
+  } by {
+    control_after_both(heater.control, index, given.stuck, forward)
+    control_after_both(heater.control, index, given.stuck, backward)
+    spec start = control_after(heater.control, index, given.stuck)
+    control_after_both(start, index, first.stuck, second.stuck)
+    control_after_both(start, index, second.stuck, first.stuck)
   }
 }
 
