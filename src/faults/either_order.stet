@@ -77,11 +77,12 @@ proof fn same_stuck_given(nominal: Network, given: Fault, first: Fault, second: 
     control_after(heater.control, index, given.stuck + forward)
       == control_after(heater.control, index, given.stuck + backward)
   } by {
+    // Both orders start from what the given fault leaves.
     control_after_both(heater.control, index, given.stuck, forward)
     control_after_both(heater.control, index, given.stuck, backward)
     spec start = control_after(heater.control, index, given.stuck)
     control_after_both(start, index, first.stuck, second.stuck)
-    control_after_both(start, index, second.stuck, first.stuck)
+    control_after_both(start, index, second.stuck, first.stuck)  // The two agree from there.
   }
 }
 
