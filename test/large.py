@@ -45,7 +45,7 @@ def check_case(model, case):
     surplus = {part["name"]: part["power_w"] + FLUX * part["sunlit_area_m2"] * part["absorptivity"]
                for part in model["parts"]}
     for fault in model["faults"]:
-        if fault["name"] in case["faults"]:
+        if fault["name"] in case["faults"] or fault["name"] == case.get("given"):
             for quantity, watts in fault["add"].items():
                 surplus[quantity.split(".")[0]] += watts
 
@@ -69,21 +69,30 @@ def check_case(model, case):
     assert case["verdict"] == ("consistent" if 40 <= celsius[model["unit"]] <= 90 else "ruled_out")
 
 
+def check_report(model, suspects, *options):
+    output = subprocess.check_output([os.environ["PROGRAM"], "large.json", "--json", *options])
+    cases = [json.loads(line) for line in output.splitlines()]
+    pairs = [list(pair) for pair in itertools.combinations(suspects, 2)
+             if not set(pair) <= set(model["exclusive"][0])]
+    assert [case["faults"] for case in cases] == [[]] + [[name] for name in suspects] + pairs
+    for case in cases:
+        check_case(model, case)
+    return cases
+
+
 def main():
     side, fault_count = map(int, sys.argv[1:] or [20, 30])
     model = make_model(side, fault_count)
     with open("large.json", "w") as file:
         json.dump(model, file)
 
-    output = subprocess.check_output([os.environ["PROGRAM"], "large.json", "--json"])
-    cases = [json.loads(line) for line in output.splitlines()]
     names = [fault["name"] for fault in model["faults"]]
-    pairs = [list(pair) for pair in itertools.combinations(names, 2)
-             if not set(pair) <= set(model["exclusive"][0])]
-    assert [case["faults"] for case in cases] == [[]] + [[name] for name in names] + pairs
+    cases = check_report(model, names)
     assert {case["verdict"] for case in cases} == {"consistent", "ruled_out"}
-    for case in cases:
-        check_case(model, case)
+
+    # The first three faults exclude each other.
+    cases = check_report(model, names[3:], "--given", "f1")
+    assert {case["given"] for case in cases} == {"f1"}
 
 
 if __name__ == "__main__":
