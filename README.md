@@ -8,6 +8,7 @@ them with the observed ranges, and traces the unit's dominant heat paths.
     out/heatcase examples/battery.json
     out/heatcase examples/battery.json --show nominal --show torn-blanket+loose-strap
     out/heatcase examples/battery.json --json
+    out/heatcase examples/battery.json --given heater-stuck-on
 
 Each case gets one of three verdicts.
 
@@ -18,7 +19,8 @@ Each case gets one of three verdicts.
 | undecided | It didn't converge, or a sweep may have stepped over a fit, so it's still possible. The report says why. |
 
 A fault is tried at the size that the model gives, so "ruled out" means ruled out at that size. If
-its size isn't known, give it a [sweep](#sweeps).
+its size isn't known, give it a [sweep](#sweeps). Once it's confirmed,
+[take it as given](#a-confirmed-fault).
 
 The report lists every case. It then explains each consistent case that needs all of its faults, or
 else the cases that `--show` names. Here is part of the example's:
@@ -115,10 +117,32 @@ With two sweeps, each size in a run fits with some size of the other fault, but 
 **A temperature that turns back within one step can hide a fit.** The trials on both sides then miss
 on the same side, so the gap is closed and the case may be ruled out. A smaller step may find it.
 
+## A confirmed fault
+`--given FAULT` asks what else is wrong. That fault is present in every trial, and is no longer a
+suspect. Cases are made from the other faults, so three may act at once. Their changes combine as in
+a pair, and a value that's then impossible leaves that trial undecided.
+
+    $ out/heatcase examples/battery.json --given heater-stuck-on
+    11 cases: 1 consistent, 0 undecided, 10 ruled out.
+    Given in every case: heater-stuck-on.
+
+- Cases' names, JSON's `faults` and the Faults table leave the given fault out. So `nominal` means
+  the given fault alone, also where temperatures are compared with it.
+- Each line of JSON has `"given":"FAULT"` after `faults`.
+- An explained case lists the given fault's description and changes first. Changes still start from
+  the model's own values.
+- A fault that's exclusive with the given one isn't a suspect either, and is in no case. The text
+  lists it only under "Mutually exclusive, so not tried", as it does `heater-open` here.
+
+It's a wrong command line to use `--given` twice, to give an unknown fault or one with a sweep, or
+to `--show` a case that names the given fault or one that it excludes. The model is checked just as
+it is without `--given`. So a change whose only supplying partner is excluded isn't a slip, though
+it then does nothing.
+
 ## How far to trust it
 **Proved,** of the findings that the reports are written from:
-- The nominal case, each fault and each permitted pair has exactly one finding.
-- No finding combines mutually exclusive faults.
+- The nominal case, each suspect and each permitted pair of them has exactly one finding.
+- No finding combines mutually exclusive faults, counting a given one, or has the given one twice.
 - A case is consistent exactly if one of its trials converged with its temperatures inside every
   observed range. A case with no sweep has one trial. Converting the temperatures to °C, and
   rounding them to a millionth of a degree, is only tested.
@@ -130,24 +154,26 @@ Working out and counting a sweep's sizes, the margins and the order that choose 
 and the sizes that a report names, are only tested.
 
 **Proved,** of the faults:
-- A converged trial's network has every change and stuck heater of each of its faults, at that
-  trial's sizes, and is otherwise the nominal one. That the order is set, scale and add is only
-  tested, and so are the decimal arithmetic and the limits that make a changed value impossible.
+- A converged trial's network has every change and stuck heater of each of its faults, and of any
+  given one, once and at that trial's sizes. It's otherwise the model's own. That the order is set,
+  scale and add is only tested, and so are the decimal arithmetic and the limits that make a changed
+  value impossible.
 - At any sizes, a pair gives exactly the same network, or the same impossible value, whichever fault
-  is first. That a whole model's results ignore the order of its faults is only tested.
+  is first, with or without a given fault. That a whole model's results ignore the order of its
+  faults is only tested.
 
 **Proved,** of any model that's accepted:
 - Its network's numbers are physically possible. It has an observed range, and none is backward.
 - Each fault has its own name and lists a change or a heater, and no permitted pair sets a value or
-  sticks a heater in two ways.
+  sticks a heater in two ways. Nor do a given fault and a suspect.
 - None of its faults has either slip, and the check for slips refuses nothing else.
 
 That a model says what its file does, that a good file is accepted, that other mistakes are refused,
 and which mistake a message names, is only tested.
 
 **Proved,** of the reports:
-- The JSON report has one line for each finding, with that case's faults and its own verdict, unless
-  output is lost. The rest of the line is only tested.
+- The JSON report has one line for each finding, with that case's faults, any given fault and its
+  own verdict, unless output is lost. The rest of the line is only tested.
 - The cases that are chosen to be explained are exactly the consistent ones that need all of their
   faults. Printing them, like all of the text report, is only tested.
 
@@ -164,7 +190,7 @@ converged trial skips this check. The check itself is only tested.
 - Rigid joints of up to 10¹⁶ W/K change no temperature and unbalance no budget, even in a model of
   microwatts.
 - The text report lists each case once, under its own verdict, and its watts are the JSON's.
-- A case has the temperatures of a model with its faults' numbers written in.
+- A case has the temperatures of a model with its faults' numbers written in, and any given one's.
 - A swept case's line of JSON follows from models with its sizes written in, in any order of faults.
 
 On four cores, 1,000 parts with 100 faults (about 5,000 cases) take some 40 seconds and 150 MB. A
