@@ -140,9 +140,10 @@ it is without `--given`. So a change whose only supplying partner is excluded is
 it then does nothing.
 
 ## How far to trust it
-**Proved,** of the findings that the reports are written from:
-- The nominal case, each suspect and each permitted pair of them has exactly one finding.
-- No finding combines mutually exclusive faults, counting a given one, or has the given one twice.
+**Proved,** of the results that both reports are written from:
+- The nominal case, each suspect and each permitted pair of suspects gets exactly one verdict. Every
+  fault is a suspect, except a given one and those that it excludes.
+- No case combines mutually exclusive faults, counting a given one, or has the given one twice.
 - A case is consistent exactly if one of its trials converged with its temperatures inside every
   observed range. A case with no sweep has one trial. Converting the temperatures to °C, and
   rounding them to a millionth of a degree, is only tested.
@@ -150,34 +151,35 @@ it then does nothing.
   never ruled out.
 - A consistent or ruled-out case shows one of its own trials, which has that verdict.
 
-Working out and counting a sweep's sizes, the margins and the order that choose among its trials,
-and the sizes that a report names, are only tested.
+Three things about a sweep are only tested: which sizes are tried, how margins and ties choose the
+shown trial, and which sizes a report names.
 
 **Proved,** of the faults:
 - A converged trial's network has every change and stuck heater of each of its faults, and of any
   given one, once and at that trial's sizes. It's otherwise the model's own. That the order is set,
   scale and add is only tested, and so are the decimal arithmetic and the limits that make a changed
   value impossible.
-- At any sizes, a pair gives exactly the same network, or the same impossible value, whichever fault
-  is first, with or without a given fault. That a whole model's results ignore the order of its
-  faults is only tested.
+- At any sizes, a permitted pair gives exactly the same network, or the same impossible value,
+  whichever fault is first, with or without a given fault. That a whole model's results ignore the
+  order of its faults is only tested.
 
 **Proved,** of any model that's accepted:
 - Its network's numbers are physically possible. It has an observed range, and none is backward.
 - Each fault has its own name and lists a change or a heater, and no permitted pair sets a value or
   sticks a heater in two ways. Nor do a given fault and a suspect.
-- None of its faults has either slip, and the check for slips refuses nothing else.
+- None of its faults has either of [the two slips](#the-model), and the check for slips refuses
+  nothing else. That check ignores `--given`, which can still leave a change with nothing to act on.
 
-That a model says what its file does, that a good file is accepted, that other mistakes are refused,
-and which mistake a message names, is only tested.
+The rest of reading a model is only tested: that it matches its file, that a good file is accepted,
+that other mistakes are refused, and which mistake a message names.
 
 **Proved,** of the reports:
-- The JSON report has one line for each finding, with that case's faults, any given fault and its
-  own verdict, unless output is lost. The rest of the line is only tested.
-- The cases that are chosen to be explained are exactly the consistent ones that need all of their
-  faults. Printing them, like all of the text report, is only tested.
+- The JSON report has one object for each case, with its faults, any given fault and its verdict,
+  unless output is lost. The other fields, and putting each object on one line, are only tested.
+- Without `--show`, a case is chosen to be explained exactly if it's consistent and wouldn't be with
+  fewer of its faults. Printing it, like all of the text report, is only tested.
 
-No proof rules out a crash, or covers how the command passes its options and findings along.
+No proof rules out a crash, or covers how the command passes its options and results along.
 
 **Checked on every trial:** before a solution counts as converged, each boundary has to be at that
 trial's temperature, each heater has to obey its thermostat, and the heat at each part has to balance
