@@ -1283,3 +1283,84 @@ test "sweeps beside a given fault follow from models with their sizes written in
       == model.plain.cases_given(given).map(case => expected_line(model, case, given))
   })
 }
+
+test "a tank that's held at 288 K fits a range that starts there" with scenarios {
+  celsius = each("14.85", "14.850000000000023")
+  source = battery.utf8_lossy()
+    .replace(`"setpoint_c": 15`, "\"setpoint_c\": {celsius}")
+    .replace(`"observed": [`, "\"observed\": [\{\"part\": \"tank\", \"min_c\": {celsius}},")
+  with_tool(() => {
+    expect run_command("-", input: source).stdout.lines()[0]
+      == "21 cases: 3 consistent, 0 undecided, 18 ruled out."
+  })
+}
+
+const held_parts = `
+  {
+    "unit": "tank",
+    "parts": [{"name": "tank"}, {"name": "line"}, {"name": "valve"}],
+    "boundaries": [{"name": "wall", "temperature_c": 0}],
+    "links": [
+      {"from": "tank", "to": "wall", "conductance_w_k": 1},
+      {"from": "line", "to": "wall", "conductance_w_k": 1},
+      {"from": "valve", "to": "wall", "conductance_w_k": 1}
+    ],
+    "heaters": [
+      {"name": "h1", "part": "tank", "power_w": 30, "setpoint_c": 14.850000000000023},
+      {"name": "h2", "part": "line", "power_w": 30, "setpoint_c": 26.666666666666668},
+      {"name": "h3", "part": "valve", "power_w": 30, "setpoint_c": 14.8500005}
+    ],
+    "observed": [
+      {"part": "tank", "min_c": 14.850000000000023},
+      {"part": "line", "max_c": 26.666666666666668},
+      {"part": "valve", "min_c": 14.8500005, "max_c": 14.8500005}
+    ]
+  }
+  `
+
+test "the text shows a range's widened ends" with scenarios {
+  with_tool(() => {
+    report = run_command("-", input: held_parts).stdout
+    expect table_under("Observed", report).map(row => row[1])
+      == ["at least 14.85 °C", "at most 26.666667 °C", "14.85 to 14.850001 °C"]
+    expect table_under("Temperatures", report).map(row => row[3]) == [
+      "observed at least 14.85 °C: fits",
+      "observed at most 26.666667 °C: fits",
+      "observed 14.85 to 14.850001 °C: fits",
+    ]
+  })
+}
+
+// A tank that loses 0.2 W for each degree above 0 °C, so it takes 3 W to hold it at 15 °C.
+const held_tank = `
+  {
+    "unit": "tank",
+    "parts": [{"name": "tank"}],
+    "boundaries": [{"name": "wall", "temperature_c": 0}],
+    "links": [{"from": "tank", "to": "wall", "conductance_w_k": 0.2}],
+    "heaters": [{"name": "h", "part": "tank", "power_w": 100, "setpoint_c": 15}],
+    "faults": [FAULT],
+    "observed": [{"part": "tank", "min_c": 14, "max_c": 16}]
+  }
+  `
+
+// The solution of a model's last case.
+fn last_solved(source: Str) -> Solved {
+  lines = run_command("- --json", input: source).stdout.lines().map(line => copy line)
+  json.decode_strict<Reported>(lines[lines.size - 1]).solution else panic("it has a solution")
+}
+
+test "a miss is measured from a widened end, so it's at least a millionth" with scenarios {
+  (setpoint, misses_k): (Str, List<F64>) = each(
+    ("21.11111", [-0.000001]),
+    ("21.11111111111111", []),
+    ("21.111112", []),
+    ("21.111113", [0.000001]),
+  )
+  source = held_tank
+    .replace("FAULT", `{"name": "drift", "set": {"h.setpoint_c": ` + setpoint + "}}")
+    .replace(`14, "max_c": 16`, `21.11111111111111, "max_c": 21.11111111111111`)
+  with_tool(() => {
+    expect last_solved(source).misses.map(miss => miss.miss_k) == misses_k
+  })
+}
