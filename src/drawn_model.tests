@@ -1,4 +1,5 @@
 // Random model files, and a plain account of what their faults do, written from the README.
+import big { Integer }
 import json { Json }
 import random
 import ./drawn { random_network }
@@ -56,6 +57,25 @@ fn Entry.source(self) -> Text {
 fn member(name: Str, value: Str) -> Text { "{json.quote(name)}:{value}" }
 
 fn object(members: [Text]) -> Text { "\{{members.join(",")}}" }
+
+// The ranges that a case is judged by.
+pub fn DrawnModel.ranges(self) -> List<DrawnRange> {
+  @observed.map(range => {
+    DrawnRange {
+      ..range,
+      min_c: widened(range.min_c, :floor),
+      max_c: widened(range.max_c, :ceiling),
+    }
+  })
+}
+
+fn widened(end: F64, rounding: Round) -> F64 {
+  (digits, exponent) = end.decimal_digits() else panic("an end is finite")
+  if exponent >= -6 { return end }
+  divisor = Integer.from_int(10).pow(-6 - exponent)
+  millionths = Integer.from_int(digits).div_rounded(divisor, rounding)?.to_int()
+  F64.from_decimal(millionths else panic("it has fewer digits than before"), -6)
+}
 
 // The faults of each case that has to be tried.
 pub fn DrawnModel.cases(self) -> List<List<Text>> {

@@ -2,7 +2,7 @@
 import json { Json }
 import random
 import server/scenarios { CommandResult, run_command, start_command }
-import ./drawn_model { DrawnModel, DrawnRange, random_model }
+import ./drawn_model { DrawnModel, DrawnRange, Entry, random_model }
 import ./drawn_sweeps { SweptModel, random_swept_model }
 
 // It only conducts, so it's easy to work by hand. The box loses 0.5 W for each degree above 0 °C,
@@ -373,7 +373,7 @@ test "--json has each case once, with the verdict that its numbers give" (seed: 
       expect line.verdict
         == if celsius.is_empty() {
           "undecided"
-        } else if model.observed.all(range => range.min_c <= celsius[range.part] <= range.max_c) {
+        } else if model.ranges().all(range => range.min_c <= celsius[range.part] <= range.max_c) {
           "consistent"
         } else {
           "ruled_out"
@@ -413,7 +413,7 @@ test "--json gives a case's own misses and heaters, and the unit's paths" (seed:
       solved = line.solution else continue
       celsius = solved.temperatures_c
       missed =
-        model.observed.filter(range => not (range.min_c <= celsius[range.part] <= range.max_c))
+        model.ranges().filter(range => not (range.min_c <= celsius[range.part] <= range.max_c))
       expect solved.misses.map(miss => miss.part) == missed.map(range => range.part)
 
       entries = Map.of(model.built_in(line.faults).entries, entry => (entry.name, entry.numbers))
@@ -502,8 +502,8 @@ test "the text gives each fault's verdicts, and each widest miss" (seed: u32) wi
     ruled_out = lines.filter(line => line.verdict == "ruled_out")
     for at, row in table_under("Ruled out, with the widest miss", report) {
       celsius = ruled_out[at].temperatures()
-      misses = model.observed.map(range => (range.min_c - celsius[range.part], "cold"))
-        + model.observed.map(range => (celsius[range.part] - range.max_c, "warm"))
+      misses = model.ranges().map(range => (range.min_c - celsius[range.part], "cold"))
+        + model.ranges().map(range => (celsius[range.part] - range.max_c, "warm"))
       (miss_k, side) = misses.max_by(((size, _)) => size) else panic("there's a range")
       expect row[1].ends_with(" {miss_k.to_fixed(if miss_k < 0.01 { 6 } else { 2 })} K too {side}")
     }
@@ -965,7 +965,7 @@ fn expected_line(model: SweptModel, case: [Text], given: Text? = none) -> Report
     lines.last() else panic("there's a case")
   })
 
-  (shown, is_open) = shown_trial(trials, drawn_sweeps.gaps(positions), model.plain.observed)
+  (shown, is_open) = shown_trial(trials, drawn_sweeps.gaps(positions), model.plain.ranges())
   var line = copy trials[shown]
   if is_open {
     line.verdict = "undecided"
@@ -1363,4 +1363,63 @@ test "a miss is measured from a widened end, so it's at least a millionth" with 
   with_tool(() => {
     expect last_solved(source).misses.map(miss => miss.miss_k) == misses_k
   })
+}
+
+// It has any number of decimals, and is often within a float's last digits of a whole millionth.
+fn random_celsius(edit rng: random.Rng) -> F64 {
+  celsius = match rng.below(3) {
+    0 => -273.0 + 600.0 * rng.float()
+    1 => (2.0 * rng.float() - 1.0) * (10.0).powi(-rng.below(30))
+    else => (10.0).pow(9.0 * rng.float())
+  }
+
+  short = celsius.round_to(rng.below(10))
+  match rng.below(4) {
+    0 => celsius
+    1 => short
+    2 => (short + 273.15) - 273.15
+    else => short * (1.0 + F64(rng.between(-2, 2)) * F64.epsilon())
+  }
+}
+
+test "a held part fits a range that ends at its setpoint, which is widened no more than it must be" (
+  seed: u32,
+) with scenarios {
+  var rng = random.new(seed)
+  setpoints = List.filled_by(20, _ => random_celsius(edit rng))
+  wall = Map<Text, F64>.of_pairs([("temperature_c", -273.15)])
+  var model = DrawnModel {
+    unit: "part 0",
+    entries: [Entry { list: "boundaries", name: "wall", numbers: wall }],
+    observed: [],
+  }
+
+  for at, celsius in setpoints {
+    model.entries.append(held_part("part {at}", celsius))
+    model.observed.push(DrawnRange { part: "part {at}", min_c: celsius, max_c: celsius })
+  }
+
+  with_tool(() => {
+    expect reported(model)[0].verdict == "consistent"
+    expect table_under("Observed", output_for(model)).map(row => row[1])
+      == model.ranges().map(range => "{range.min_c} to {range.max_c} °C")
+  })
+}
+
+fn held_part(name: Str, setpoint_c: F64) -> List<Entry> {
+  [
+    Entry { list: "parts", name, numbers: Map() },
+    Entry {
+      list: "links",
+      name: "{name}'s strap",
+      texts: Map.of_pairs([("from", name), ("to", "wall")]),
+      numbers: Map.of_pairs([("conductance_w_k", 1.0)]),
+    },
+    Entry {
+      list: "heaters",
+      name: "{name}'s heater",
+      texts: Map.of_pairs([("part", name)]),
+      numbers: Map.of_pairs([("power_w", 1e10), ("setpoint_c", setpoint_c)]),
+    },
+  ]
 }
