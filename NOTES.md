@@ -34,10 +34,14 @@ that are exclusive with it.
    faults.
 10. Every trial has the given fault's changes and stuck heaters exactly once, whatever the order of
     the faults.
+11. A part that's held at a setpoint fits any range that has that same number as an end, however
+    many decimals it has.
 
 ## Other rules
 - A range includes its ends. Temperatures are rounded to a millionth of a degree before they're
-  judged.
+  judged. Above about a billion degrees a float is too coarse for that, and so for rule 11.
+- An end's decimals are those of the shortest number that reads as the same float. So zeros at its
+  end don't count, and nor does anything past about 17 digits.
 - A part may have several observed ranges, and has to fit them all.
 - A case is undecided if any part, observed or not, has no heat path to a boundary.
 - A case may be undecided if a joint conducts more than about 10¹⁶ W/K, or if parts that radiate to
@@ -57,8 +61,6 @@ that are exclusive with it.
 - Changes are worked in decimals, as on paper, so taking 0.1 and 0.2 from 0.3 leaves exactly 0.
 - A sweep's sizes are counted on paper. Any that are too close for a float to tell apart, at about
   16 digits, are then tried as one size.
-- A miss of under half a millionth of a degree has a margin that rounds to 0. It's still a miss, so
-  that trial is never shown in place of a consistent one.
 - Two faults that set one value differently, or stick one heater both on and off, have to be
   declared exclusive, or the model is refused.
 - `--show` says that a fault is given before any other problem with that case's name, even if the

@@ -61,6 +61,11 @@ are optional, and an unknown field is refused.
 | [`exclusive`] | Lists of faults' names. No two faults in one list are combined. |
 | `observed` | `part`, and one or both of `min_c` and `max_c`. |
 
+Temperatures are judged to a millionth of a degree. So an observed end with more than six decimals
+is widened to the next millionth, `min_c` down and `max_c` up, and any other stays as it is. The
+widened ends are the range: verdicts, gaps, misses and margins use them, and the report shows them.
+A `min_c` that's above its `max_c`, as they're written, is refused.
+
 `set`, `scale` and `add` map a name and one of its numeric fields to an amount, as in
 `"scale": {"insulation.radiation_m2": 12}`. In a pair, values are set first, then scaled and then
 added to. `stuck_on` and `stuck_off` list heaters. For a fault that opens a new path, give the model

@@ -5,7 +5,7 @@ import ./network { Network }
 import ./on_paper
 import ./trials { Side, Trial }
 
-// A range that includes its ends. An end that wasn't given is infinite.
+// A range that includes its ends. Each is a whole millionth, or infinite if it wasn't given.
 pub data Observation { part: Size, min_c: F64, max_c: F64 }
 
 pub fn Observation.has(self, celsius: F64) -> Bool { @min_c <= celsius <= @max_c }

@@ -178,13 +178,20 @@ fn HeaterEntry.to_heater(self, names: Names, place: Str) -> Heater fails Mistake
 fn ObservedEntry.to_observation(self, names: Names, place: Str) -> Observation fails Mistake {
   claim if succeeds { result.min_c <= result.max_c }
 
-  if @min_c is none and @max_c is none { fail mistake(place, "needs min_c, max_c or both") }
-  observation = Observation {
-    part: names.index_of(:part, @part, "{place}.part"),
-    min_c: @min_c.map(low => checked(low, :temperature, "{place}.min_c")) else -F64.infinity(),
-    max_c: @max_c.map(high => checked(high, :temperature, "{place}.max_c")) else F64.infinity(),
-  }
+  // Nothing that's inside the range as it's written is outside the one that's used.
+  claim if succeeds and @min_c is some(low) { result.min_c <= low }
+  claim if succeeds and @max_c is some(high) { result.max_c >= high }
 
-  if observation.min_c > observation.max_c { fail mistake(place, "min_c is above max_c") }
-  observation
+  if @min_c is none and @max_c is none { fail mistake(place, "needs min_c, max_c or both") }
+  part = names.index_of(:part, @part, "{place}.part")
+  min_c = @min_c.map(low => checked(low, :temperature, "{place}.min_c")) else -F64.infinity()
+  max_c = @max_c.map(high => checked(high, :temperature, "{place}.max_c")) else F64.infinity()
+  if min_c > max_c { fail mistake(place, "min_c is above max_c") }
+
+  // Temperatures are rounded to a millionth, which could take one across an end that's finer.
+  Observation {
+    part,
+    min_c: on_paper.down_to_millionth(min_c),
+    max_c: on_paper.up_to_millionth(max_c),
+  }
 }

@@ -73,6 +73,11 @@ test "a number outside its range is refused" {
   expect refusal(": 30", ": 36") == "observed[0]: min_c is above max_c"
 }
 
+test "a range that's backward as it's written is refused, even if widening would mend it" {
+  expect refusal(`30, "max_c": 35`, `14.8500004, "max_c": 14.8500002`)
+    == "observed[0]: min_c is above max_c"
+}
+
 test "a name that's unknown, of the wrong kind, repeated or unprintable is refused" {
   expect refusal(`"unit": "box"`, `"unit": "space"`) == "unit: no part is named 'space'"
   expect refusal(`"to": "lid"`, `"to": "top"`) == "links[0].to: no part or boundary is named 'top'"

@@ -28,6 +28,22 @@ pub fn steps_below(from: F64, to: F64, step: F64, max_count: Size) -> List<F64> 
   steps
 }
 
+// A number with more than six decimals goes down to the next millionth, and any other is kept.
+pub fn down_to_millionth(value: F64) -> F64 {
+  claim result <= value or value.is_nan()
+
+  (_, exponent) = value.decimal_digits() else return value
+  if exponent >= -6 { return value }
+
+  // The product may itself have been rounded up to a whole number.
+  var millionths = (value * 1e6).floor()
+  while millionths / 1e6 > value { millionths -= 1.0 }
+  millionths / 1e6
+}
+
+// Subtracting from 0, unlike negating, never gives -0.
+pub fn up_to_millionth(value: F64) -> F64 { 0.0 - down_to_millionth(-value) }
+
 // The number digits × 10^exponent.
 data Written { digits: Integer, exponent: Int }
 
@@ -49,3 +65,5 @@ fn Written.to_float(self) -> F64 {
 expect sum(0.1, 0.2) == 0.3 and product(0.1, 3.0) == 0.3
 expect sum(1e308, 5e-324) == 1e308 and product(1e-300, 1e-300) == 0.0
 expect sum(product(-1e300, 1e300), 1.0) == -F64.infinity()
+expect down_to_millionth(-5e-324) == -0.000001 and "{up_to_millionth(-5e-324)}" == "0"
+expect down_to_millionth(1e308) == 1e308 and up_to_millionth(F64.infinity()) == F64.infinity()

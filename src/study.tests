@@ -146,8 +146,12 @@ test "a sweep shows the trial with the greatest margin, or the earlier of two" {
   expect found([short()], [range_of("lid", 17.0, 18.0)]).brief() == (:ruled_out, 0, 0)
 }
 
-test "a miss whose margin rounds to 0 isn't shown in place of a fit" {
-  expect found([short()], [range_of("box", 12.0000001, 14.0)]).brief() == (:consistent, 2, 0)
+test "a sweep's fits, margins and gaps go by a range's widened ends" {
+  expect found([short()], [range_of("box", 12.000001, 14.0)]).brief() == (:consistent, 2, 0)
+  expect found([short()], [range_of("box", 12.0000001, 14.0)]).brief() == (:consistent, 1, 0)
+  expect found([short()], [range_of("box", 11.9999994, 14.0000006)]).brief() == (:consistent, 1, 0)
+  expect found([short()], [range_of("box", 11.0000009, 15.0)]).brief() == (:consistent, 1, 0)
+  expect found([short()], [range_of("box", 12.5, 13.9999991)]).brief() == (:consistent, 2, 0)
 }
 
 test "a gap is open unless its trials miss one and the same range on the same side" {
