@@ -236,3 +236,31 @@ test "across rigid joints, each budget balances and each path out reaches a boun
     }
   }
 }
+
+// `near` has a watt of its own, and gets exactly one more from the heater.
+const relayed = `
+  {
+    "unit": "battery",
+    "parts": [{"name": "battery"}, {"name": "near", "power_w": 1}, {"name": "far"}],
+    "boundaries": [{"name": "wall", "temperature_c": 0}],
+    "links": [
+      {"from": "far", "to": "near", "conductance_w_k": 0.3},
+      {"from": "near", "to": "battery", "conductance_w_k": 1},
+      {"from": "battery", "to": "wall", "conductance_w_k": 1}
+    ],
+    "heaters": [{"name": "h", "part": "far", "power_w": 1, "setpoint_c": 20}],
+    "observed": [{"part": "battery", "min_c": 0}]
+  }
+  `
+
+test "a path goes on past a part whose own source ties with a solved flow into it" {
+  (network, found) = traced(relayed.replace("0.3", each("0.5", "0.3")))
+  expect found.inflows.map(inflow => (inflow.source, inflow.route.steps(network)))
+    == [(:heaters, "far 1 near, near 2 battery")]
+}
+
+test "a path stops at a part whose own source is just larger than the flow into it" {
+  (network, found) = traced(relayed.replace(`"power_w": 1}`, `"power_w": 1.001}`))
+  expect found.inflows.map(inflow => (inflow.source, inflow.route.steps(network)))
+    == [(:dissipation, "near 2.001 battery")]
+}
