@@ -1,6 +1,8 @@
 import random
 import ./drawn { cut_and_joined, random_network, shrunk }
 import ./model_file
+import ./network { Boundary, Heater, Link, Part }
+import ./on_paper
 import ./temperature { Temperature }
 
 // The unit is at 20 °C. It has 5 W of its own, and gets 10 W of sunlight by way of the bracket. It
@@ -263,4 +265,71 @@ test "a path stops at a part whose own source is just larger than the flow into 
   (network, found) = traced(relayed.replace(`"power_w": 1}`, `"power_w": 1.001}`))
   expect found.inflows.map(inflow => (inflow.source, inflow.route.steps(network)))
     == [(:dissipation, "near 2.001 battery")]
+}
+
+// A power of two digits, from 10 µW to 99 W.
+fn random_watts(edit rng: random.Rng) -> F64 {
+  F64.from_decimal(rng.between(10, 99), -rng.below(7))
+}
+
+// An amount just below, at or just above one that meets a rule exactly, and whether it counts as
+// reaching that one. Those that don't are 2 or more parts in a billion below it.
+fn near_edge(edit rng: random.Rng, edge_w: F64) -> (F64, Bool) {
+  (factor, does_reach) = [
+    (0.999, false),
+    (0.999999998, false),
+    (0.9999999995, true),
+    (1.0, true),
+    (1.000000002, true),
+  ][rng.below(5)]
+  (on_paper.product(edge_w, factor), does_reach)
+}
+
+// Parts in a line, from the last to the first and then to a wall. All that's before a link has to
+// cross it, so each flow is known on paper, whatever the links are.
+fn random_chain(edit rng: random.Rng, part_count: Size) -> Network {
+  Network {
+    solar_flux_w_m2: 1000.0,
+    parts: List.filled(part_count, Part { name: "part" }),
+    boundaries: [Boundary { name: "wall", temperature_c: F64(rng.between(-270, 50)) }],
+    links: List.filled_by(part_count, from => Link {
+      from,
+      to: if from == 0 { part_count } else { from - 1 },
+      conductance_w_k: F64.from_decimal(rng.between(1, 99), rng.between(-2, 6)),
+      radiation_m2: if rng.chance(0.5) { rng.float() } else { 0.0 },
+    }),
+  }
+}
+
+// Gives a part this much heat from a source of its own, of any kind.
+fn add_source(edit rng: random.Rng, edit network: Network, part: Size, watts: F64) -> Source {
+  match rng.below(3) {
+    0 => {
+      network.parts[part].power_w = watts
+      :dissipation
+    }
+    1 => {
+      network.parts[part].sunlit_area_m2 = on_paper.product(watts, 0.0025)
+      network.parts[part].absorptivity = 0.4
+      :sunlight
+    }
+    else => {
+      network.heaters.push(Heater { name: "heater", part, power_w: watts, setpoint_c: 1e5 })
+      :heaters
+    }
+  }
+}
+
+fn solved_budget(network: Network) -> Budget {
+  budget(network, steady.solve(network, steady.plan_for(network), 1000), 0)
+}
+
+test "a path stops exactly where a part's own source is larger on paper" (seed: u32) {
+  var rng = random.new(seed), network = random_chain(edit rng, 3)
+  own_w = random_watts(edit rng)
+  (inflow_w, does_reach) = near_edge(edit rng, own_w)
+  near = add_source(edit rng, edit network, 1, own_w)
+  far = add_source(edit rng, edit network, 2, inflow_w)
+  expect solved_budget(network).inflows.map(inflow => (inflow.source, inflow.route.hops[0].from))
+    == [if does_reach { (far, 2) } else { (near, 1) }]
 }
