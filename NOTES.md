@@ -36,6 +36,7 @@ that are exclusive with it.
     the faults.
 11. A part that's held at a setpoint fits any range that has that same number as an end, however
     many decimals it has.
+12. A heat path that meets a rule exactly on paper is reported as meeting it.
 
 ## Other rules
 - A range includes its ends. Temperatures are rounded to a millionth of a degree before they're

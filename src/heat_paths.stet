@@ -7,6 +7,10 @@ import ./steady { State }
 const dominant_fraction = 0.1
 const negligible_w = 1e-6
 
+// Whether an amount of heat is at least `level_w`. Amounts that agree to one part in a billion
+// count as equal, so that rounding doesn't decide a rule that's met exactly on paper.
+fn reaches(watts: F64, level_w: F64) -> Bool { watts >= (1.0 - 1e-9) * level_w }
+
 pub type Source = dissipation | sunlight | heaters | boundary
 
 // The heat that all the links between two nodes carry. It's positive.
@@ -93,7 +97,7 @@ fn Flows.upstream(self, network: Network, state: State, last: Hop) -> Inflow {
   while network.is_part(node) {
     (own, own_w) = own_sources(network, state, node).max_by(((_, watts)) => watts)
       else panic("there are three sources")
-    if @into[node].max_by(hop => hop.watts) is some(previous) and previous.watts >= own_w {
+    if @into[node].max_by(hop => hop.watts) is some(previous) and reaches(previous.watts, own_w) {
       hops.push(previous)
       node = previous.from
     } else {
