@@ -1423,3 +1423,36 @@ fn held_part(name: Str, setpoint_c: F64) -> List<Entry> {
     },
   ]
 }
+
+// The strapped battery with these fields, and a heater that's fully on.
+fn fully_heated(part: Str, heater_w: Str) -> Text {
+  heater = `{"name": "h", "part": "battery", "setpoint_c": 99, "power_w": ` + heater_w + "}"
+  strapped([], part).replace(`"faults"`, "\"heaters\": [{heater}], \"faults\"")
+}
+
+test "a path with exactly a tenth of the largest is listed, and one with less isn't"
+    with scenarios {
+  (own_w, heater_w, listed_w): (Str, Str, List<F64>) =
+    each(("1.1", "11", [11.0, 1.1]), ("1.199", "12", [12.0]), ("1.2", "12", [12.0, 1.2]))
+  with_tool(() => {
+    solved = last_solved(fully_heated("\"power_w\": {own_w},", heater_w))
+    expect solved.heat_in.map(path => path.watts) == listed_w
+  })
+}
+
+test "a path with exactly a microwatt is listed" with scenarios {
+  source = strapped([], `"power_w": 1e-6,`)
+    .replace(`"temperature_c": 20`, `"temperature_c": 0`)
+    .replace(`w_k": 1`, `w_k": ` + each("0.5", "0.7"))
+  with_tool(() => {
+    expect last_solved(source).heat_out.map(path => path.watts) == [0.000001]
+  })
+}
+
+test "smaller paths with exactly 0.5% of their side are added up" with scenarios {
+  with_tool(() => {
+    report = run_command("- --show nominal", input: fully_heated(`"power_w": 0.0007,`, "0.1393"))
+    expect table_under("Heat into battery", report.stdout).map(row => row[2])
+      == ["heaters", "smaller paths"]
+  })
+}
