@@ -1,7 +1,8 @@
 import random
 import ./drawn { cut_and_joined, random_network, shrunk }
+import ./drawn_edges { add_source, near_edge, random_chain, random_watts }
 import ./model_file
-import ./network { Boundary, Heater, Link, Part }
+import ./network { Link }
 import ./on_paper
 import ./temperature { Temperature }
 
@@ -158,7 +159,7 @@ fn each_budget(seed: u32, check: fn(PlainHeat, Size, Budget)) {
 // One side of a budget shows the amounts that are at least a tenth of the largest, largest first.
 fn expect_side(amounts: [F64], shown: [F64], other_w: F64) {
   least = max(largest_of(amounts) / 10.0, 1e-6)
-  expected = amounts.filter(watts => watts >= least).sorted_by(watts => -watts)
+  expected = amounts.filter(watts => least - watts <= least / 1e9).sorted_by(watts => -watts)
   expect shown.size == expected.size
   for at, watts in shown { expect watts.is_near(expected[at], rounding_w) }
   expect (shown.sum() + other_w).is_near(amounts.sum(), rounding_w)
@@ -267,59 +268,6 @@ test "a path stops at a part whose own source is just larger than the flow into 
     == [(:dissipation, "near 2.001 battery")]
 }
 
-// A power of two digits, from 10 µW to 99 W.
-fn random_watts(edit rng: random.Rng) -> F64 {
-  F64.from_decimal(rng.between(10, 99), -rng.below(7))
-}
-
-// An amount just below, at or just above one that meets a rule exactly, and whether it counts as
-// reaching that one. Those that don't are 2 or more parts in a billion below it.
-fn near_edge(edit rng: random.Rng, edge_w: F64) -> (F64, Bool) {
-  (factor, does_reach) = [
-    (0.999, false),
-    (0.999999998, false),
-    (0.9999999995, true),
-    (1.0, true),
-    (1.000000002, true),
-  ][rng.below(5)]
-  (on_paper.product(edge_w, factor), does_reach)
-}
-
-// Parts in a line, from the last to the first and then to a wall. All that's before a link has to
-// cross it, so each flow is known on paper, whatever the links are.
-fn random_chain(edit rng: random.Rng, part_count: Size) -> Network {
-  Network {
-    solar_flux_w_m2: 1000.0,
-    parts: List.filled(part_count, Part { name: "part" }),
-    boundaries: [Boundary { name: "wall", temperature_c: F64(rng.between(-270, 50)) }],
-    links: List.filled_by(part_count, from => Link {
-      from,
-      to: if from == 0 { part_count } else { from - 1 },
-      conductance_w_k: F64.from_decimal(rng.between(1, 99), rng.between(-2, 6)),
-      radiation_m2: if rng.chance(0.5) { rng.float() } else { 0.0 },
-    }),
-  }
-}
-
-// Gives a part this much heat from a source of its own, of any kind.
-fn add_source(edit rng: random.Rng, edit network: Network, part: Size, watts: F64) -> Source {
-  match rng.below(3) {
-    0 => {
-      network.parts[part].power_w = watts
-      :dissipation
-    }
-    1 => {
-      network.parts[part].sunlit_area_m2 = on_paper.product(watts, 0.0025)
-      network.parts[part].absorptivity = 0.4
-      :sunlight
-    }
-    else => {
-      network.heaters.push(Heater { name: "heater", part, power_w: watts, setpoint_c: 1e5 })
-      :heaters
-    }
-  }
-}
-
 fn solved_budget(network: Network) -> Budget {
   budget(network, steady.solve(network, steady.plan_for(network), 1000), 0)
 }
@@ -332,4 +280,42 @@ test "a path stops exactly where a part's own source is larger on paper" (seed: 
   far = add_source(edit rng, edit network, 2, inflow_w)
   expect solved_budget(network).inflows.map(inflow => (inflow.source, inflow.route.hops[0].from))
     == [if does_reach { (far, 2) } else { (near, 1) }]
+}
+
+// The larger of two amounts, and the least that's listed beside it.
+fn random_largest_and_least(edit rng: random.Rng) -> (F64, F64) {
+  if rng.chance(0.3) { return (F64.from_decimal(rng.between(2, 10), -6), 1e-6) }
+  largest_w = random_watts(edit rng)
+  (largest_w, on_paper.product(largest_w, 0.1))
+}
+
+test "a path in is listed exactly if it has a tenth of the largest and a microwatt on paper" (
+  seed: u32,
+) {
+  var rng = random.new(seed), network = random_chain(edit rng, 2)
+  (largest_w, least_w) = random_largest_and_least(edit rng)
+  (small_w, does_reach) = near_edge(edit rng, least_w)
+  small_part = rng.below(2)
+  _ = add_source(edit rng, edit network, small_part, small_w)
+  _ = add_source(edit rng, edit network, 1 - small_part, largest_w)
+  expect solved_budget(network).inflows.size == if does_reach { 2 } else { 1 }
+}
+
+test "a path out is listed exactly if it has a tenth of the largest and a microwatt on paper" (
+  seed: u32,
+) {
+  var rng = random.new(seed), network = random_chain(edit rng, 1)
+  (largest_w, least_w) = random_largest_and_least(edit rng)
+  (small_w, does_reach) = near_edge(edit rng, least_w)
+  _ = add_source(edit rng, edit network, 0, on_paper.sum(largest_w, small_w))
+
+  // Two walls at one temperature share the heat as their links do.
+  network.boundaries.push(network.boundaries[0])
+  per_k = F64.from_decimal(rng.between(1, 99), rng.between(-2, 4))
+  network.links = [
+    Link { from: 0, to: 1, conductance_w_k: on_paper.product(largest_w, per_k) },
+    Link { from: 0, to: 2, conductance_w_k: on_paper.product(small_w, per_k) },
+  ]
+
+  expect solved_budget(network).outflows.size == if does_reach { 2 } else { 1 }
 }
