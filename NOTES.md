@@ -1,9 +1,9 @@
 # Notes
 
 ## Open questions about the spec
-- Should `--given` be refused if it excludes the only partner that gives another fault's change
-  something to act on? For now it isn't, since the model has no mistake: with that partner out of
-  the question, the change really does nothing. So rule 8 judges the model without `--given`.
+- Should the text show a side of the budget whose paths are each under a microwatt, as one line of
+  "smaller paths"? And down to what total, since rounding leaves traces? For now it leaves that side
+  out. REVIEWS.md has an input.
 
 ## Rules that must always hold
 A case has a trial at each size of its sweep, or each combination of its two sweeps' sizes. With no
@@ -29,7 +29,7 @@ that are exclusive with it.
    - Changing a part's `absorptivity`, if its `sunlit_area_m2` is left out and no partner sets it
      above 0 or adds more than 0 to it.
 
-   A sweep is above 0 if its `to` is.
+   A sweep is above 0 if its `to` is. A model is checked for slips without regard to `--given`.
 9. Each trial has the temperatures of a model with its sizes written in, whatever the order of the
    faults.
 10. Every trial has the given fault's changes and stuck heaters exactly once, whatever the order of
@@ -70,8 +70,8 @@ that are exclusive with it.
 - Parts, boundaries, links and heaters share one set of names. A fault's name can't be `nominal` or
   have a `+`.
 - Heaters on one part with the same setpoint share a duty. A heater with no power counts as off.
-- A heat path is shown if it carries at least a tenth as much as the largest on its side of the
-  unit's budget, and at least a microwatt. It follows the largest flow at each part: onward to a
-  boundary, or back to a boundary or a part whose own source is larger than any flow into it.
-  The text adds up the rest as "smaller paths", if that's at least 5 mW or 0.5% of its side.
+- A heat path follows the largest flow at each part, and a path out goes on to a boundary. Of two
+  flows or two sources that are equal, it may take either.
+- On a side that lists a path, the text adds up the rest as "smaller paths", if that's at least 5 mW
+  or 0.5% of the side, to one part in a billion.
 - The text shows watts to two places, or to two digits if that takes more.

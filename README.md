@@ -37,9 +37,10 @@ else the cases that `--show` names. Here is part of the example's:
       28.78 W  89%  battery -[28.78 W]-> battery-radiator -[34.22 W]-> space
        3.40 W  11%  battery -[3.40 W]-> deck -[48.10 W]-> main-radiator -[56.27 W]-> space
 
-Each arrow shows all of the heat between its two ends, wherever that heat began. A path is traced
-back to a boundary, or to a part whose own source is larger than any flow into it. Amounts of heat
-that agree to one part in a billion count as equal.
+Each arrow shows all of the heat between its two ends, wherever that heat began. A path is listed if
+it carries at least a tenth as much as the largest on its side, and at least a microwatt. It's
+traced back to a boundary, or to a part whose own source is larger than any flow into it. For these
+rules, amounts of heat that agree to one part in a billion count as equal.
 
 `--json` prints a line of JSON for each case. `--max-iterations N` gives each case, or each trial of
 a sweep, N Newton steps in place of 1,000, which a chain of hundreds of heaters may need. The exit

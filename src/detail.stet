@@ -94,7 +94,10 @@ fn paths(network: Network, state: State, unit: Size) -> Text {
 fn path_table(heading: Str, take amounts: List<(F64, Text)>, other_w: F64) -> Text {
   if amounts.is_empty() { return "" }
   total_w = amounts.sum(((watts, _)) => watts) + other_w
-  if other_w >= min(0.005, 0.005 * total_w) { amounts.push((other_w, "smaller paths")) }
+  if heat_paths.reaches(other_w, min(0.005, 0.005 * total_w)) {
+    amounts.push((other_w, "smaller paths"))
+  }
+
   rows = amounts.map(((watts, text)) => {
     [wording.watts(watts), "{(watts / total_w * 100.0).to_fixed(0)}%", text]
   })

@@ -9,7 +9,7 @@ const negligible_w = 1e-6
 
 // Whether an amount of heat is at least `level_w`. Amounts that agree to one part in a billion
 // count as equal, so that rounding doesn't decide a rule that's met exactly on paper.
-fn reaches(watts: F64, level_w: F64) -> Bool { watts >= (1.0 - 1e-9) * level_w }
+pub fn reaches(watts: F64, level_w: F64) -> Bool { watts >= (1.0 - 1e-9) * level_w }
 
 pub type Source = dissipation | sunlight | heaters | boundary
 
@@ -41,7 +41,7 @@ fn dominant<T: Copy>(items: [T], watts: fn(T) -> F64) -> (List<T>, F64) {
   var sorted = items.sorted_by(item => -watts(item))
   largest = sorted.first() else return ([], 0.0)
   least = max(dominant_fraction * watts(largest), negligible_w)
-  others = sorted.split_off(sorted.count(item => watts(item) >= least))
+  others = sorted.split_off(sorted.count(item => reaches(watts(item), least)))
   (sorted, others.sum(item => watts(item)))
 }
 
