@@ -1456,3 +1456,28 @@ test "smaller paths with exactly 0.5% of their side are added up" with scenarios
       == ["heaters", "smaller paths"]
   })
 }
+
+test "a heater with as much power as it takes is cycling" with scenarios {
+  source = battery.utf8_lossy().replace(`"power_w": 3,`, `"power_w": ` + each("1e9,", "1e10,"))
+  with_tool(() => {
+    expect table_under("Heaters", run_command("- --show torn-blanket", input: source).stdout)[1]
+      == ["tank-heater", "2.82 W", "cycling, on under 0.1% of the time"]
+  })
+}
+
+test "--json has a huge heater cycling with a duty of 0, and off if it isn't needed"
+    with scenarios {
+  (own_w, state, mean_power_w) = each(
+    ("3", "off", 0.0),
+    ("4", "off", 0.0),
+    ("0", "cycling", 3.0),
+    ("2.999999", "cycling", 0.000001),
+  )
+  source = held_tank
+    .replace("100", "1e10")
+    .replace("FAULT", `{"name": "short", "add": {"tank.power_w": ` + own_w + "}}")
+  with_tool(() => {
+    expect last_solved(source).heaters
+      == [ReportedHeater { name: "h", state, duty: 0.0, mean_power_w }]
+  })
+}
