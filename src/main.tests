@@ -1481,3 +1481,41 @@ test "--json has a huge heater cycling with a duty of 0, and off if it isn't nee
       == [ReportedHeater { name: "h", state, duty: 0.0, mean_power_w }]
   })
 }
+
+test "a held part's heater is cycling if it's needed at all, and else off, whatever its power" (
+  seed: u32,
+) with scenarios {
+  var rng = random.new(seed)
+
+  // The part loses so many microwatts at its setpoint, and makes all but a few of them itself.
+  (tenths_k, milliwatts_per_k) = (rng.between(1, 3000), rng.between(1, (10).pow(rng.below(7))))
+  lost = 100 * tenths_k * milliwatts_per_k
+  needed = rng.choice([0, 1, rng.between(1, lost)]) else panic("there's a choice")
+  power_w = (10.0).powi(rng.between(6, each(20, 308)))
+  source = held_tank
+    .replace(
+      `"power_w": 100, "setpoint_c": 15`,
+      "\"power_w\": {power_w}, \"setpoint_c\": {tenths_k}e-1",
+    )
+    .replace(`w_k": 0.2`, "w_k\": {milliwatts_per_k}e-3")
+    .replace("FAULT", `{"name": "short", "add": {"tank.power_w": ` + "{lost - needed}e-6}}")
+  with_tool(() => {
+    heater = last_solved(source).heaters[0]
+    expect heater.mean_power_w == F64.from_decimal(needed, -6)
+    expect heater.state == if needed == 0 { "off" } else { "cycling" }
+    report = run_command("- --show short", input: source).stdout
+    expect table_under("Heaters", report)[0][2].starts_with(heater.state)
+  })
+}
+
+test "no heater that gives heat is called off, in a model of any scale" (seed: u32) with scenarios {
+  var rng = random.new(seed), model = scaled(random_model(edit rng), (10.0).pow(-6.0 * rng.float()))
+  for edit entry in model.entries {
+    if entry.list == "heaters" { entry.numbers["power_w"] *= (10.0).powi(rng.below(30)) }
+  }
+
+  with_tool(() => {
+    solved = reported(model)[0].solution else panic("the nominal case converges")
+    for heater in solved.heaters { expect heater.state != "off" or heater.mean_power_w == 0.0 }
+  })
+}
