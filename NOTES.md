@@ -37,6 +37,7 @@ that are exclusive with it.
 11. A part that's held at a setpoint fits any range that has that same number as an end, however
     many decimals it has.
 12. A heat path that meets a rule exactly on paper is reported as meeting it.
+13. A heater that gives a microwatt or more is never called off, whatever its power.
 
 ## Other rules
 - A range includes its ends. Temperatures are rounded to a millionth of a degree before they're
@@ -51,6 +52,8 @@ that are exclusive with it.
   trial that needs more is undecided, and its reason names the option.
 - A thermostat has one setpoint, with no dead band, and senses the part that it heats. A cycling
   heater is averaged over time: it holds its part at the setpoint with a duty between 0 and 100%.
+- A heater is called off if its duty rounds to 0 at nine places and it gives under half a microwatt.
+  So JSON's `duty`, which has nine places, may be 0 for a huge heater that's `cycling`.
 - A thermostat can't tell its setpoint from a temperature within 10⁻⁹ K of it. So where a rigid
   joint keeps a part that near, its heater may be off while the heat comes across the joint.
 - A fault that makes a value impossible, such as an absorptivity above 1, is a mistake in the model.

@@ -4,7 +4,7 @@ import printf
 import ./faults
 import ./heat_paths { Inflow, Route }
 import ./model { Model }
-import ./network { Heater, Network }
+import ./network { Network }
 import ./steady { State }
 import ./study { Finding }
 import ./wording { fixed, section }
@@ -67,16 +67,17 @@ fn heaters(network: Network, state: State) -> Text {
     [
       heater.name,
       wording.watts(state.duties[index] * heater.power_w),
-      activity(heater, state, index),
+      activity(network, state, index),
     ]
   })
 
   section("Heaters", rows, [:left, :right])
 }
 
-fn activity(heater: Heater, state: State, index: Size) -> Text {
+fn activity(network: Network, state: State, index: Size) -> Text {
+  heater = network.heaters[index]
   cause = if heater.control is :thermostat { "" } else { " (stuck)" }
-  match state.activity(index) {
+  match state.activity(network, index) {
     :off => if heater.power_w == 0.0 { "off (no power)" } else { "off{cause}" }
     :cycling => "cycling, on {wording.duty(state.duties[index])} of the time"
     :fully_on => "fully on{cause}"

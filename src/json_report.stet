@@ -101,7 +101,7 @@ fn solution(model: Model, network: Network, state: State) -> SolutionEntry {
     }),
     heaters: List.filled_by(network.heaters.size, index => HeaterEntry {
       name: network.heaters[index].name,
-      state: state.activity(index).name,
+      state: state.activity(network, index).name,
       duty: state.duties[index].round_to(9),
       mean_power_w: (state.duties[index] * network.heaters[index].power_w).round_to(6),
     }),

@@ -22,9 +22,16 @@ pub fn State.celsius(self, node: Size) -> F64 {
 
 pub type Activity = off | cycling | fully_on
 
-pub fn State.activity(self, heater: Size) -> Activity {
+// Rounding can leave a trace of a duty in a heater that isn't needed. But a huge heater does real
+// work with such a duty, so to be off, its heat also has to round to no microwatts.
+pub fn State.activity(self, network: Network, heater: Size) -> Activity {
+  // A heater that gives a microwatt or more is never called off, and one that gives nothing is.
+  claim if @duties[heater] * network.heaters[heater].power_w >= 1e-6 { result is not :off }
+  claim if @duties[heater] == 0.0 { result is :off }
+
   duty = @duties[heater].round_to(9)
-  if duty == 0.0 { :off } else if duty == 1.0 { :fully_on } else { :cycling }
+  gives_heat = @duties[heater] * network.heaters[heater].power_w >= 0.5e-6
+  if duty == 0.0 and not gives_heat { :off } else if duty == 1.0 { :fully_on } else { :cycling }
 }
 
 // The plan suits any network that has the same parts and links, whatever their values.
