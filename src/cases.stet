@@ -5,6 +5,41 @@ pub type Case = nominal | single(Size) | pair(Size, Size)
 // Faults of which at most one can be present.
 pub type Group = List<Size>
 
+// A script may write a group for each pair, so searching the groups for every pair would take
+// minutes. `by_pair` has each answer ready, in a row for each fault.
+pub type Exclusions { pub readonly groups: List<Group>, by_pair: List<List<Bool>> }
+  claim every first, row in @by_pair {
+    every second, is_excluded in row { is_excluded == share_group(@groups, first, second) }
+  }
+
+spec fn share_group(groups: [Group], first: Size, second: Size) -> Bool {
+  any group in groups { group.has(first) and group.has(second) }
+}
+
+pub fn Exclusions.new(fault_count: Size, take groups: List<Group>) -> Exclusions {
+  claim result.groups == old groups
+
+  var by_pair = List.filled(fault_count, List.filled(fault_count, false))
+  for at, group in groups {
+    for first_at, first in group {
+      for second_at, second in group {
+        invariant every a, row in by_pair {
+          every b, is_excluded in row {
+            is_excluded
+              == (share_group(groups[..at], a, b)
+                or (group[..first_at].has(a) and group.has(b))
+                or (a == first and group[..second_at].has(b)))
+          }
+        }
+
+        by_pair[first][second] = true
+      }
+    }
+  }
+
+  Exclusions { groups, by_pair }
+}
+
 pub fn Case.faults(self) -> List<Size> {
   match self {
     :nominal => []
@@ -39,24 +74,26 @@ spec fn can_join(fault: Size, exclusive: [Group], given: Size?) -> Bool {
   fault != present and every group in exclusive { not (group.has(fault) and group.has(present)) }
 }
 
-pub fn are_exclusive(exclusive: [Group], first: Size, second: Size) -> Bool {
-  exclusive.any(group => group.has(first) and group.has(second))
+pub fn are_exclusive(exclusive: Exclusions, first: Size, second: Size) -> Bool {
+  claim result == share_group(exclusive.groups, first, second)
+
+  exclusive.by_pair[first][second]
 }
 
 // A given fault is in every trial already, so a case can't have it, or a fault that it excludes.
-pub fn is_suspect(fault: Size, exclusive: [Group], given: Size?) -> Bool {
-  claim result == can_join(fault, exclusive, given)
+pub fn is_suspect(fault: Size, exclusive: Exclusions, given: Size?) -> Bool {
+  claim result == can_join(fault, exclusive.groups, given)
 
   present = given else return true
   fault != present and not are_exclusive(exclusive, fault, present)
 }
 
 // The nominal case, then each suspect alone, and then the pairs.
-pub fn list(fault_count: Size, exclusive: [Group], given: Size? = none) -> List<Case> {
+pub fn list(fault_count: Size, exclusive: Exclusions, given: Size? = none) -> List<Case> {
   // Each permitted case is listed exactly once, and nothing else is.
   claim every case: Case {
     result.count(each => each == case)
-      == if is_permitted(case, fault_count, exclusive, given) { 1 } else { 0 }
+      == if is_permitted(case, fault_count, exclusive.groups, given) { 1 } else { 0 }
   }
 
   var cases: List<Case> = [:nominal]
@@ -64,11 +101,13 @@ pub fn list(fault_count: Size, exclusive: [Group], given: Size? = none) -> List<
     invariant every case: Case {
       cases.count(each => each == case)
         == if case is :nominal
-            or (case is :single(done) and done < fault and can_join(done, exclusive, given)) {
-              1
-            } else {
-              0
-            }
+            or (case is :single(done)
+              and done < fault
+              and can_join(done, exclusive.groups, given)) {
+                1
+              } else {
+                0
+              }
     }
 
     if is_suspect(fault, exclusive, given) { cases.push(:single(fault)) }
@@ -78,7 +117,7 @@ pub fn list(fault_count: Size, exclusive: [Group], given: Size? = none) -> List<
     for second in first + 1..fault_count {
       invariant every case: Case {
         cases.count(each => each == case)
-          == if is_permitted(case, fault_count, exclusive, given)
+          == if is_permitted(case, fault_count, exclusive.groups, given)
               and is_before(case, first, second) {
                 1
               } else {

@@ -1,5 +1,5 @@
 // What the engineers supply: a network, what was observed, and the suspected faults.
-import ./cases { Case, Group }
+import ./cases { Case, Exclusions }
 import ./faults { Fault, OutOfRange }
 import ./network { Network }
 import ./on_paper
@@ -27,8 +27,8 @@ pub data Model {
   network: Network,
   unit: Size,  // The part that overheats, whose heat paths are traced.
   observed: List<Observation>,
-  faults: List<Fault> = [],
-  exclusive: List<Group> = [],
+  faults: List<Fault>,
+  exclusive: Exclusions,
   // A confirmed fault. It's in every trial, but isn't one of any case's faults.
   given: Size? = none,
 }
@@ -95,7 +95,9 @@ pub fn Model.case_name(self, case: Case) -> Text {
 
 // Reads a name that `case_name` could give, with a pair's faults in either order.
 pub fn Model.case_named(self, name: Str) -> Case fails BadName {
-  claim if succeeds { cases.is_permitted(result, @faults.size, @exclusive, @given) }
+  claim if succeeds {
+    cases.is_permitted(result, @faults.size, @exclusive.groups, @given)
+  }
 
   if name == "nominal" { return :nominal }
   if @given_fault() is some(given) and name.split('+').any(each => each.trim() == given.name) {

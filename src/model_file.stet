@@ -2,7 +2,7 @@
 part model_file/fault_entries, model_file/slips, model_file/soundness
 
 import json { Json }
-import ./cases { Group }
+import ./cases { Exclusions, Group }
 import ./faults { Change, Fault, Kind, Operation, Property, Quantity, Range, StuckHeater, Sweep }
 import ./model { Model, Observation }
 import ./network { Boundary, Control, Heater, Link, Network, Part }
@@ -35,12 +35,12 @@ pub fn parse(source: [u8]) -> Model fails Mistake {
   claim if succeeds { is_physical(result.network) }
   claim if succeeds { can_judge(result.observed) }
   claim if succeeds { are_distinct(result.faults) }
-  claim if succeeds { are_pairs_compatible(result.faults, result.exclusive) }
+  claim if succeeds { are_pairs_compatible(result.faults, result.exclusive.groups) }
   claim if succeeds {
     not has_slip(
       json.decode_strict<ModelFile>(source, accepts_non_finite: false),
       result.faults,
-      result.exclusive,
+      result.exclusive.groups,
     )
   }
 

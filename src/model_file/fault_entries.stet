@@ -158,17 +158,18 @@ fn Names.quantity(self, name: Str, place: Str) -> Quantity fails Mistake {
 
 // Faults that contradict each other aren't quietly left out, since the engineers may have meant
 // them to combine, and would think that their pair had been tried.
-fn read_exclusive(entries: [List<Text>], suspects: [Fault]) -> List<Group> fails Mistake {
-  claim if succeeds { are_pairs_compatible(suspects, result) }
+fn read_exclusive(entries: [List<Text>], suspects: [Fault]) -> Exclusions fails Mistake {
+  claim if succeeds { are_pairs_compatible(suspects, result.groups) }
 
   // The groups are the file's, with the faults that it names.
   claim if succeeds {
-    result.size == entries.size
-      and every i, group in result { are_named(group, entries[i], suspects) }
+    result.groups.size == entries.size
+      and every i, group in result.groups { are_named(group, entries[i], suspects) }
   }
 
   groups = List.filled_by(entries.size, i => read_group(entries[i], suspects, "exclusive[{i}]"))
-  for case in cases.list(suspects.size, groups) {
+  exclusive = Exclusions(suspects.size, groups)
+  for case in cases.list(suspects.size, exclusive) {
     :pair(first, second) = case else continue
     if faults.contradiction(suspects[first], suspects[second]) is some(subject) {
       both = "'{suspects[first].name}' and '{suspects[second].name}'"
@@ -176,7 +177,7 @@ fn read_exclusive(entries: [List<Text>], suspects: [Fault]) -> List<Group> fails
     }
   }
 
-  groups
+  exclusive
 }
 
 fn read_group(members: [Text], suspects: [Fault], place: Str) -> Group fails Mistake {

@@ -20,20 +20,20 @@ fn positive_changes(fault: Fault) -> PositiveChanges {
   found
 }
 
-fn check_slips(file: ModelFile, suspects: [Fault], exclusive: [Group]) fails Mistake {
-  claim fails == has_slip(file, suspects, exclusive)
+fn check_slips(file: ModelFile, suspects: [Fault], exclusive: Exclusions) fails Mistake {
+  claim fails == has_slip(file, suspects, exclusive.groups)
 
   positive = suspects.map(fault => positive_changes(fault))
   for at, fault in suspects {
     invariant every earlier in 0..at {
       every change in suspects[earlier].changes {
-        not is_slip(change, earlier, file, suspects, exclusive)
+        not is_slip(change, earlier, file, suspects, exclusive.groups)
       }
     }
 
     for done, change in fault.changes {
       invariant every earlier in 0..done {
-        not is_slip(fault.changes[earlier], at, file, suspects, exclusive)
+        not is_slip(fault.changes[earlier], at, file, suspects, exclusive.groups)
       }
 
       needed = needed_by(change) else continue
@@ -64,7 +64,7 @@ fn does_partner_make(
   change: (Quantity, Operation),
   fault: Size,
   positive: [PositiveChanges],
-  exclusive: [Group],
+  exclusive: Exclusions,
 ) -> Bool {
   for other, changes in positive {
     if not changes.has(change) { continue }

@@ -50,8 +50,8 @@ spec fn are_pairs_compatible(suspects: [Fault], exclusive: [Group]) -> Bool {
 
 // So no suspect can undo what a given fault sets or sticks.
 pub proof fn given_is_compatible(model: Model, given: Size, suspect: Size) {
-  require are_pairs_compatible(model.faults, model.exclusive), given < model.faults.size
-  require cases.is_permitted(:single(suspect), model.faults.size, model.exclusive, given)
+  require are_pairs_compatible(model.faults, model.exclusive.groups), given < model.faults.size
+  require cases.is_permitted(:single(suspect), model.faults.size, model.exclusive.groups, given)
   claim faults.are_compatible(model.faults[given], model.faults[suspect])
 }
 
