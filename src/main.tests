@@ -1519,3 +1519,15 @@ test "no heater that gives heat is called off, in a model of any scale" (seed: u
     for heater in solved.heaters { expect heater.state != "off" or heater.mean_power_w == 0.0 }
   })
 }
+
+test "a small heater that isn't needed is off, with its part exactly at the setpoint"
+    with scenarios {
+  source = held_tank
+    .replace(`100, "setpoint_c": 15`, `0.0001, "setpoint_c": 15.3`)
+    .replace("0.2", "10")
+    .replace("FAULT", `{"name": "short", "add": {"tank.power_w": 153}}`)
+  with_tool(() => {
+    expect last_solved(source).heaters
+      == [ReportedHeater { name: "h", state: "off", duty: 0.0, mean_power_w: 0.0 }]
+  })
+}
