@@ -1491,7 +1491,8 @@ test "a held part's heater is cycling if it's needed at all, and else off, whate
   (tenths_k, milliwatts_per_k) = (rng.between(1, 3000), rng.between(1, (10).pow(rng.below(7))))
   lost = 100 * tenths_k * milliwatts_per_k
   needed = rng.choice([0, 1, rng.between(1, lost)]) else panic("there's a choice")
-  power_w = (10.0).powi(rng.between(6, each(20, 308)))
+  enough = "{needed}".size - 6  // The least power of ten, in watts, that's sure to be enough.
+  power_w = (10.0).powi(rng.between(enough, each(enough + 2, 20, 308)))
   source = held_tank
     .replace(
       `"power_w": 100, "setpoint_c": 15`,
