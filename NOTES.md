@@ -53,7 +53,8 @@ that are exclusive with it.
 - A thermostat has one setpoint, with no dead band, and senses the part that it heats. A cycling
   heater is averaged over time: it holds its part at the setpoint with a duty between 0 and 100%.
 - A heater is called off if its duty rounds to 0 at nine places and it gives under half a microwatt.
-  So JSON's `duty`, which has nine places, may be 0 for a huge heater that's `cycling`.
+  So JSON's `duty`, which has nine places, may be 0 for a huge heater that's `cycling`. The duty is
+  exactly 0 if the part lacks less than that, and passes the check of the balance without it.
 - A thermostat can't tell its setpoint from a temperature within 10⁻⁹ K of it. So where a rigid
   joint keeps a part that near, its heater may be off while the heat comes across the joint.
 - A fault that makes a value impossible, such as an absorptivity above 1, is a mistake in the model.

@@ -9,6 +9,9 @@ const first_guess_k = 293.15
 const max_imbalance_fraction = 1e-12
 const max_idle_imbalance_w = 1e-12
 
+// A heater that gives this much is working. It's the least that rounds to a microwatt.
+const working_w = 0.5e-6
+
 // A temperature for each node, and for each heater the fraction of the time that it's on.
 pub data State { temperatures: List<Temperature>, duties: List<F64> = [] }
 
@@ -30,7 +33,7 @@ pub fn State.activity(self, network: Network, heater: Size) -> Activity {
   claim if @duties[heater] == 0.0 { result is :off }
 
   duty = @duties[heater].round_to(9)
-  gives_heat = @duties[heater] * network.heaters[heater].power_w >= 0.5e-6
+  gives_heat = @duties[heater] * network.heaters[heater].power_w >= working_w
   if duty == 0.0 and not gives_heat { :off } else if duty == 1.0 { :fully_on } else { :cycling }
 }
 
@@ -121,7 +124,17 @@ fn iterate(network: Network, plan: Plan, max_iterations: Int) -> State fails NoS
     }
 
     if not is_balanced or thermostats.correct(temperatures, surpluses_w) { continue }
-    thermostats.add_cycling(surpluses_w, edit duties)
+
+    // A held part that already balances doesn't need its heater, since what it lacks is rounding.
+    real_surpluses_w = List.filled_by(surpluses_w.size, part => {
+      if surpluses_w[part].abs() < min(allowed_w[part], working_w) {
+        0.0
+      } else {
+        surpluses_w[part]
+      }
+    })
+
+    thermostats.add_cycling(real_surpluses_w, edit duties)
     return State { temperatures, duties }
   }
 
