@@ -41,7 +41,7 @@ that are exclusive with it.
 
 ## Other rules
 - A range includes its ends. Temperatures are rounded to a millionth of a degree before they're
-  judged. Above about a billion degrees a float is too coarse for that, and so for rule 11.
+  judged. Above eight billion degrees a float is too coarse for that, and rule 11 may not hold.
 - An end's decimals are those of the shortest number that reads as the same float. So zeros at its
   end don't count, and nor does anything past about 17 digits.
 - A part may have several observed ranges, and has to fit them all.

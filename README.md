@@ -177,6 +177,8 @@ shown trial, and which sizes a report names.
   sticks a heater in two ways. Nor do a given fault and a suspect.
 - None of its faults has either of [the two slips](#the-model), and the check for slips refuses
   nothing else. That check ignores `--given`, which can still leave a change with nothing to act on.
+- Widening a range never moves an end inward. That it goes to just the next millionth is only
+  tested.
 
 The rest of reading a model is only tested: that it matches its file, that a good file is accepted,
 that other mistakes are refused, and which mistake a message names.
@@ -186,6 +188,8 @@ that other mistakes are refused, and which mistake a message names.
   unless output is lost. The other fields, and putting each object on one line, are only tested.
 - Without `--show`, a case is chosen to be explained exactly if it's consistent and wouldn't be with
   fewer of its faults. Printing it, like all of the text report, is only tested.
+- The state that's worked out for a heater is never "off" if it gives a microwatt or more, and
+  always is if its duty is exactly 0. Writing that state in a report is only tested.
 
 No proof rules out a crash, or covers how the command passes its options and results along.
 
@@ -196,7 +200,10 @@ converged trial skips this check. The check itself is only tested.
 
 **Only tested,** on random models as well as examples:
 - The solver converges, and agrees with a slow model.
+- A part that's held at a setpoint fits a range with that same number as an end.
+- A heater that isn't needed is off, even with its part exactly at the setpoint.
 - Each side of the unit's budget adds up, and each heat path is joined and follows the largest flow.
+- A heat path that meets a rule exactly on paper is reported as meeting it.
 - Rigid joints of up to 10¹⁶ W/K change no temperature and unbalance no budget, even in a model of
   microwatts.
 - The text report lists each case once, under its own verdict, and its watts are the JSON's.
@@ -205,4 +212,5 @@ converged trial skips this check. The check itself is only tested.
 
 On four cores, 1,000 parts with 100 faults (about 5,000 cases) take some 40 seconds and 150 MB. A
 trial takes as long as a case, so there one pair of sweeps with 101 sizes each takes some 80
-seconds.
+seconds. Exclusions may be written as pairs: 600 faults with 59,700 of them take under a
+second.
