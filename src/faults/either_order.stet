@@ -81,7 +81,7 @@ proof fn same_stuck_given(nominal: Network, given: Fault, first: Fault, second: 
     control_after_both(heater.control, index, given.stuck, forward)
     control_after_both(heater.control, index, given.stuck, backward)
     spec start = control_after(heater.control, index, given.stuck)
-    control_after_both(start, index, first.stuck, second.stuck)
+    control_after_both(start, index, first.stuck, second.stuck)  // One order, and then the other.
     control_after_both(start, index, second.stuck, first.stuck)  // The two agree from there.
   }
 }

@@ -25,12 +25,6 @@ fn check_slips(file: ModelFile, suspects: [Fault], exclusive: Exclusions) fails 
 
   positive = suspects.map(fault => positive_changes(fault))
   for at, fault in suspects {
-    invariant every earlier in 0..at {
-      every change in suspects[earlier].changes {
-        not is_slip(change, earlier, file, suspects, exclusive.groups)
-      }
-    }
-
     for done, change in fault.changes {
       invariant every earlier in 0..done {
         not is_slip(fault.changes[earlier], at, file, suspects, exclusive.groups)
