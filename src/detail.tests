@@ -1,5 +1,5 @@
 import random
-import ./drawn_edges { add_source, near_edge, random_chain, random_watts }
+import ./testing/drawn_edges { add_source, near_edge, random_chain, random_watts }
 import ./on_paper
 
 test "smaller paths are added up exactly if they have 5 mW or 0.5% of their side on paper" (

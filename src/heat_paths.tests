@@ -1,6 +1,6 @@
 import random
-import ./drawn { cut_and_joined, random_network, shrunk }
-import ./drawn_edges { add_source, near_edge, random_chain, random_watts }
+import ./testing/drawn { cut_and_joined, random_network, shrunk }
+import ./testing/drawn_edges { add_source, near_edge, random_chain, random_watts }
 import ./model_file
 import ./network { Link }
 import ./on_paper

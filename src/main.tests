@@ -2,8 +2,8 @@
 import json { Json }
 import random
 import server/scenarios { CommandResult, run_command, start_command }
-import ./drawn_model { DrawnModel, DrawnRange, Entry, random_model }
-import ./drawn_sweeps { SweptModel, random_swept_model }
+import ./testing/drawn_model { DrawnModel, DrawnRange, Entry, random_model }
+import ./testing/drawn_sweeps { SweptModel, random_swept_model }
 
 // It only conducts, so it's easy to work by hand. The box loses 0.5 W for each degree above 0 °C,
 // and has 4 W of its own. The heater adds 1 W to hold it at 10 °C.

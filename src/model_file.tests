@@ -1,5 +1,5 @@
 import random
-import ./drawn_model { random_model }
+import ./testing/drawn_model { random_model }
 
 const sample = `
   {

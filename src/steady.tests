@@ -1,5 +1,5 @@
 import random
-import ./drawn { cut_and_joined, random_network, shrunk }
+import ./testing/drawn { cut_and_joined, random_network, shrunk }
 import ./network { Boundary, Control, Link, Part }
 
 const sigma = 5.670374419e-8

@@ -3,9 +3,9 @@ import big { Integer }
 import json { Json }
 import random
 import ./drawn { random_network }
-import ./model_file
-import ./network { Network }
-import ./study
+import ../model_file
+import ../network { Network }
+import ../study
 
 pub data DrawnFault {
   name: Text,

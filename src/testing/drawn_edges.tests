@@ -1,8 +1,8 @@
 // Random networks whose flows are known on paper, for trying a rule about heat at its very edge.
 import random
-import ./heat_paths { Source }
-import ./network { Boundary, Heater, Link, Network, Part }
-import ./on_paper
+import ../heat_paths { Source }
+import ../network { Boundary, Heater, Link, Network, Part }
+import ../on_paper
 
 // A power of two digits, from 10 µW to 99 W.
 pub fn random_watts(edit rng: random.Rng) -> F64 {

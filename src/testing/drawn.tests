@@ -1,6 +1,6 @@
 // Random inputs that several modules' tests share.
 import random
-import ./network { Boundary, Heater, Link, Network, Part }
+import ../network { Boundary, Heater, Link, Network, Part }
 
 // Between 10^low and 10^high, with each order of magnitude as likely as the next.
 fn magnitude(edit rng: random.Rng, low: F64, high: F64) -> F64 {

@@ -2,8 +2,8 @@
 import json
 import random
 import ./drawn_model { DrawnModel, DrawnRange, random_model }
-import ./model_file
-import ./study
+import ../model_file
+import ../study
 
 // Its numbers are whole hundredths, so that its sizes are exact.
 pub data DrawnSweep { operation: Text, quantity: Text, from: Int, to: Int, step: Int }
