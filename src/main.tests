@@ -1,9 +1,13 @@
 // These tests run the real main on a simulated machine.
-import json { Json }
+import json
 import random
 import server/scenarios { CommandResult, run_command, start_command }
 import ./testing/drawn_model { DrawnModel, DrawnRange, Entry, random_model }
 import ./testing/drawn_sweeps { SweptModel, random_swept_model }
+import ./testing/reports {
+  Reported, ReportedHeater, ReportedSize, by_faults, expect_refused, explained, json_lines,
+  output_for, reported, table_under,
+}
 
 // It only conducts, so it's easy to work by hand. The box loses 0.5 W for each degree above 0 °C,
 // and has 4 W of its own. The heater adds 1 W to hold it at 10 °C.
@@ -114,11 +118,6 @@ test "says so when no fault is needed" with scenarios {
     expect report.lines()[1]
       == "The nominal case is consistent, so the observations don't need a fault."
   })
-}
-
-// The headings of the cases that a report explains.
-fn explained(report: Str) -> List<Text> {
-  report.lines().filter(line => line.starts_with("== ")).map(line => copy line)
 }
 
 test "a pair is only explained if it needs both of its faults" with scenarios {
@@ -324,48 +323,12 @@ test "a damaged model is refused or reported, and never crashes" (position: u16,
   }
 }
 
-// A line of --json.
-data Reported is Json {
-  faults: List<Text>,
-  given: Text?,
-  verdict: Text,
-  sizes: List<ReportedSize> = [],
-  reason: Text?,
-  solution: Solved?,
-}
-
-data Solved {
-  temperatures_c: Map<Text, F64>,
-  misses: List<ReportedMiss>,
-  heaters: List<ReportedHeater>,
-  heat_in: List<ReportedPath>,
-  heat_out: List<ReportedPath>,
-}
-
-data ReportedSize { fault: Text, at: F64, fits: List<[F64; 2]> }
-data ReportedMiss { part: Text, miss_k: F64 }
-data ReportedHeater { name: Text, state: Text, duty: F64, mean_power_w: F64 }
-data ReportedPath { source: Text?, watts: F64, hops: List<ReportedHop> }
-data ReportedHop { from: Text, to: Text, watts: F64 }
-
-fn Reported.temperatures(self) -> Map<Text, F64> { (@solution else return Map()).temperatures_c }
-
-fn output_for(model: DrawnModel, options: Str = "") -> Text {
-  result = run_command("- {options}", input: model.source())
-  expect result.exit_code == 0 and result.stderr == ""
-  result.stdout
-}
-
-fn reported(model: DrawnModel, options: Str = "") -> List<Reported> {
-  output_for(model, "--json {options}").lines().map(line => json.decode_strict<Reported>(line))
-}
-
 test "--json has each case once, with the verdict that its numbers give" (seed: u32)
     with scenarios {
   var rng = random.new(seed)
   model = random_model(edit rng)
   with_tool(() => {
-    lines = reported(model)
+    lines = reported(model.source())
     expect lines.map(line => line.faults) == model.cases()
     for line in lines {
       celsius = line.temperatures()
@@ -386,7 +349,7 @@ test "a case has the temperatures of a model with its faults built in" (seed: u3
   var rng = random.new(seed)
   model = random_model(edit rng)
   with_tool(() => {
-    for line in reported(model) { expect_built_in(line, model.built_in(line.faults)) }
+    for line in reported(model.source()) { expect_built_in(line, model.built_in(line.faults)) }
   })
 }
 
@@ -396,7 +359,7 @@ fn expect_built_in(line: Reported, built_in: DrawnModel) {
     return
   }
 
-  plain = reported(built_in)
+  plain = reported(built_in.source())
   (found, expected) = (line.temperatures(), plain[plain.size - 1].temperatures())
   expect found.keys() == expected.keys()
 
@@ -409,7 +372,7 @@ test "--json gives a case's own misses and heaters, and the unit's paths" (seed:
   var rng = random.new(seed)
   model = random_model(edit rng)
   with_tool(() => {
-    for line in reported(model) {
+    for line in reported(model.source()) {
       solved = line.solution else continue
       celsius = solved.temperatures_c
       missed =
@@ -429,34 +392,16 @@ test "--json gives a case's own misses and heaters, and the unit's paths" (seed:
   })
 }
 
-fn by_faults(lines: [Reported]) -> Map<List<Text>, Text> {
-  Map.of(lines, line => (line.faults.sorted(), json.encode(Reported { ..line, faults: [] })))
-}
-
 test "listing the faults in another order changes no case's result" (seed: u32) with scenarios {
   var rng = random.new(seed)
   model = random_model(edit rng)
   var shuffled = copy model
   rng.shuffle(edit shuffled.faults)
   with_tool(() => {
-    expected = by_faults(reported(model))
-    expect by_faults(reported(shuffled)) == expected
-    expect by_faults(reported(DrawnModel { ..model, faults: model.faults.reversed() })) == expected
-  })
-}
-
-fn Reported.name(self) -> Text {
-  if @faults.is_empty() { "nominal" } else { @faults.join(" + ") }
-}
-
-fn Reported.label(self) -> Text { @verdict.replace("_", " ") }
-
-// The cells of the table that's under a heading.
-fn table_under(heading: Str, report: Str) -> List<List<Text>> {
-  expect report.count("\n{heading}\n") <= 1
-  (_, some(rest)) = report.cut_text("\n{heading}\n") else return []
-  rest.cut_text("\n\n").0.lines().map(row => {
-    row.split_text("  ").filter_map(cell => if cell.is_empty() { none } else { copy cell.trim() })
+    expected = by_faults(reported(model.source()))
+    expect by_faults(reported(shuffled.source())) == expected
+    expect by_faults(reported(DrawnModel { ..model, faults: model.faults.reversed() }.source()))
+      == expected
   })
 }
 
@@ -471,7 +416,7 @@ test "the text lists each case once, under its own verdict" (seed: u32) with sce
   var rng = random.new(seed)
   model = random_model(edit rng)
   with_tool(() => {
-    (lines, report) = (reported(model), output_for(model))
+    (lines, report) = (reported(model.source()), output_for(model.source()))
     expect report.lines()[0]
       == "{lines.size.with_noun("case", "cases")}: {tally(lines).join(", ")}."
     expect report.contains("don't need a fault") == (lines[0].verdict == "consistent")
@@ -495,7 +440,7 @@ test "the text gives each fault's verdicts, and each widest miss" (seed: u32) wi
   var rng = random.new(seed)
   model = random_model(edit rng)
   with_tool(() => {
-    (lines, report) = (reported(model), output_for(model))
+    (lines, report) = (reported(model.source()), output_for(model.source()))
     singles = lines.filter(line => line.faults.size == 1)
     expect table_under("Faults", report) == singles.map(single => fault_row(single, lines))
 
@@ -521,7 +466,7 @@ test "the consistent cases that need all their faults are explained" (seed: u32)
   var rng = random.new(seed)
   model = random_model(edit rng)
   with_tool(() => {
-    (lines, report) = (reported(model), output_for(model))
+    (lines, report) = (reported(model.source()), output_for(model.source()))
     consistent = lines.filter(line => line.verdict == "consistent")
     simplest = consistent.filter(line => not consistent.any(other => {
       other.faults.size < line.faults.size and other.faults.all(fault => line.faults.has(fault))
@@ -565,8 +510,8 @@ test "at any scale, the text's watts are the JSON's, and its shares add up" (see
   var rng = random.new(seed)
   model = scaled(random_model(edit rng), (10.0).pow(-6.0 * rng.float()))
   with_tool(() => {
-    solved = reported(model)[0].solution else panic("the nominal case converges")
-    report = output_for(model, "--show nominal")
+    solved = reported(model.source())[0].solved()
+    report = output_for(model.source(), "--show nominal")
     heaters = table_under("Heaters", report)
     for at, heater in solved.heaters { expect_watts(heaters[at][1], heater.mean_power_w) }
     expect not report.contains("on 0.0%") and not report.contains("on 100.0%")
@@ -606,21 +551,10 @@ fn strapped(faults: [Str], part: Str = "", link: Str = "", group: Str = "") -> T
     .replace("LINK", link)
 }
 
-fn expect_refused(source: Str, message: Str) {
-  for arguments in ["-", "- --json"] {
-    expect run_command(arguments, input: source)
-      == CommandResult { exit_code: 1, stderr: "heatcase: {message}\n" }
-  }
-}
-
 // Each case's verdict, and the battery's temperature in it.
 fn outcomes(source: Str, options: Str = "") -> List<Text> {
-  result = run_command("- --json {options}", input: source)
-  expect result.exit_code == 0 and result.stderr == ""
-  result.stdout.lines().map(text => {
-    line = json.decode_strict<Reported>(text)
-    "{line.name()}: {line.label()} at {line.temperatures()["battery"]}"
-  })
+  reported(source, options)
+    .map(line => "{line.name()}: {line.label()} at {line.temperatures()["battery"]}")
 }
 
 const scale_advice = "so scaling it changes nothing. Give it as 0 if that's meant"
@@ -733,11 +667,9 @@ fn swept_wall(from: F64, to: F64, step: F64) -> Text {
 const ten_watts = `"power_w": 10,`
 
 // The lines of --json that come after the nominal case's, which has no sizes.
-fn fault_lines(source: Str) -> List<Text> {
-  result = run_command("- --json", input: source)
-  expect result.exit_code == 0 and result.stderr == ""
-  expect result.stdout.starts_with(`{"faults":[],"verdict":"ruled_out","solution":{`)
-  result.stdout.lines()[1..].map(line => copy line)
+fn after_nominal(lines: [Text]) -> List<Text> {
+  expect lines[0].starts_with(`{"faults":[],"verdict":"ruled_out","solution":{`)
+  lines[1..]
 }
 
 // The end of a line for the strapped battery.
@@ -753,7 +685,7 @@ const between_sizes = `"reason":"a fit may lie between sizes, so try a smaller s
 
 test "--json gives a sweep's shown size, its solution there and the sizes that fit" with scenarios {
   with_tool(() => {
-    expect fault_lines(strapped([swept_short(5.0, 12.0, 2.0)], ten_watts)) == [
+    expect after_nominal(json_lines(strapped([swept_short(5.0, 12.0, 2.0)], ten_watts))) == [
       `{"faults":["short"],"verdict":"consistent",`
         + `"sizes":[{"fault":"short","at":9,"fits":[[9,12]]}],`
         + solved_at(39.0, 19.0),
@@ -768,27 +700,30 @@ test "--json has sizes under every verdict" with scenarios {
   loose = swept("loose", "scale", "strap.conductance_w_k", 0.0, 1.0, 0.01)
   group = `["short", "leak", "broken", "loose"]`
   with_tool(() => {
-    expect fault_lines(strapped([short, leak, broken, loose], ten_watts, group: group)) == [
-      `{"faults":["short"],"verdict":"undecided",`
-        + `"sizes":[{"fault":"short","at":7,"fits":[]}],`
-        + between_sizes,
-      `{"faults":["leak"],"verdict":"ruled_out",`
-        + `"sizes":[{"fault":"leak","at":0.3,"fits":[]}],`
-        + solved_at(30.3, 10.3, -7.7),
-      `{"faults":["broken"],"verdict":"undecided",`
-        + `"sizes":[{"fault":"broken","at":0,"fits":[]}],`
-        + `"reason":"battery has no heat path to a boundary"}`,
-      `{"faults":["loose"],"verdict":"consistent",`
-        + `"sizes":[{"fault":"loose","at":0.5,"fits":[[0.46,0.55]]}],`
-        + solved_at(40.0, 10.0),
-    ]
+    expect after_nominal(
+      json_lines(strapped([short, leak, broken, loose], ten_watts, group: group))
+    )
+      == [
+        `{"faults":["short"],"verdict":"undecided",`
+          + `"sizes":[{"fault":"short","at":7,"fits":[]}],`
+          + between_sizes,
+        `{"faults":["leak"],"verdict":"ruled_out",`
+          + `"sizes":[{"fault":"leak","at":0.3,"fits":[]}],`
+          + solved_at(30.3, 10.3, -7.7),
+        `{"faults":["broken"],"verdict":"undecided",`
+          + `"sizes":[{"fault":"broken","at":0,"fits":[]}],`
+          + `"reason":"battery has no heat path to a boundary"}`,
+        `{"faults":["loose"],"verdict":"consistent",`
+          + `"sizes":[{"fault":"loose","at":0.5,"fits":[[0.46,0.55]]}],`
+          + solved_at(40.0, 10.0),
+      ]
   })
 }
 
 test "a pair of sweeps can fit where neither does alone" with scenarios {
   source = strapped([swept_wall(0.0, 6.0, 2.0), swept_short(2.0, 6.0, 2.0)], ten_watts)
   with_tool(() => {
-    expect fault_lines(source) == [
+    expect after_nominal(json_lines(source)) == [
       `{"faults":["warm-wall"],"verdict":"ruled_out",`
         + `"sizes":[{"fault":"warm-wall","at":6,"fits":[]}],`
         + solved_at(36.0, 10.0, -2.0),
@@ -805,7 +740,7 @@ test "a pair of sweeps can fit where neither does alone" with scenarios {
 test "a pair of sweeps shows the first trial at an open square" with scenarios {
   source = strapped([swept_wall(0.0, 6.0, 3.0), swept_short(0.0, 6.0, 3.0)], ten_watts)
   with_tool(() => {
-    expect fault_lines(source.replace("38", "37").replace("42", "38")) == [
+    expect after_nominal(json_lines(source.replace("38", "37").replace("42", "38"))) == [
       `{"faults":["warm-wall"],"verdict":"ruled_out",`
         + `"sizes":[{"fault":"warm-wall","at":6,"fits":[]}],`
         + solved_at(36.0, 10.0, -1.0),
@@ -825,7 +760,7 @@ test "a sweep that steps over one range is ruled out by another" with scenarios 
     .replace(": 1}]", `: 1}, {"from": "deck", "to": "wall", "conductance_w_k": 1}]`)
     .replace("42}", `42}, {"part": "deck", "min_c": 24}`)
   with_tool(() => {
-    expect fault_lines(source) == [
+    expect after_nominal(json_lines(source)) == [
       `{"faults":["short"],"verdict":"ruled_out","sizes":[{"fault":"short","at":5,"fits":[]}],`
         + `"solution":{"temperatures_c":{"battery":35,"deck":20},`
         + `"misses":[{"part":"battery","miss_k":-3},{"part":"deck","miss_k":-4}],"heaters":[],`
@@ -958,8 +893,8 @@ fn expected_line(model: SweptModel, case: [Text], given: Text? = none) -> Report
   positions = model.trials(case)
   trials = positions.map(trial => {
     lines = match given {
-      some(name) => reported(model.written_in(case + [name], trial), "--given '{name}'")
-      none => reported(model.written_in(case, trial))
+      some(name) => reported(model.written_in(case + [name], trial).source(), "--given '{name}'")
+      none => reported(model.written_in(case, trial).source())
     }
 
     lines.last() else panic("there's a case")
@@ -997,17 +932,12 @@ test "a swept case follows from models with its sizes written in, in any order" 
   reversed.plain.faults.reverse()
   with_tool(() => {
     expected = model.plain.cases().map(case => expected_line(model, case))
-    expect swept_lines(model) == expected
+    expect reported(model.source()) == expected
 
-    mirrored = swept_lines(reversed).map(line => Reported { ..line, sizes: line.sizes.reversed() })
+    mirrored =
+      reported(reversed.source()).map(line => Reported { ..line, sizes: line.sizes.reversed() })
     expect by_faults(mirrored) == by_faults(expected)
   })
-}
-
-fn swept_lines(model: SweptModel, options: Str = "") -> List<Reported> {
-  result = run_command("- --json {options}", input: model.source())
-  expect result.exit_code == 0 and result.stderr == ""
-  result.stdout.lines().map(line => json.decode_strict<Reported>(line))
 }
 
 const loose_strap = `
@@ -1030,28 +960,26 @@ fn drained() -> Text {
   strapped([idle, shed, swept("loose", "scale", "strap.conductance_w_k", 0.1, 0.3, 0.1)], ten_watts)
 }
 
-fn printing(lines: [Text]) -> CommandResult { CommandResult { stdout: lines.join("\n") + "\n" } }
-
 test "--json names the given fault, which adds after the others set and scale" with scenarios {
   surge = `{"name": "surge", "scale": {"battery.power_w": 1.5}}`
   low_mode = `{"name": "low-mode", "set": {"battery.power_w": 8}}`
   short = `{"name": "short", "add": {"battery.power_w": 5}}`
   source = strapped([surge, low_mode, short], ten_watts)
   with_tool(() => {
-    expect run_command("- --json --given short", input: source) == printing([
+    expect json_lines(source, "--given short") == [
       `{"faults":[],"given":"short","verdict":"ruled_out",` + solved_at(35.0, 15.0, -3.0),
       `{"faults":["surge"],"given":"short","verdict":"consistent",` + solved_at(40.0, 20.0),
       `{"faults":["low-mode"],"given":"short","verdict":"ruled_out",` + solved_at(33.0, 13.0, -5.0),
       `{"faults":["surge","low-mode"],"given":"short","verdict":"ruled_out",`
         + solved_at(37.0, 17.0, -1.0),
-    ])
+    ]
   })
 }
 
 test "a given fault is in each trial of a sweep, and may make a value impossible" with scenarios {
   impossible = `"reason":"battery.power_w would be -1, but must be 0 or more"}`
   with_tool(() => {
-    expect run_command("- --json --given idle", input: drained()) == printing([
+    expect json_lines(drained(), "--given idle") == [
       `{"faults":[],"given":"idle","verdict":"ruled_out",` + solved_at(24.0, 4.0, -14.0),
       `{"faults":["shed"],"given":"idle","verdict":"undecided",` + impossible,
       `{"faults":["loose"],"given":"idle","verdict":"consistent",`
@@ -1060,7 +988,7 @@ test "a given fault is in each trial of a sweep, and may make a value impossible
       `{"faults":["shed","loose"],"given":"idle","verdict":"undecided",`
         + `"sizes":[{"fault":"loose","at":0.1,"fits":[]}],`
         + impossible,
-    ])
+    ]
   })
 }
 
@@ -1247,11 +1175,11 @@ test "each case has a given fault built in once, in any order" (seed: u32) with 
   var shuffled = copy model
   rng.shuffle(edit shuffled.faults)
   with_tool(() => {
-    lines = reported(model, "--given '{given}'")
+    lines = reported(model.source(), "--given '{given}'")
     expect lines.map(line => line.faults) == model.cases_given(given)
     expect lines.all(line => line.given == given)
     for line in lines { expect_built_in(line, model.built_in(line.faults + [given])) }
-    expect by_faults(reported(shuffled, "--given '{given}'")) == by_faults(lines)
+    expect by_faults(reported(shuffled.source(), "--given '{given}'")) == by_faults(lines)
   })
 }
 
@@ -1260,7 +1188,10 @@ test "with a given fault, the text's tables have each other fault once" (seed: u
   model = random_model(edit rng)
   given = (rng.choice(model.faults) else return).name
   with_tool(() => {
-    (lines, report) = (reported(model, "--given '{given}'"), output_for(model, "--given '{given}'"))
+    (lines, report) = (
+      reported(model.source(), "--given '{given}'"),
+      output_for(model.source(), "--given '{given}'"),
+    )
     singles = lines.filter(line => line.faults.size == 1)
     expect table_under("Faults", report) == singles.map(single => fault_row(single, lines))
 
@@ -1279,7 +1210,7 @@ test "sweeps beside a given fault follow from models with their sizes written in
   _ = model.sweeps.swap_remove(given)  // That leaves it at its largest size.
   rng.shuffle(edit model.plain.faults)
   with_tool(() => {
-    expect swept_lines(model, "--given '{given}'")
+    expect reported(model.source(), "--given '{given}'")
       == model.plain.cases_given(given).map(case => expected_line(model, case, given))
   })
 }
@@ -1344,12 +1275,6 @@ const held_tank = `
   }
   `
 
-// The solution of a model's last case.
-fn last_solved(source: Str) -> Solved {
-  lines = run_command("- --json", input: source).stdout.lines().map(line => copy line)
-  json.decode_strict<Reported>(lines[lines.size - 1]).solution else panic("it has a solution")
-}
-
 test "a miss is measured from a widened end, so it's at least a millionth" with scenarios {
   (setpoint, misses_k): (Str, List<F64>) = each(
     ("21.11111", [-0.000001]),
@@ -1361,7 +1286,7 @@ test "a miss is measured from a widened end, so it's at least a millionth" with 
     .replace("FAULT", `{"name": "drift", "set": {"h.setpoint_c": ` + setpoint + "}}")
     .replace(`14, "max_c": 16`, `21.11111111111111, "max_c": 21.11111111111111`)
   with_tool(() => {
-    expect last_solved(source).misses.map(miss => miss.miss_k) == misses_k
+    expect reported(source)[1].solved().misses.map(miss => miss.miss_k) == misses_k
   })
 }
 
@@ -1400,8 +1325,8 @@ test "a held part fits a range that ends at its setpoint, which is widened no mo
   }
 
   with_tool(() => {
-    expect reported(model)[0].verdict == "consistent"
-    expect table_under("Observed", output_for(model)).map(row => row[1])
+    expect reported(model.source())[0].verdict == "consistent"
+    expect table_under("Observed", output_for(model.source())).map(row => row[1])
       == model.ranges().map(range => "{range.min_c} to {range.max_c} °C")
   })
 }
@@ -1435,7 +1360,7 @@ test "a path with exactly a tenth of the largest is listed, and one with less is
   (own_w, heater_w, listed_w): (Str, Str, List<F64>) =
     each(("1.1", "11", [11.0, 1.1]), ("1.199", "12", [12.0]), ("1.2", "12", [12.0, 1.2]))
   with_tool(() => {
-    solved = last_solved(fully_heated("\"power_w\": {own_w},", heater_w))
+    solved = reported(fully_heated("\"power_w\": {own_w},", heater_w))[0].solved()
     expect solved.heat_in.map(path => path.watts) == listed_w
   })
 }
@@ -1445,7 +1370,7 @@ test "a path with exactly a microwatt is listed" with scenarios {
     .replace(`"temperature_c": 20`, `"temperature_c": 0`)
     .replace(`w_k": 1`, `w_k": ` + each("0.5", "0.7"))
   with_tool(() => {
-    expect last_solved(source).heat_out.map(path => path.watts) == [0.000001]
+    expect reported(source)[0].solved().heat_out.map(path => path.watts) == [0.000001]
   })
 }
 
@@ -1477,7 +1402,7 @@ test "--json has a huge heater cycling with a duty of 0, and off if it isn't nee
     .replace("100", "1e10")
     .replace("FAULT", `{"name": "short", "add": {"tank.power_w": ` + own_w + "}}")
   with_tool(() => {
-    expect last_solved(source).heaters
+    expect reported(source)[1].solved().heaters
       == [ReportedHeater { name: "h", state, duty: 0.0, mean_power_w }]
   })
 }
@@ -1501,7 +1426,7 @@ test "a held part's heater is cycling if it's needed at all, and else off, whate
     .replace(`w_k": 0.2`, "w_k\": {milliwatts_per_k}e-3")
     .replace("FAULT", `{"name": "short", "add": {"tank.power_w": ` + "{lost - needed}e-6}}")
   with_tool(() => {
-    heater = last_solved(source).heaters[0]
+    heater = reported(source)[1].solved().heaters[0]
     expect heater.mean_power_w == F64.from_decimal(needed, -6)
     expect heater.state == if needed == 0 { "off" } else { "cycling" }
     report = run_command("- --show short", input: source).stdout
@@ -1516,7 +1441,7 @@ test "no heater that gives heat is called off, in a model of any scale" (seed: u
   }
 
   with_tool(() => {
-    solved = reported(model)[0].solution else panic("the nominal case converges")
+    solved = reported(model.source())[0].solved()
     for heater in solved.heaters { expect heater.state != "off" or heater.mean_power_w == 0.0 }
   })
 }
@@ -1528,7 +1453,7 @@ test "a small heater that isn't needed is off, with its part exactly at the setp
     .replace("0.2", "10")
     .replace("FAULT", `{"name": "short", "add": {"tank.power_w": 153}}`)
   with_tool(() => {
-    expect last_solved(source).heaters
+    expect reported(source)[1].solved().heaters
       == [ReportedHeater { name: "h", state: "off", duty: 0.0, mean_power_w: 0.0 }]
   })
 }
