@@ -2,7 +2,9 @@
 import json
 import random
 import server/scenarios { CommandResult, run_command, start_command }
-import ./testing/drawn_model { DrawnModel, DrawnRange, Entry, random_model }
+import ./testing/drawn_model { random_model }
+import ./testing/slow_model
+import ./testing/test_model { Entry, TestModel, TestRange }
 import ./testing/drawn_sweeps { SweptModel, random_swept_model }
 import ./testing/reports {
   Reported, ReportedHeater, ReportedSize, by_faults, expect_refused, explained, json_lines,
@@ -329,18 +331,19 @@ test "--json has each case once, with the verdict that its numbers give" (seed: 
   model = random_model(edit rng)
   with_tool(() => {
     lines = reported(model.source())
-    expect lines.map(line => line.faults) == model.cases()
+    expect lines.map(line => line.faults) == slow_model.cases(model)
     for line in lines {
       celsius = line.temperatures()
       expect celsius.is_empty() == (line.reason is not none)
       expect line.verdict
         == if celsius.is_empty() {
           "undecided"
-        } else if model.ranges().all(range => range.min_c <= celsius[range.part] <= range.max_c) {
-          "consistent"
-        } else {
-          "ruled_out"
-        }
+        } else if slow_model.ranges(model)
+            .all(range => range.min_c <= celsius[range.part] <= range.max_c) {
+              "consistent"
+            } else {
+              "ruled_out"
+            }
     }
   })
 }
@@ -349,11 +352,13 @@ test "a case has the temperatures of a model with its faults built in" (seed: u3
   var rng = random.new(seed)
   model = random_model(edit rng)
   with_tool(() => {
-    for line in reported(model.source()) { expect_built_in(line, model.built_in(line.faults)) }
+    for line in reported(model.source()) {
+      expect_built_in(line, slow_model.built_in(model, line.faults))
+    }
   })
 }
 
-fn expect_built_in(line: Reported, built_in: DrawnModel) {
+fn expect_built_in(line: Reported, built_in: TestModel) {
   if line.reason is some(reason) and reason.contains(" would be ") {
     expect run_command("-", input: built_in.source()).stderr.contains(": must be ")
     return
@@ -375,11 +380,14 @@ test "--json gives a case's own misses and heaters, and the unit's paths" (seed:
     for line in reported(model.source()) {
       solved = line.solution else continue
       celsius = solved.temperatures_c
-      missed =
-        model.ranges().filter(range => not (range.min_c <= celsius[range.part] <= range.max_c))
+      missed = slow_model.ranges(model)
+        .filter(range => not (range.min_c <= celsius[range.part] <= range.max_c))
       expect solved.misses.map(miss => miss.part) == missed.map(range => range.part)
 
-      entries = Map.of(model.built_in(line.faults).entries, entry => (entry.name, entry.numbers))
+      entries = Map.of(
+        slow_model.built_in(model, line.faults).entries,
+        entry => (entry.name, entry.numbers),
+      )
       for heater in solved.heaters {
         expect heater.mean_power_w.is_near(heater.duty * entries[heater.name]["power_w"], 1e-6)
       }
@@ -400,7 +408,7 @@ test "listing the faults in another order changes no case's result" (seed: u32) 
   with_tool(() => {
     expected = by_faults(reported(model.source()))
     expect by_faults(reported(shuffled.source())) == expected
-    expect by_faults(reported(DrawnModel { ..model, faults: model.faults.reversed() }.source()))
+    expect by_faults(reported(TestModel { ..model, faults: model.faults.reversed() }.source()))
       == expected
   })
 }
@@ -429,8 +437,8 @@ test "the text lists each case once, under its own verdict" (seed: u32) with sce
         == lines.filter(line => line.verdict == verdict).map(line => line.name())
     }
 
-    untried =
-      DrawnModel { ..model, exclusive: [] }.cases().filter(case => not model.cases().has(case))
+    untried = slow_model.cases(TestModel { ..model, exclusive: [] })
+      .filter(case => not slow_model.cases(model).has(case))
     expect table_under("Mutually exclusive, so not tried", report).map(row => row[0])
       == untried.map(pair => pair.join(" + "))
   })
@@ -447,8 +455,8 @@ test "the text gives each fault's verdicts, and each widest miss" (seed: u32) wi
     ruled_out = lines.filter(line => line.verdict == "ruled_out")
     for at, row in table_under("Ruled out, with the widest miss", report) {
       celsius = ruled_out[at].temperatures()
-      misses = model.ranges().map(range => (range.min_c - celsius[range.part], "cold"))
-        + model.ranges().map(range => (celsius[range.part] - range.max_c, "warm"))
+      misses = slow_model.ranges(model).map(range => (range.min_c - celsius[range.part], "cold"))
+        + slow_model.ranges(model).map(range => (celsius[range.part] - range.max_c, "warm"))
       (miss_k, side) = misses.max_by(((size, _)) => size) else panic("there's a range")
       expect row[1].ends_with(" {miss_k.to_fixed(if miss_k < 0.01 { 6 } else { 2 })} K too {side}")
     }
@@ -485,8 +493,8 @@ test "the consistent cases that need all their faults are explained" (seed: u32)
 fn degrees(celsius: F64) -> Text { "{celsius.to_fixed(2).replace("-0.00", "0.00")} °C" }
 
 // The model without its faults, and with all of its heat flows scaled by one factor.
-fn scaled(model: DrawnModel, factor: F64) -> DrawnModel {
-  var small = model.built_in([])
+fn scaled(model: TestModel, factor: F64) -> TestModel {
+  var small = slow_model.built_in(model, [])
   for edit entry in small.entries {
     for field in ["power_w", "sunlit_area_m2", "conductance_w_k", "radiation_m2"] {
       if edit entry.numbers.get(field) is some(value) { value *= factor }
@@ -854,14 +862,14 @@ test "a sweep with 102 sizes is refused, and so are two faults that set the same
 }
 
 // In whole millionths of a degree.
-fn Reported.margin(self, observed: [DrawnRange]) -> F64 {
+fn Reported.margin(self, observed: [TestRange]) -> F64 {
   celsius = @temperatures()
   distances = observed.map(range => celsius[range.part] - range.min_c)
     + observed.map(range => range.max_c - celsius[range.part])
   ((distances.min() else panic("there's a range")) * 1e6).round()
 }
 
-fn is_closed(gap: [Reported], observed: [DrawnRange]) -> Bool {
+fn is_closed(gap: [Reported], observed: [TestRange]) -> Bool {
   observed.any(range => {
     celsius = gap.map(trial => trial.temperatures()[range.part])
     celsius.all(each => each < range.min_c) or celsius.all(each => each > range.max_c)
@@ -869,7 +877,7 @@ fn is_closed(gap: [Reported], observed: [DrawnRange]) -> Bool {
 }
 
 // The README's table. It gives the shown trial's number, and whether that's at an open gap.
-fn shown_trial(trials: [Reported], gaps: [List<Int>], observed: [DrawnRange]) -> (Int, Bool) {
+fn shown_trial(trials: [Reported], gaps: [List<Int>], observed: [TestRange]) -> (Int, Bool) {
   if trials.all(trial => trial.verdict != "consistent") {
     if trials.find_where(trial => trial.verdict == "undecided") is some(at) { return (at, false) }
     for gap in gaps {
@@ -900,7 +908,8 @@ fn expected_line(model: SweptModel, case: [Text], given: Text? = none) -> Report
     lines.last() else panic("there's a case")
   })
 
-  (shown, is_open) = shown_trial(trials, drawn_sweeps.gaps(positions), model.plain.ranges())
+  (shown, is_open) =
+    shown_trial(trials, drawn_sweeps.gaps(positions), slow_model.ranges(model.plain))
   var line = copy trials[shown]
   if is_open {
     line.verdict = "undecided"
@@ -931,7 +940,7 @@ test "a swept case follows from models with its sizes written in, in any order" 
   var reversed = copy model
   reversed.plain.faults.reverse()
   with_tool(() => {
-    expected = model.plain.cases().map(case => expected_line(model, case))
+    expected = slow_model.cases(model.plain).map(case => expected_line(model, case))
     expect reported(model.source()) == expected
 
     mirrored =
@@ -1176,9 +1185,12 @@ test "each case has a given fault built in once, in any order" (seed: u32) with 
   rng.shuffle(edit shuffled.faults)
   with_tool(() => {
     lines = reported(model.source(), "--given '{given}'")
-    expect lines.map(line => line.faults) == model.cases_given(given)
+    expect lines.map(line => line.faults) == slow_model.cases_given(model, given)
     expect lines.all(line => line.given == given)
-    for line in lines { expect_built_in(line, model.built_in(line.faults + [given])) }
+    for line in lines {
+      expect_built_in(line, slow_model.built_in(model, line.faults + [given]))
+    }
+
     expect by_faults(reported(shuffled.source(), "--given '{given}'")) == by_faults(lines)
   })
 }
@@ -1211,7 +1223,7 @@ test "sweeps beside a given fault follow from models with their sizes written in
   rng.shuffle(edit model.plain.faults)
   with_tool(() => {
     expect reported(model.source(), "--given '{given}'")
-      == model.plain.cases_given(given).map(case => expected_line(model, case, given))
+      == slow_model.cases_given(model.plain, given).map(case => expected_line(model, case, given))
   })
 }
 
@@ -1313,7 +1325,7 @@ test "a held part fits a range that ends at its setpoint, which is widened no mo
   var rng = random.new(seed)
   setpoints = List.filled_by(20, _ => random_celsius(edit rng))
   wall = Map<Text, F64>.of_pairs([("temperature_c", -273.15)])
-  var model = DrawnModel {
+  var model = TestModel {
     unit: "part 0",
     entries: [Entry { list: "boundaries", name: "wall", numbers: wall }],
     observed: [],
@@ -1321,13 +1333,13 @@ test "a held part fits a range that ends at its setpoint, which is widened no mo
 
   for at, celsius in setpoints {
     model.entries.append(held_part("part {at}", celsius))
-    model.observed.push(DrawnRange { part: "part {at}", min_c: celsius, max_c: celsius })
+    model.observed.push(TestRange { part: "part {at}", min_c: celsius, max_c: celsius })
   }
 
   with_tool(() => {
     expect reported(model.source())[0].verdict == "consistent"
     expect table_under("Observed", output_for(model.source())).map(row => row[1])
-      == model.ranges().map(range => "{range.min_c} to {range.max_c} °C")
+      == slow_model.ranges(model).map(range => "{range.min_c} to {range.max_c} °C")
   })
 }
 

@@ -1,5 +1,6 @@
 import random
-import ./testing/drawn_model { random_model }
+import ./testing/drawn_model { random_model, without_zeros }
+import ./testing/slow_model
 
 const sample = `
   {
@@ -198,8 +199,8 @@ test "leaving out zeros changes nothing, or else the first slip is refused" (see
     group = full.faults.map(fault => fault.name).filter(_ => rng.chance(0.7))
     if group.size >= 2 { full.exclusive.push(group) }
 
-    sparse = full.without_zeros(edit rng)
-    slips = List.filled_by(sparse.faults.size, at => sparse.slips_in(at))
+    sparse = without_zeros(edit rng, full)
+    slips = List.filled_by(sparse.faults.size, at => slow_model.slips_in(sparse, at))
     if slips.first_where(messages => not messages.is_empty()) is some(first) {
       expect first.has(message_for(sparse.source()))
     } else {

@@ -1,7 +1,9 @@
 // Random models with sweeps, and a plain account of their trials, written from the README.
 import json
 import random
-import ./drawn_model { DrawnModel, DrawnRange, random_model }
+import ./drawn_model { random_model }
+import ./slow_model
+import ./test_model { TestModel, TestRange }
 import ../model_file
 import ../study
 
@@ -20,7 +22,7 @@ pub fn DrawnSweep.sizes(self) -> List<F64> {
 fn hundredths(count: Int) -> F64 { F64.from_decimal(count, -2) }
 
 // The sweeps are by fault, and each takes the place of one amount.
-pub data SweptModel { plain: DrawnModel, sweeps: Map<Text, DrawnSweep> = Map() }
+pub data SweptModel { plain: TestModel, sweeps: Map<Text, DrawnSweep> = Map() }
 
 // For each swept fault of a case, the position of its size.
 pub type Positions = Map<Text, Int>
@@ -41,7 +43,7 @@ pub fn SweptModel.source(self) -> Text {
   source
 }
 
-fn write_in(edit model: DrawnModel, name: Str, sweep: DrawnSweep, amount: F64) {
+fn write_in(edit model: TestModel, name: Str, sweep: DrawnSweep, amount: F64) {
   edit fault = model.faults.first_where(each => each.name == name) else panic("it has the fault")
   match sweep.operation {
     "set" => fault.set[sweep.quantity] = amount
@@ -66,9 +68,9 @@ pub fn SweptModel.trials(self, case: [Text]) -> List<Positions> {
 }
 
 // A model with no sweep, whose last case is this trial.
-pub fn SweptModel.written_in(self, case: [Text], trial: Positions) -> DrawnModel {
+pub fn SweptModel.written_in(self, case: [Text], trial: Positions) -> TestModel {
   faults = @plain.faults.filter(fault => case.has(fault.name))
-  var model = DrawnModel { ..@plain, faults, exclusive: [] }
+  var model = TestModel { ..@plain, faults, exclusive: [] }
   for name, position in trial {
     write_in(edit model, name, @sweeps[name], @sweeps[name].sizes()[position])
   }
@@ -107,7 +109,7 @@ pub fn random_swept_model(edit rng: random.Rng) -> SweptModel {
 }
 
 // It's possible alone, but may cut a link, or leave less than another fault takes away.
-fn random_sweep(edit rng: random.Rng, model: DrawnModel) -> DrawnSweep {
+fn random_sweep(edit rng: random.Rng, model: TestModel) -> DrawnSweep {
   entry = model.entries[rng.below(model.entries.size)]
   field = entry.numbers.keys()[rng.below(entry.numbers.size)]
   operation = match rng.below(3) {
@@ -134,8 +136,8 @@ fn SweptModel.add_sweep(edit self, name: Str, sweep: DrawnSweep) {
 }
 
 // A range between two of the last case's trials, so that its sweeps may hit it or step over it.
-fn SweptModel.range_among_trials(self, edit rng: random.Rng) -> DrawnRange? {
-  case = try @plain.cases().last()
+fn SweptModel.range_among_trials(self, edit rng: random.Rng) -> TestRange? {
+  case = try slow_model.cases(@plain).last()
   states = rng.sample(@trials(case), 2).filter_map(trial => {
     findings = study.run(model_file.parse(@written_in(case, trial).source()), 1000)
     if findings[findings.size - 1].solution is :converged(state) { state } else { none }
@@ -147,5 +149,5 @@ fn SweptModel.range_among_trials(self, edit rng: random.Rng) -> DrawnRange? {
   (low, high) = (try celsius.min(), try celsius.max())
   min_c = low + (high - low) * rng.float()
   max_c = min_c + (high - low) * rng.float().powi(2)
-  DrawnRange { part: parts[part].name, min_c: min_c.round_to(6), max_c: max_c.round_to(6) }
+  TestRange { part: parts[part].name, min_c: min_c.round_to(6), max_c: max_c.round_to(6) }
 }
