@@ -4,11 +4,12 @@ import random
 import server/scenarios { CommandResult, run_command, start_command }
 import ./testing/drawn_model { random_model }
 import ./testing/slow_model
+import ./testing/slow_sweeps { expected_line, without_sweep }
 import ./testing/test_model { Entry, TestModel, TestRange }
-import ./testing/drawn_sweeps { SweptModel, random_swept_model }
+import ./testing/drawn_sweeps { random_swept_model }
 import ./testing/reports {
-  Reported, ReportedHeater, ReportedSize, by_faults, expect_refused, explained, json_lines,
-  output_for, reported, table_under,
+  Reported, ReportedHeater, by_faults, expect_refused, explained, json_lines, output_for, reported,
+  table_under,
 }
 
 // It only conducts, so it's easy to work by hand. The box loses 0.5 W for each degree above 0 °C,
@@ -861,86 +862,15 @@ test "a sweep with 102 sizes is refused, and so are two faults that set the same
   })
 }
 
-// In whole millionths of a degree.
-fn Reported.margin(self, observed: [TestRange]) -> F64 {
-  celsius = @temperatures()
-  distances = observed.map(range => celsius[range.part] - range.min_c)
-    + observed.map(range => range.max_c - celsius[range.part])
-  ((distances.min() else panic("there's a range")) * 1e6).round()
-}
-
-fn is_closed(gap: [Reported], observed: [TestRange]) -> Bool {
-  observed.any(range => {
-    celsius = gap.map(trial => trial.temperatures()[range.part])
-    celsius.all(each => each < range.min_c) or celsius.all(each => each > range.max_c)
-  })
-}
-
-// The README's table. It gives the shown trial's number, and whether that's at an open gap.
-fn shown_trial(trials: [Reported], gaps: [List<Int>], observed: [TestRange]) -> (Int, Bool) {
-  if trials.all(trial => trial.verdict != "consistent") {
-    if trials.find_where(trial => trial.verdict == "undecided") is some(at) { return (at, false) }
-    for gap in gaps {
-      if not is_closed(gap.map(at => trials[at]), observed) { return (gap[0], true) }
-    }
-  }
-
-  var best = 0, greatest = -F64.infinity()
-  for at, trial in trials {
-    if trial.solution is not none and trial.margin(observed) > greatest {
-      best = at
-      greatest = trial.margin(observed)
-    }
-  }
-
-  (best, false)
-}
-
-// A case's line, put together from those of models that have its sizes written in.
-fn expected_line(model: SweptModel, case: [Text], given: Text? = none) -> Reported {
-  positions = model.trials(case)
-  trials = positions.map(trial => {
-    lines = match given {
-      some(name) => reported(model.written_in(case + [name], trial).source(), "--given '{name}'")
-      none => reported(model.written_in(case, trial).source())
-    }
-
-    lines.last() else panic("there's a case")
-  })
-
-  (shown, is_open) =
-    shown_trial(trials, drawn_sweeps.gaps(positions), slow_model.ranges(model.plain))
-  var line = copy trials[shown]
-  if is_open {
-    line.verdict = "undecided"
-    line.reason = "a fit may lie between sizes, so try a smaller step"
-    line.solution = none
-  }
-
-  for fault in case {
-    sizes = (model.sweeps.get(fault) else continue).sizes()
-    var fitting = List<F64>()
-    for at, trial in trials {
-      if trial.verdict == "consistent" { fitting.push(sizes[positions[at][fault]]) }
-    }
-
-    runs = sizes.split_where(size => not fitting.has(size)).filter(run => not run.is_empty())
-    fits = runs.map(run => [run[0], run[run.size - 1]])
-    line.sizes.push(ReportedSize { fault, at: sizes[positions[shown][fault]], fits })
-  }
-
-  line
-}
-
 test "a swept case follows from models with its sizes written in, in any order" (seed: u32)
     with scenarios {
   var rng = random.new(seed)
   var model = random_swept_model(edit rng)
-  rng.shuffle(edit model.plain.faults)
+  rng.shuffle(edit model.faults)
   var reversed = copy model
-  reversed.plain.faults.reverse()
+  reversed.faults.reverse()
   with_tool(() => {
-    expected = slow_model.cases(model.plain).map(case => expected_line(model, case))
+    expected = slow_model.cases(model).map(case => expected_line(model, case))
     expect reported(model.source()) == expected
 
     mirrored =
@@ -1218,12 +1148,12 @@ test "sweeps beside a given fault follow from models with their sizes written in
     with scenarios {
   var rng = random.new(seed)
   var model = random_swept_model(edit rng)
-  given = copy (model.plain.faults.first() else return).name
-  _ = model.sweeps.swap_remove(given)  // That leaves it at its largest size.
-  rng.shuffle(edit model.plain.faults)
+  given = copy (model.faults.first() else return).name
+  model.faults[0] = without_sweep(model.faults[0], sweep => sweep.to)
+  rng.shuffle(edit model.faults)
   with_tool(() => {
     expect reported(model.source(), "--given '{given}'")
-      == slow_model.cases_given(model.plain, given).map(case => expected_line(model, case, given))
+      == slow_model.cases_given(model, given).map(case => expected_line(model, case, given))
   })
 }
 

@@ -90,10 +90,10 @@ fn random_fault(edit rng: random.Rng, name: Str, entries: [Entry]) -> TestFault 
     for field in rng.sample(entry.numbers.keys(), rng.between(1, entry.numbers.size)) {
       quantity = "{entry.name}.{field}"
       match rng.below(4) {
-        0 => fault.set[quantity] = 0.5 * F64(rng.below(2))
-        1 if not field.ends_with("_c") => fault.scale[quantity] = 0.2 + 0.8 * rng.float()
-        2 if field != "absorptivity" => fault.add[quantity] = 0.1 * F64(rng.between(1, 3))
-        else => fault.add[quantity] = -0.6 * entry.numbers[field]
+        0 => fault.set[quantity] = :number(0.5 * F64(rng.below(2)))
+        1 if not field.ends_with("_c") => fault.scale[quantity] = :number(0.2 + 0.8 * rng.float())
+        2 if field != "absorptivity" => fault.add[quantity] = :number(0.1 * F64(rng.between(1, 3)))
+        else => fault.add[quantity] = :number(-0.6 * entry.numbers[field])
       }
     }
   }

@@ -1,7 +1,7 @@
 // A plain account of a model's ranges, cases, faults and slips. It's written from the README, and
 // shares no code with the program.
 import big { Integer }
-import ./test_model { TestFault, TestModel, TestRange }
+import ./test_model { TestAmount, TestFault, TestModel, TestRange }
 
 // The ranges that a case is judged by.
 pub fn ranges(model: TestModel) -> List<TestRange> {
@@ -52,9 +52,9 @@ pub fn built_in(model: TestModel, names: [Text]) -> TestModel {
     for field in entry.numbers.keys() {
       quantity = "{entry.name}.{field}"
       edit value = entry.numbers[field]
-      for fault in present { value = fault.set.get(quantity) else value }
-      for fault in present { value *= fault.scale.get(quantity) else 1.0 }
-      for fault in present { value += fault.add.get(quantity) else 0.0 }
+      for fault in present { value = number_in(fault.set, quantity) else value }
+      for fault in present { value *= number_in(fault.scale, quantity) else 1.0 }
+      for fault in present { value += number_in(fault.add, quantity) else 0.0 }
     }
   }
 
@@ -107,6 +107,12 @@ fn gives(model: TestModel, quantity: Str) -> Bool {
   model.entries.any(entry => entry.numbers.any((field, _) => "{entry.name}.{field}" == quantity))
 }
 
-fn is_positive(amounts: Map<Text, F64>, quantity: Str) -> Bool {
-  amounts.get(quantity) is some(amount) and amount > 0.0
+fn is_positive(amounts: Map<Text, TestAmount>, quantity: Str) -> Bool {
+  number_in(amounts, quantity) is some(amount) and amount > 0.0
+}
+
+fn number_in(amounts: Map<Text, TestAmount>, quantity: Str) -> F64? {
+  amount = try amounts.get(quantity)
+  :number(number) = amount else panic("a sweep's size has to be written in first")
+  number
 }

@@ -1,13 +1,29 @@
 // A model file as a value, which a test can change and then write out as JSON.
 import json { Json }
 
+pub data Sweep { from: F64, to: F64, step: F64 }
+pub type TestAmount = number(F64) | sweep(Sweep)
+
+TestAmount is Json { tag = :untagged }
+
+pub type TestOperation = set | scale | add
+
+// The keys of the maps are quantities, such as "battery.power_w".
 pub data TestFault {
   name: Text,
-  set: Map<Text, F64> = Map(),
-  scale: Map<Text, F64> = Map(),
-  add: Map<Text, F64> = Map(),
+  set: Map<Text, TestAmount> = Map(),
+  scale: Map<Text, TestAmount> = Map(),
+  add: Map<Text, TestAmount> = Map(),
   stuck_on: List<Text> = [],
   stuck_off: List<Text> = [],
+}
+
+pub fn TestFault.amounts(self, operation: TestOperation) -> edit Map<Text, TestAmount> {
+  match operation {
+    :set => @set
+    :scale => @scale
+    :add => @add
+  }
 }
 
 pub data TestRange { part: Text, min_c: F64, max_c: F64 }
