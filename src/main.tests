@@ -1,38 +1,16 @@
 // These tests run the real main on a simulated machine.
-import json
 import random
 import server/scenarios { CommandResult, run_command, start_command }
 import ./testing/drawn_model { random_model }
+import ./testing/samples { bare_battery, box, example, example_source, held_tank, powered_battery }
 import ./testing/slow_model
 import ./testing/slow_sweeps { expected_line, without_sweep }
-import ./testing/test_model { Entry, TestModel, TestRange }
+import ./testing/test_model { Entry, TestFault, TestModel }
 import ./testing/drawn_sweeps { random_swept_model }
 import ./testing/reports {
   Reported, ReportedHeater, by_faults, expect_refused, explained, json_lines, output_for, reported,
   table_under,
 }
-
-// It only conducts, so it's easy to work by hand. The box loses 0.5 W for each degree above 0 °C,
-// and has 4 W of its own. The heater adds 1 W to hold it at 10 °C.
-const box = `
-  {
-    "unit": "box",
-    "parts": [{"name": "box", "power_w": 4}, {"name": "plate"}],
-    "boundaries": [{"name": "wall", "temperature_c": 0}],
-    "links": [
-      {"name": "strap", "from": "box", "to": "plate", "conductance_w_k": 1},
-      {"from": "plate", "to": "wall", "conductance_w_k": 1}
-    ],
-    "heaters": [{"name": "patch", "part": "box", "power_w": 6, "setpoint_c": 10}],
-    "faults": [
-      {"name": "welded", "description": "The thermostat has welded shut", "stuck_on": ["patch"]},
-      {"name": "short", "add": {"box.power_w": 6}},
-      {"name": "snapped", "set": {"strap.conductance_w_k": 0}}
-    ],
-    "exclusive": [["snapped", "welded"]],
-    "observed": [{"part": "box", "min_c": 19, "max_c": 21}, {"part": "plate", "max_c": 12}]
-  }
-  `
 
 const box_summary = """
   6 cases: 2 consistent, 2 undecided, 2 ruled out.
@@ -102,22 +80,21 @@ const box_explanations = """
 
   """
 
-const battery: [u8] = embed "../examples/battery.json"
-
 fn with_tool(scene: fn()) {
-  scenarios.run(main, autostart: false, files: [("box.json", box)], scene)
+  scenarios.run(main, autostart: false, files: [("box.json", box.source())], scene)
 }
 
 test "reports every case, from a file or standard input" with scenarios {
   with_tool(() => {
     expect run_command("box.json") == CommandResult { stdout: box_summary + box_explanations }
-    expect run_command("-", input: box) == CommandResult { stdout: box_summary + box_explanations }
+    expect run_command("-", input: box.source())
+      == CommandResult { stdout: box_summary + box_explanations }
   })
 }
 
 test "says so when no fault is needed" with scenarios {
   with_tool(() => {
-    report = run_command("-", input: box.replace(`"min_c": 19`, `"min_c": 9`)).stdout
+    report = output_for(box.with_range("box", min_c: 9.0, max_c: 21.0))
     expect report.lines()[1]
       == "The nominal case is consistent, so the observations don't need a fault."
   })
@@ -125,9 +102,9 @@ test "says so when no fault is needed" with scenarios {
 
 test "a pair is only explained if it needs both of its faults" with scenarios {
   with_tool(() => {
-    expect explained(run_command("-", input: battery).stdout)
+    expect explained(output_for(example))
       == ["== torn-blanket: consistent ==", "== heater-stuck-on + dark-radiator: consistent =="]
-    expect explained(run_command("-", input: box.replace(`"min_c": 19`, `"min_c": 9`)).stdout)
+    expect explained(output_for(box.with_range("box", min_c: 9.0, max_c: 21.0)))
       == ["== nominal: consistent =="]
   })
 }
@@ -146,7 +123,7 @@ test "--show explains any case, whatever its verdict" with scenarios {
 
 // The unit isn't the first part, nor its heater the first heater, and each side of its budget has a
 // path that's too small to show. It gains 15 W, and loses 0.75 W for each degree above 0 °C.
-const sunlit = `
+const sunlit = TestModel(`
   {
     "unit": "box",
     "solar_flux_w_m2": 1000,
@@ -170,7 +147,7 @@ const sunlit = `
     ],
     "observed": [{"part": "box", "min_c": 19}]
   }
-  `
+  `)
 
 const sunlit_report = """
   1 case: 1 consistent, 0 undecided, 0 ruled out.
@@ -206,9 +183,7 @@ const sunlit_report = """
   """
 
 test "the unit's paths are shown, with the smaller ones added up" with scenarios {
-  with_tool(() => {
-    expect run_command("-", input: sunlit) == CommandResult { stdout: sunlit_report }
-  })
+  with_tool(() => { expect output_for(sunlit) == sunlit_report })
 }
 
 test "--show refuses a case that isn't tried" with scenarios {
@@ -244,13 +219,13 @@ test "--json has a line for each case" with scenarios {
 
 test "a narrow miss isn't shown as none" with scenarios {
   with_tool(() => {
-    report = run_command("-", input: box.replace(`"min_c": 19`, `"min_c": 20.0001`)).stdout
+    report = output_for(box.with_range("box", min_c: 20.0001, max_c: 21.0))
     expect report.contains("box at 20.00 °C is 0.000100 K too cold")
   })
 }
 
 // A well insulated sensor, whose heater adds 1 mW to its own 4 mW to hold it at 10 °C.
-const sensor = `
+const sensor = TestModel(`
   {
     "unit": "sensor",
     "parts": [{"name": "sensor", "power_w": 0.004}],
@@ -262,7 +237,7 @@ const sensor = `
     "heaters": [{"name": "patch", "part": "sensor", "power_w": 5, "setpoint_c": 10}],
     "observed": [{"part": "sensor", "min_c": 9}]
   }
-  `
+  `)
 
 const sensor_heat = """
   Heaters
@@ -281,9 +256,9 @@ const sensor_heat = """
 test "a little heat isn't shown as none, nor a cycling heater as never or always on"
     with scenarios {
   with_tool(() => {
-    report = run_command("-", input: sensor).stdout
+    report = output_for(sensor)
     expect report.ends_with(sensor_heat)
-    expect run_command("-", input: sensor.replace(": 5,", ": 0.0010001,")).stdout
+    expect output_for(sensor.with_number("patch.power_w", 0.0010001))
       .contains("cycling, on over 99.9% of the time")
   })
 }
@@ -298,7 +273,7 @@ test "with too few iterations, nothing is ruled out" with scenarios {
 
 test "a mistake in the model exits with 1, and one in the command line with 2" with scenarios {
   with_tool(() => {
-    expect run_command("-", input: box.replace(": 4", ": -4"))
+    expect run_command("-", input: box.with_number("box.power_w", -4.0).source())
       == CommandResult { exit_code: 1, stderr: "heatcase: parts[0].power_w: must be 0 or more\n" }
     expect run_command("x")
       == CommandResult { exit_code: 2, stderr: "heatcase: \"x\": no such file or folder\n" }
@@ -315,7 +290,7 @@ test "a reader that goes away ends the tool with 141" with scenarios {
 }
 
 test "a damaged model is refused or reported, and never crashes" (position: u16, new_byte: u8?) {
-  var source = copy battery
+  var source = copy example_source
   index = Int(position) % source.size
   if new_byte is some(byte) { source[index] = byte } else { _ = source.remove(index) }
   model = model_file.parse(source) catch _ { return }
@@ -331,7 +306,7 @@ test "--json has each case once, with the verdict that its numbers give" (seed: 
   var rng = random.new(seed)
   model = random_model(edit rng)
   with_tool(() => {
-    lines = reported(model.source())
+    lines = reported(model)
     expect lines.map(line => line.faults) == slow_model.cases(model)
     for line in lines {
       celsius = line.temperatures()
@@ -353,7 +328,7 @@ test "a case has the temperatures of a model with its faults built in" (seed: u3
   var rng = random.new(seed)
   model = random_model(edit rng)
   with_tool(() => {
-    for line in reported(model.source()) {
+    for line in reported(model) {
       expect_built_in(line, slow_model.built_in(model, line.faults))
     }
   })
@@ -365,7 +340,7 @@ fn expect_built_in(line: Reported, built_in: TestModel) {
     return
   }
 
-  plain = reported(built_in.source())
+  plain = reported(built_in)
   (found, expected) = (line.temperatures(), plain[plain.size - 1].temperatures())
   expect found.keys() == expected.keys()
 
@@ -378,7 +353,7 @@ test "--json gives a case's own misses and heaters, and the unit's paths" (seed:
   var rng = random.new(seed)
   model = random_model(edit rng)
   with_tool(() => {
-    for line in reported(model.source()) {
+    for line in reported(model) {
       solved = line.solution else continue
       celsius = solved.temperatures_c
       missed = slow_model.ranges(model)
@@ -407,10 +382,9 @@ test "listing the faults in another order changes no case's result" (seed: u32) 
   var shuffled = copy model
   rng.shuffle(edit shuffled.faults)
   with_tool(() => {
-    expected = by_faults(reported(model.source()))
-    expect by_faults(reported(shuffled.source())) == expected
-    expect by_faults(reported(TestModel { ..model, faults: model.faults.reversed() }.source()))
-      == expected
+    expected = by_faults(reported(model))
+    expect by_faults(reported(shuffled)) == expected
+    expect by_faults(reported(TestModel { ..model, faults: model.faults.reversed() })) == expected
   })
 }
 
@@ -425,7 +399,7 @@ test "the text lists each case once, under its own verdict" (seed: u32) with sce
   var rng = random.new(seed)
   model = random_model(edit rng)
   with_tool(() => {
-    (lines, report) = (reported(model.source()), output_for(model.source()))
+    (lines, report) = (reported(model), output_for(model))
     expect report.lines()[0]
       == "{lines.size.with_noun("case", "cases")}: {tally(lines).join(", ")}."
     expect report.contains("don't need a fault") == (lines[0].verdict == "consistent")
@@ -449,7 +423,7 @@ test "the text gives each fault's verdicts, and each widest miss" (seed: u32) wi
   var rng = random.new(seed)
   model = random_model(edit rng)
   with_tool(() => {
-    (lines, report) = (reported(model.source()), output_for(model.source()))
+    (lines, report) = (reported(model), output_for(model))
     singles = lines.filter(line => line.faults.size == 1)
     expect table_under("Faults", report) == singles.map(single => fault_row(single, lines))
 
@@ -475,7 +449,7 @@ test "the consistent cases that need all their faults are explained" (seed: u32)
   var rng = random.new(seed)
   model = random_model(edit rng)
   with_tool(() => {
-    (lines, report) = (reported(model.source()), output_for(model.source()))
+    (lines, report) = (reported(model), output_for(model))
     consistent = lines.filter(line => line.verdict == "consistent")
     simplest = consistent.filter(line => not consistent.any(other => {
       other.faults.size < line.faults.size and other.faults.all(fault => line.faults.has(fault))
@@ -519,8 +493,8 @@ test "at any scale, the text's watts are the JSON's, and its shares add up" (see
   var rng = random.new(seed)
   model = scaled(random_model(edit rng), (10.0).pow(-6.0 * rng.float()))
   with_tool(() => {
-    solved = reported(model.source())[0].solved()
-    report = output_for(model.source(), "--show nominal")
+    solved = reported(model)[0].solved()
+    report = output_for(model, "--show nominal")
     heaters = table_under("Heaters", report)
     for at, heater in solved.heaters { expect_watts(heaters[at][1], heater.mean_power_w) }
     expect not report.contains("on 0.0%") and not report.contains("on 100.0%")
@@ -537,32 +511,9 @@ test "at any scale, the text's watts are the JSON's, and its shares add up" (see
   })
 }
 
-// A battery that's 1 K above 20 °C for each watt that it gains.
-const strapped_battery = `
-  {
-    "unit": "battery",
-    "solar_flux_w_m2": 1000,
-    "parts": [{PART "name": "battery"}],
-    "boundaries": [{"name": "wall", "temperature_c": 20}],
-    "links": [{LINK "name": "strap", "from": "battery", "to": "wall", "conductance_w_k": 1}],
-    "faults": [FAULTS],
-    "exclusive": [GROUP],
-    "observed": [{"part": "battery", "min_c": 38, "max_c": 42}]
-  }
-  `
-
-// `part` and `link` are further fields, each with a comma after it.
-fn strapped(faults: [Str], part: Str = "", link: Str = "", group: Str = "") -> Text {
-  strapped_battery
-    .replace("FAULTS", faults.join(","))
-    .replace("GROUP", group)
-    .replace("PART", part)
-    .replace("LINK", link)
-}
-
 // Each case's verdict, and the battery's temperature in it.
-fn outcomes(source: Str, options: Str = "") -> List<Text> {
-  reported(source, options)
+fn outcomes(model: TestModel, options: Str = "") -> List<Text> {
+  reported(model, options)
     .map(line => "{line.name()}: {line.label()} at {line.temperatures()["battery"]}")
 }
 
@@ -570,56 +521,58 @@ const scale_advice = "so scaling it changes nothing. Give it as 0 if that's mean
 const area_advice = "so its absorptivity changes nothing. Give the area as 0 if that's meant"
 
 test "a slip of one field in the example is refused" with scenarios {
-  example = battery.utf8_lossy()
+  torn = TestFault("torn-blanket").scaling("insulation.conductance_w_k", 12.0)
+  darkened = TestFault("dark-radiator").setting("battery.absorptivity", 0.5)
   with_tool(() => {
     expect_refused(
-      example.replace("insulation.radiation_m2", "insulation.conductance_w_k"),
+      example.with_faults([torn]),
       "faults[0].scale: 'insulation' gives no conductance_w_k, {scale_advice}",
     )
     expect_refused(
-      example.replace("battery-radiator.absorptivity", "battery.absorptivity"),
+      example.with_faults([darkened]),
       "faults[3].set: 'battery' gives no sunlit_area_m2, {area_advice}",
     )
   })
 }
 
 test "a field that's missing or null can't be scaled, but a written 0 can" with scenarios {
-  loose = `{"name": "loose", "scale": {"strap.radiation_m2": 0.5}}`
-  both = `{"name": "loose", "scale": {"strap.conductance_w_k": 0.5, "strap.radiation_m2": 0.5}}`
-  part = `"power_w": 10,`
+  loose = TestFault("loose").scaling("strap.radiation_m2", 0.5)
+  both = TestFault("loose").scaling("strap.conductance_w_k", 0.5).scaling("strap.radiation_m2", 0.5)
   message = "faults[0].scale: 'strap' gives no radiation_m2, {scale_advice}"
   with_tool(() => {
-    expect_refused(strapped([loose], part), message)
-    expect_refused(strapped([both], part, `"radiation_m2": null,`), message)
-    expect outcomes(strapped([loose], part, `"radiation_m2": 0,`))
+    expect_refused(powered_battery.with_faults([loose]), message)
+    expect_refused(powered_battery.with_null("strap.radiation_m2").with_faults([both]), message)
+    expect outcomes(powered_battery.with_number("strap.radiation_m2", 0.0).with_faults([loose]))
       == ["nominal: ruled out at 30", "loose: ruled out at 30"]
   })
 }
 
 test "absorptivity needs an area, even if the fault's other changes work" with scenarios {
-  loose = `{"name": "loose", "scale": {"strap.conductance_w_k": 0.5}}`
-  burnt = `{"name": "burnt", "set": {"battery.absorptivity": 0.9}, "add": {"battery.power_w": 5}}`
+  loose = TestFault("loose").scaling("strap.conductance_w_k", 0.5)
+  burnt = TestFault("burnt").setting("battery.absorptivity", 0.9).adding("battery.power_w", 5.0)
   with_tool(() => {
     expect_refused(
-      strapped([loose, burnt], `"power_w": 10,`),
+      powered_battery.with_faults([loose, burnt]),
       "faults[1].set: 'battery' gives no sunlit_area_m2, {area_advice}",
     )
   })
 }
 
-const dark = `{"name": "dark", "set": {"battery.absorptivity": 0.75}}`
+const dark = TestFault("dark").setting("battery.absorptivity", 0.75)
 
 test "a scale can act on what a partner sets, but not on what it adds" with scenarios {
-  surge = `{"name": "surge", "scale": {"battery.power_w": 2}}`
+  surge = TestFault("surge").scaling("battery.power_w", 2.0)
+  sets_power = TestFault("left-on").setting("battery.power_w", 10.0)
+  adds_power = TestFault("left-on").adding("battery.power_w", 10.0)
   with_tool(() => {
-    expect outcomes(strapped([surge, `{"name": "left-on", "set": {"battery.power_w": 10}}`])) == [
+    expect outcomes(bare_battery.with_faults([surge, sets_power])) == [
       "nominal: ruled out at 20",
       "surge: ruled out at 20",
       "left-on: ruled out at 30",
       "surge + left-on: consistent at 40",
     ]
     expect_refused(
-      strapped([`{"name": "left-on", "add": {"battery.power_w": 10}}`, surge, dark]),
+      bare_battery.with_faults([adds_power, surge, dark]),
       "faults[1].scale: 'battery' gives no power_w, {scale_advice}",
     )
   })
@@ -627,53 +580,52 @@ test "a scale can act on what a partner sets, but not on what it adds" with scen
 
 test "absorptivity can act on an area that another fault adds, unless they're exclusive"
     with scenarios {
-  bare = `{"name": "bare", "add": {"battery.sunlit_area_m2": 0.016}}`
-  part = `"power_w": 8, "absorptivity": 0.25,`
+  bare = TestFault("bare").adding("battery.sunlit_area_m2", 0.016)
+  model = bare_battery
+    .with_number("battery.power_w", 8.0)
+    .with_number("battery.absorptivity", 0.25)
+    .with_faults([dark, bare])
   with_tool(() => {
-    expect outcomes(strapped([dark, bare], part)) == [
+    expect outcomes(model) == [
       "nominal: ruled out at 28",
       "dark: ruled out at 28",
       "bare: ruled out at 32",
       "dark + bare: consistent at 40",
     ]
     expect_refused(
-      strapped([dark, bare], part, group: `["dark", "bare"]`),
+      model.with_exclusive(["dark", "bare"]),
       "faults[0].set: 'battery' gives no sunlit_area_m2, {area_advice}",
     )
   })
 }
 
 test "a fault is its own partner, even in an exclusive group" with scenarios {
-  surge = `{"name": "surge", "set": {"battery.power_w": 10}, "scale": {"battery.power_w": 2}}`
-  idle = `{"name": "idle", "add": {"battery.power_w": 0}, "scale": {"strap.conductance_w_k": 1}}`
+  surge = TestFault("surge").setting("battery.power_w", 10.0).scaling("battery.power_w", 2.0)
+  idle = TestFault("idle").scaling("strap.conductance_w_k", 1.0).adding("battery.power_w", 0.0)
   with_tool(() => {
-    expect outcomes(strapped([surge, idle], group: `["surge", "idle"]`))
+    expect outcomes(bare_battery.with_faults([surge, idle]).with_exclusive(["surge", "idle"]))
       == ["nominal: ruled out at 20", "surge: consistent at 40", "idle: ruled out at 20"]
   })
 }
 
 test "a written area or solar flux of 0 is taken as meant" with scenarios {
-  (area, flux) = each(("0", "1000"), ("1", "0"))
-  source = strapped([dark], "\"sunlit_area_m2\": {area},").replace("1000", flux)
+  (area, flux) = each((0.0, 1000.0), (1.0, 0.0))
+  model = TestModel { ..bare_battery, solar_flux_w_m2: flux }.with_number(
+    "battery.sunlit_area_m2",
+    area,
+  ).with_faults([dark])
   with_tool(() => {
-    expect outcomes(source) == ["nominal: ruled out at 20", "dark: ruled out at 20"]
+    expect outcomes(model) == ["nominal: ruled out at 20", "dark: ruled out at 20"]
   })
 }
 
-fn swept(name: Str, operation: Str, quantity: Str, from: F64, to: F64, step: F64) -> Text {
-  sweep = json.object().put("from", from).put("to", to).put("step", step).finish()
-  "\{\"name\": \"{name}\", \"{operation}\": \{\"{quantity}\": {sweep}}}"
+fn swept_short(from: F64, to: F64, step: F64) -> TestFault {
+  TestFault("short").sweeping(:add, "battery.power_w", from, to, step)
 }
 
-fn swept_short(from: F64, to: F64, step: F64) -> Text {
-  swept("short", "add", "battery.power_w", from, to, step)
+fn swept_wall(from: F64, to: F64, step: F64) -> TestFault {
+  TestFault("warm-wall").sweeping(:add, "wall.temperature_c", from, to, step)
 }
-
-fn swept_wall(from: F64, to: F64, step: F64) -> Text {
-  swept("warm-wall", "add", "wall.temperature_c", from, to, step)
-}
-
-const ten_watts = `"power_w": 10,`
 
 // The lines of --json that come after the nominal case's, which has no sizes.
 fn after_nominal(lines: [Text]) -> List<Text> {
@@ -694,45 +646,51 @@ const between_sizes = `"reason":"a fit may lie between sizes, so try a smaller s
 
 test "--json gives a sweep's shown size, its solution there and the sizes that fit" with scenarios {
   with_tool(() => {
-    expect after_nominal(json_lines(strapped([swept_short(5.0, 12.0, 2.0)], ten_watts))) == [
-      `{"faults":["short"],"verdict":"consistent",`
-        + `"sizes":[{"fault":"short","at":9,"fits":[[9,12]]}],`
-        + solved_at(39.0, 19.0),
-    ]
-  })
-}
-
-test "--json has sizes under every verdict" with scenarios {
-  (short, leak) =
-    (swept_short(1.0, 13.0, 6.0), swept("leak", "add", "battery.power_w", 0.1, 0.3, 0.1))
-  broken = swept("broken", "scale", "strap.conductance_w_k", 0.0, 0.2, 0.1)
-  loose = swept("loose", "scale", "strap.conductance_w_k", 0.0, 1.0, 0.01)
-  group = `["short", "leak", "broken", "loose"]`
-  with_tool(() => {
-    expect after_nominal(
-      json_lines(strapped([short, leak, broken, loose], ten_watts, group: group))
-    )
+    expect after_nominal(json_lines(powered_battery.with_faults([
+      swept_short(from: 5.0, to: 12.0, step: 2.0),
+    ])))
       == [
-        `{"faults":["short"],"verdict":"undecided",`
-          + `"sizes":[{"fault":"short","at":7,"fits":[]}],`
-          + between_sizes,
-        `{"faults":["leak"],"verdict":"ruled_out",`
-          + `"sizes":[{"fault":"leak","at":0.3,"fits":[]}],`
-          + solved_at(30.3, 10.3, -7.7),
-        `{"faults":["broken"],"verdict":"undecided",`
-          + `"sizes":[{"fault":"broken","at":0,"fits":[]}],`
-          + `"reason":"battery has no heat path to a boundary"}`,
-        `{"faults":["loose"],"verdict":"consistent",`
-          + `"sizes":[{"fault":"loose","at":0.5,"fits":[[0.46,0.55]]}],`
-          + solved_at(40.0, 10.0),
+        `{"faults":["short"],"verdict":"consistent",`
+          + `"sizes":[{"fault":"short","at":9,"fits":[[9,12]]}],`
+          + solved_at(39.0, 19.0),
       ]
   })
 }
 
-test "a pair of sweeps can fit where neither does alone" with scenarios {
-  source = strapped([swept_wall(0.0, 6.0, 2.0), swept_short(2.0, 6.0, 2.0)], ten_watts)
+test "--json has sizes under every verdict" with scenarios {
+  short = swept_short(from: 1.0, to: 13.0, step: 6.0)
+  leak = TestFault("leak").sweeping(:add, "battery.power_w", from: 0.1, to: 0.3, step: 0.1)
+  broken =
+    TestFault("broken").sweeping(:scale, "strap.conductance_w_k", from: 0.0, to: 0.2, step: 0.1)
+  loose =
+    TestFault("loose").sweeping(:scale, "strap.conductance_w_k", from: 0.0, to: 1.0, step: 0.01)
+  model = powered_battery.with_faults([short, leak, broken, loose])
+    .with_exclusive(["short", "leak", "broken", "loose"])
   with_tool(() => {
-    expect after_nominal(json_lines(source)) == [
+    expect after_nominal(json_lines(model)) == [
+      `{"faults":["short"],"verdict":"undecided",`
+        + `"sizes":[{"fault":"short","at":7,"fits":[]}],`
+        + between_sizes,
+      `{"faults":["leak"],"verdict":"ruled_out",`
+        + `"sizes":[{"fault":"leak","at":0.3,"fits":[]}],`
+        + solved_at(30.3, 10.3, -7.7),
+      `{"faults":["broken"],"verdict":"undecided",`
+        + `"sizes":[{"fault":"broken","at":0,"fits":[]}],`
+        + `"reason":"battery has no heat path to a boundary"}`,
+      `{"faults":["loose"],"verdict":"consistent",`
+        + `"sizes":[{"fault":"loose","at":0.5,"fits":[[0.46,0.55]]}],`
+        + solved_at(40.0, 10.0),
+    ]
+  })
+}
+
+test "a pair of sweeps can fit where neither does alone" with scenarios {
+  model = powered_battery.with_faults([
+    swept_wall(from: 0.0, to: 6.0, step: 2.0),
+    swept_short(from: 2.0, to: 6.0, step: 2.0),
+  ])
+  with_tool(() => {
+    expect after_nominal(json_lines(model)) == [
       `{"faults":["warm-wall"],"verdict":"ruled_out",`
         + `"sizes":[{"fault":"warm-wall","at":6,"fits":[]}],`
         + solved_at(36.0, 10.0, -2.0),
@@ -747,9 +705,12 @@ test "a pair of sweeps can fit where neither does alone" with scenarios {
 }
 
 test "a pair of sweeps shows the first trial at an open square" with scenarios {
-  source = strapped([swept_wall(0.0, 6.0, 3.0), swept_short(0.0, 6.0, 3.0)], ten_watts)
+  model = powered_battery.with_faults([
+    swept_wall(from: 0.0, to: 6.0, step: 3.0),
+    swept_short(from: 0.0, to: 6.0, step: 3.0),
+  ])
   with_tool(() => {
-    expect after_nominal(json_lines(source.replace("38", "37").replace("42", "38"))) == [
+    expect after_nominal(json_lines(model.with_range("battery", min_c: 37.0, max_c: 38.0))) == [
       `{"faults":["warm-wall"],"verdict":"ruled_out",`
         + `"sizes":[{"fault":"warm-wall","at":6,"fits":[]}],`
         + solved_at(36.0, 10.0, -1.0),
@@ -764,12 +725,12 @@ test "a pair of sweeps shows the first trial at an open square" with scenarios {
 }
 
 test "a sweep that steps over one range is ruled out by another" with scenarios {
-  source = strapped([swept_short(5.0, 15.0, 10.0)], ten_watts)
-    .replace(`"battery"}]`, `"battery"}, {"name": "deck"}]`)
-    .replace(": 1}]", `: 1}, {"from": "deck", "to": "wall", "conductance_w_k": 1}]`)
-    .replace("42}", `42}, {"part": "deck", "min_c": 24}`)
+  model = powered_battery.with_faults([swept_short(from: 5.0, to: 15.0, step: 10.0)])
+    .with_part("deck")
+    .with_link("deck", "wall", conductance_w_k: 1.0)
+    .with_range("deck", min_c: 24.0)
   with_tool(() => {
-    expect after_nominal(json_lines(source)) == [
+    expect after_nominal(json_lines(model)) == [
       `{"faults":["short"],"verdict":"ruled_out","sizes":[{"fault":"short","at":5,"fits":[]}],`
         + `"solution":{"temperatures_c":{"battery":35,"deck":20},`
         + `"misses":[{"part":"battery","miss_k":-3},{"part":"deck","miss_k":-4}],"heaters":[],`
@@ -815,17 +776,21 @@ const swept_report = """
   """
 
 test "the text ends each line with its sizes, and explains the shown trial" with scenarios {
-  source = strapped([swept_wall(1.0, 3.0, 1.0), swept_short(3.0, 7.0, 4.0)], ten_watts)
-  with_tool(() => {
-    expect run_command("-", input: source) == CommandResult { stdout: swept_report }
-  })
+  model = powered_battery.with_faults([
+    swept_wall(from: 1.0, to: 3.0, step: 1.0),
+    swept_short(from: 3.0, to: 7.0, step: 4.0),
+  ])
+  with_tool(() => { expect output_for(model) == swept_report })
 }
 
 test "sizes that fit may form several runs, and --show has no solution at an open gap"
     with scenarios {
-  source = strapped([swept_wall(0.0, 8.0, 1.0), swept_short(0.0, 14.0, 7.0)], ten_watts)
+  model = powered_battery.with_faults([
+    swept_wall(from: 0.0, to: 8.0, step: 1.0),
+    swept_short(from: 0.0, to: 14.0, step: 7.0),
+  ])
   with_tool(() => {
-    report = run_command("- --show short+warm-wall --show short", input: source).stdout
+    report = output_for(model, "--show short+warm-wall --show short")
     expect table_under("Consistent", report)[1][1]
       == "battery at 40.00 °C; warm-wall at 3 (fits 1 to 5, 8); short at 7 (fits 0 to 7)"
     expect table_under("Undecided, so still possible", report)[0][1]
@@ -839,23 +804,28 @@ test "sizes that fit may form several runs, and --show has no solution at an ope
 }
 
 test "the example's tear can be swept" with scenarios {
-  source = battery.utf8_lossy().replace(": 12}", `: {"from": 4, "to": 30, "step": 1}}`)
+  torn = TestFault("torn-blanket")
+    .sweeping(:scale, "insulation.radiation_m2", from: 4.0, to: 30.0, step: 1.0)
+  model = example.with_faults([torn])
   with_tool(() => {
-    expect table_under("Consistent", run_command("-", input: source).stdout)[0]
+    expect table_under("Consistent", output_for(model))[0]
       == ["torn-blanket", "battery at 40.75 °C; torn-blanket at 12 (fits 11 to 14)"]
   })
 }
 
 test "a sweep with 102 sizes is refused, and so are two faults that set the same sweep"
     with scenarios {
-  loose = swept("loose", "set", "strap.conductance_w_k", 0.2, 0.8, 0.1)
+  loose = TestFault("loose").sweeping(:set, "strap.conductance_w_k", from: 0.2, to: 0.8, step: 0.1)
   with_tool(() => {
     expect_refused(
-      strapped([swept_wall(0.0, 100.0, 1.0), swept_short(0.0, 100.5, 1.0)], ten_watts),
+      powered_battery.with_faults([
+        swept_wall(from: 0.0, to: 100.0, step: 1.0),
+        swept_short(from: 0.0, to: 100.5, step: 1.0),
+      ]),
       "faults[1].add.battery.power_w: has more than 101 sizes, so try a larger step",
     )
     expect_refused(
-      strapped([loose, loose.replace("loose", "cracked")], ten_watts),
+      powered_battery.with_faults([loose, TestFault { ..loose, name: "cracked" }]),
       "exclusive: needs a group with 'loose' and 'cracked', "
         + "since they disagree about 'strap.conductance_w_k'",
     )
@@ -871,41 +841,37 @@ test "a swept case follows from models with its sizes written in, in any order" 
   reversed.faults.reverse()
   with_tool(() => {
     expected = slow_model.cases(model).map(case => expected_line(model, case))
-    expect reported(model.source()) == expected
+    expect reported(model) == expected
 
-    mirrored =
-      reported(reversed.source()).map(line => Reported { ..line, sizes: line.sizes.reversed() })
+    mirrored = reported(reversed).map(line => Reported { ..line, sizes: line.sizes.reversed() })
     expect by_faults(mirrored) == by_faults(expected)
   })
 }
 
-const loose_strap = `
-  {"name": "loose", "description": "The strap has come loose",
-   "scale": {"strap.conductance_w_k": 0.8}}
-  `
+const loose_strap =
+  TestFault("loose", "The strap has come loose").scaling("strap.conductance_w_k", 0.8)
 
-const soft_short =
-  `{"name": "short", "description": "A cell has a soft short", "add": {"battery.power_w": 4}}`
+const soft_short = TestFault("short", "A cell has a soft short").adding("battery.power_w", 4.0)
 
-const warm_wall = `{"name": "warm-wall", "add": {"wall.temperature_c": 3}}`
+const warm_wall = TestFault("warm-wall").adding("wall.temperature_c", 3.0)
 
 // It takes all three of its faults to explain the battery.
-fn three_faults() -> Text { strapped([loose_strap, soft_short, warm_wall], ten_watts) }
+const three_faults = powered_battery.with_faults([loose_strap, soft_short, warm_wall])
 
 // Its first two faults take away more power than there is, and its third has a sweep.
-fn drained() -> Text {
-  idle = `{"name": "idle", "add": {"battery.power_w": -6}}`
-  shed = `{"name": "shed", "add": {"battery.power_w": -5}}`
-  strapped([idle, shed, swept("loose", "scale", "strap.conductance_w_k", 0.1, 0.3, 0.1)], ten_watts)
-}
+const drained = powered_battery.with_faults([
+  TestFault("idle").adding("battery.power_w", -6.0),
+  TestFault("shed").adding("battery.power_w", -5.0),
+  TestFault("loose").sweeping(:scale, "strap.conductance_w_k", from: 0.1, to: 0.3, step: 0.1),
+])
 
 test "--json names the given fault, which adds after the others set and scale" with scenarios {
-  surge = `{"name": "surge", "scale": {"battery.power_w": 1.5}}`
-  low_mode = `{"name": "low-mode", "set": {"battery.power_w": 8}}`
-  short = `{"name": "short", "add": {"battery.power_w": 5}}`
-  source = strapped([surge, low_mode, short], ten_watts)
+  surge = TestFault("surge").scaling("battery.power_w", 1.5)
+  low_mode = TestFault("low-mode").setting("battery.power_w", 8.0)
+  short = TestFault("short").adding("battery.power_w", 5.0)
+  model = powered_battery.with_faults([surge, low_mode, short])
   with_tool(() => {
-    expect json_lines(source, "--given short") == [
+    expect json_lines(model, "--given short") == [
       `{"faults":[],"given":"short","verdict":"ruled_out",` + solved_at(35.0, 15.0, -3.0),
       `{"faults":["surge"],"given":"short","verdict":"consistent",` + solved_at(40.0, 20.0),
       `{"faults":["low-mode"],"given":"short","verdict":"ruled_out",` + solved_at(33.0, 13.0, -5.0),
@@ -918,7 +884,7 @@ test "--json names the given fault, which adds after the others set and scale" w
 test "a given fault is in each trial of a sweep, and may make a value impossible" with scenarios {
   impossible = `"reason":"battery.power_w would be -1, but must be 0 or more"}`
   with_tool(() => {
-    expect json_lines(drained(), "--given idle") == [
+    expect json_lines(drained, "--given idle") == [
       `{"faults":[],"given":"idle","verdict":"ruled_out",` + solved_at(24.0, 4.0, -14.0),
       `{"faults":["shed"],"given":"idle","verdict":"undecided",` + impossible,
       `{"faults":["loose"],"given":"idle","verdict":"consistent",`
@@ -935,18 +901,18 @@ test "a wrong --given, or a --show that clashes with it, exits with 2" with scen
   is_given = "--show: 'short' is given, so leave it out of the case's name"
   is_excluded = "--show: those faults are mutually exclusive: 'snapped' and the given 'welded'"
   with_tool(() => {
-    for (source, options, message) in [
-      (three_faults(), "--given nominal", "--given: no fault is named 'nominal'"),
-      (three_faults(), "--given loose+short", "--given: no fault is named 'loose+short'"),
-      (drained(), "--given loose", "--given: 'loose' has a sweep, so give it one size"),
-      (three_faults(), "--given short --show short", is_given),
-      (three_faults(), "--given short --show loose+short", is_given),
-      (three_faults(), "--given short --show 'short + loose'", is_given),
-      (three_faults(), "--given short --show loose+warm-wall+short", is_given),
-      (copy box, "--given welded --show snapped", is_excluded),
-      (copy box, "--given welded --show short+snapped", is_excluded),
+    for (model, options, message) in [
+      (three_faults, "--given nominal", "--given: no fault is named 'nominal'"),
+      (three_faults, "--given loose+short", "--given: no fault is named 'loose+short'"),
+      (drained, "--given loose", "--given: 'loose' has a sweep, so give it one size"),
+      (three_faults, "--given short --show short", is_given),
+      (three_faults, "--given short --show loose+short", is_given),
+      (three_faults, "--given short --show 'short + loose'", is_given),
+      (three_faults, "--given short --show loose+warm-wall+short", is_given),
+      (box, "--given welded --show snapped", is_excluded),
+      (box, "--given welded --show short+snapped", is_excluded),
     ] {
-      expect run_command("- {options}", input: source)
+      expect run_command("- {options}", input: model.source())
         == CommandResult { exit_code: 2, stderr: "heatcase: {message}\n" }
     }
   })
@@ -955,10 +921,11 @@ test "a wrong --given, or a --show that clashes with it, exits with 2" with scen
 test "--given is refused a second time, even with the same fault" with scenarios {
   second = each("loose", "short")
   with_tool(() => {
-    expect run_command("- --given short --given {second}", input: three_faults()) == CommandResult {
-      exit_code: 2,
-      stderr: "heatcase: --given: can be used only once (see --help)\n",
-    }
+    expect run_command("- --given short --given {second}", input: three_faults.source())
+      == CommandResult {
+        exit_code: 2,
+        stderr: "heatcase: --given: can be used only once (see --help)\n",
+      }
   })
 }
 
@@ -974,8 +941,9 @@ test "other options can still be repeated, and the help doesn't say that --given
 
 test "a mistake in the model comes before a wrong --given or --show" with scenarios {
   options = each("--given torn", "--given loose", "--given idle --show idle")
+  backward = drained.with_range("battery", min_c: 43.0, max_c: 42.0)
   with_tool(() => {
-    expect run_command("- {options}", input: drained().replace("38", "43"))
+    expect run_command("- {options}", input: backward.source())
       == CommandResult { exit_code: 1, stderr: "heatcase: observed[0]: min_c is above max_c\n" }
   })
 }
@@ -1022,8 +990,7 @@ const given_report = """
 test "the text keeps a given fault out of names and tables, but explains it first" with scenarios {
   options = each("", "--show warm-wall+loose")
   with_tool(() => {
-    expect run_command("- --given short {options}", input: three_faults())
-      == CommandResult { stdout: given_report }
+    expect output_for(three_faults, "--given short {options}") == given_report
   })
 }
 
@@ -1063,14 +1030,16 @@ const given_alone_report = """
   """
 
 test "says so when the given fault is enough" with scenarios {
-  welded = `
-    {"name": "welded", "description": "The thermostat has welded shut", "stuck_on": ["warmer"]}
-    `
-  heaters = `"heaters": [{"name": "warmer", "part": "battery", "power_w": 9, "setpoint_c": 10}],`
-  source = strapped([welded, soft_short], ten_watts).replace(`"faults"`, heaters + `"faults"`)
+  welded = TestFault {
+    name: "welded",
+    description: "The thermostat has welded shut",
+    stuck_on: ["warmer"],
+  }
+
+  model = powered_battery.with_faults([welded, soft_short])
+    .with_heater("warmer", "battery", power_w: 9.0, setpoint_c: 10.0)
   with_tool(() => {
-    expect run_command("- --given welded", input: source)
-      == CommandResult { stdout: given_alone_report }
+    expect output_for(model, "--given welded") == given_alone_report
   })
 }
 
@@ -1084,11 +1053,10 @@ test "a fault that the given one excludes is only listed as not tried" with scen
 }
 
 test "a case can mend a network that the given fault alone leaves undecided" with scenarios {
-  snapped = `{"name": "snapped", "set": {"strap.conductance_w_k": 0}}`
-  touching = `{"name": "touching", "add": {"strap.conductance_w_k": 0.5}}`
+  snapped = TestFault("snapped").setting("strap.conductance_w_k", 0.0)
+  touching = TestFault("touching").adding("strap.conductance_w_k", 0.5)
   with_tool(() => {
-    report =
-      run_command("- --given snapped", input: strapped([touching, snapped], ten_watts)).stdout
+    report = output_for(powered_battery.with_faults([touching, snapped]), "--given snapped")
     expect table_under("Changes", report) == [["strap.conductance_w_k", "from 1 to 0.5"]]
     expect report.contains("battery  40.00 °C  nominal undecided")
   })
@@ -1096,13 +1064,14 @@ test "a case can mend a network that the given fault alone leaves undecided" wit
 
 test "slips are judged without --given, which may supply a value or exclude its supplier"
     with scenarios {
-  surge = `{"name": "surge", "scale": {"battery.power_w": 2}}`
-  left_on = `{"name": "left-on", "set": {"battery.power_w": 10}}`
-  source = strapped([surge, left_on, warm_wall], group: `["left-on", "warm-wall"]`)
+  surge = TestFault("surge").scaling("battery.power_w", 2.0)
+  left_on = TestFault("left-on").setting("battery.power_w", 10.0)
+  model =
+    bare_battery.with_faults([surge, left_on, warm_wall]).with_exclusive(["left-on", "warm-wall"])
   with_tool(() => {
-    expect outcomes(source, "--given left-on")
+    expect outcomes(model, "--given left-on")
       == ["nominal: ruled out at 30", "surge: consistent at 40"]
-    expect outcomes(source, "--given warm-wall")
+    expect outcomes(model, "--given warm-wall")
       == ["nominal: ruled out at 23", "surge: ruled out at 23"]
   })
 }
@@ -1114,14 +1083,14 @@ test "each case has a given fault built in once, in any order" (seed: u32) with 
   var shuffled = copy model
   rng.shuffle(edit shuffled.faults)
   with_tool(() => {
-    lines = reported(model.source(), "--given '{given}'")
+    lines = reported(model, "--given '{given}'")
     expect lines.map(line => line.faults) == slow_model.cases_given(model, given)
     expect lines.all(line => line.given == given)
     for line in lines {
       expect_built_in(line, slow_model.built_in(model, line.faults + [given]))
     }
 
-    expect by_faults(reported(shuffled.source(), "--given '{given}'")) == by_faults(lines)
+    expect by_faults(reported(shuffled, "--given '{given}'")) == by_faults(lines)
   })
 }
 
@@ -1130,10 +1099,7 @@ test "with a given fault, the text's tables have each other fault once" (seed: u
   model = random_model(edit rng)
   given = (rng.choice(model.faults) else return).name
   with_tool(() => {
-    (lines, report) = (
-      reported(model.source(), "--given '{given}'"),
-      output_for(model.source(), "--given '{given}'"),
-    )
+    (lines, report) = (reported(model, "--given '{given}'"), output_for(model, "--given '{given}'"))
     singles = lines.filter(line => line.faults.size == 1)
     expect table_under("Faults", report) == singles.map(single => fault_row(single, lines))
 
@@ -1152,23 +1118,20 @@ test "sweeps beside a given fault follow from models with their sizes written in
   model.faults[0] = without_sweep(model.faults[0], sweep => sweep.to)
   rng.shuffle(edit model.faults)
   with_tool(() => {
-    expect reported(model.source(), "--given '{given}'")
+    expect reported(model, "--given '{given}'")
       == slow_model.cases_given(model, given).map(case => expected_line(model, case, given))
   })
 }
 
 test "a tank that's held at 288 K fits a range that starts there" with scenarios {
-  celsius = each("14.85", "14.850000000000023")
-  source = battery.utf8_lossy()
-    .replace(`"setpoint_c": 15`, "\"setpoint_c\": {celsius}")
-    .replace(`"observed": [`, "\"observed\": [\{\"part\": \"tank\", \"min_c\": {celsius}},")
+  celsius = each(14.85, 14.850000000000023)
+  model = example.with_number("tank-heater.setpoint_c", celsius).with_range("tank", min_c: celsius)
   with_tool(() => {
-    expect run_command("-", input: source).stdout.lines()[0]
-      == "21 cases: 3 consistent, 0 undecided, 18 ruled out."
+    expect output_for(model).lines()[0] == "21 cases: 3 consistent, 0 undecided, 18 ruled out."
   })
 }
 
-const held_parts = `
+const held_parts = TestModel(`
   {
     "unit": "tank",
     "parts": [{"name": "tank"}, {"name": "line"}, {"name": "valve"}],
@@ -1189,11 +1152,11 @@ const held_parts = `
       {"part": "valve", "min_c": 14.8500005, "max_c": 14.8500005}
     ]
   }
-  `
+  `)
 
 test "the text shows a range's widened ends" with scenarios {
   with_tool(() => {
-    report = run_command("-", input: held_parts).stdout
+    report = output_for(held_parts)
     expect table_under("Observed", report).map(row => row[1])
       == ["at least 14.85 °C", "at most 26.666667 °C", "14.85 to 14.850001 °C"]
     expect table_under("Temperatures", report).map(row => row[3]) == [
@@ -1204,31 +1167,13 @@ test "the text shows a range's widened ends" with scenarios {
   })
 }
 
-// A tank that loses 0.2 W for each degree above 0 °C, so it takes 3 W to hold it at 15 °C.
-const held_tank = `
-  {
-    "unit": "tank",
-    "parts": [{"name": "tank"}],
-    "boundaries": [{"name": "wall", "temperature_c": 0}],
-    "links": [{"from": "tank", "to": "wall", "conductance_w_k": 0.2}],
-    "heaters": [{"name": "h", "part": "tank", "power_w": 100, "setpoint_c": 15}],
-    "faults": [FAULT],
-    "observed": [{"part": "tank", "min_c": 14, "max_c": 16}]
-  }
-  `
-
 test "a miss is measured from a widened end, so it's at least a millionth" with scenarios {
-  (setpoint, misses_k): (Str, List<F64>) = each(
-    ("21.11111", [-0.000001]),
-    ("21.11111111111111", []),
-    ("21.111112", []),
-    ("21.111113", [0.000001]),
-  )
-  source = held_tank
-    .replace("FAULT", `{"name": "drift", "set": {"h.setpoint_c": ` + setpoint + "}}")
-    .replace(`14, "max_c": 16`, `21.11111111111111, "max_c": 21.11111111111111`)
+  (setpoint_c, misses_k): (F64, List<F64>) =
+    each((21.11111, [-0.000001]), (21.11111111111111, []), (21.111112, []), (21.111113, [0.000001]))
+  model = held_tank.with_faults([TestFault("drift").setting("h.setpoint_c", setpoint_c)])
+    .with_range("tank", min_c: 21.11111111111111, max_c: 21.11111111111111)
   with_tool(() => {
-    expect reported(source)[1].solved().misses.map(miss => miss.miss_k) == misses_k
+    expect reported(model)[1].solved().misses.map(miss => miss.miss_k) == misses_k
   })
 }
 
@@ -1262,72 +1207,58 @@ test "a held part fits a range that ends at its setpoint, which is widened no mo
   }
 
   for at, celsius in setpoints {
-    model.entries.append(held_part("part {at}", celsius))
-    model.observed.push(TestRange { part: "part {at}", min_c: celsius, max_c: celsius })
+    part = "part {at}"
+    model = model.with_part(part)
+      .with_link(part, "wall", conductance_w_k: 1.0)
+      .with_heater("{part}'s heater", part, power_w: 1e10, setpoint_c: celsius)
+      .with_range(part, min_c: celsius, max_c: celsius)
   }
 
   with_tool(() => {
-    expect reported(model.source())[0].verdict == "consistent"
-    expect table_under("Observed", output_for(model.source())).map(row => row[1])
+    expect reported(model)[0].verdict == "consistent"
+    expect table_under("Observed", output_for(model)).map(row => row[1])
       == slow_model.ranges(model).map(range => "{range.min_c} to {range.max_c} °C")
   })
 }
 
-fn held_part(name: Str, setpoint_c: F64) -> List<Entry> {
-  [
-    Entry { list: "parts", name, numbers: Map() },
-    Entry {
-      list: "links",
-      name: "{name}'s strap",
-      texts: Map.of_pairs([("from", name), ("to", "wall")]),
-      numbers: Map.of_pairs([("conductance_w_k", 1.0)]),
-    },
-    Entry {
-      list: "heaters",
-      name: "{name}'s heater",
-      texts: Map.of_pairs([("part", name)]),
-      numbers: Map.of_pairs([("power_w", 1e10), ("setpoint_c", setpoint_c)]),
-    },
-  ]
-}
-
-// The strapped battery with these fields, and a heater that's fully on.
-fn fully_heated(part: Str, heater_w: Str) -> Text {
-  heater = `{"name": "h", "part": "battery", "setpoint_c": 99, "power_w": ` + heater_w + "}"
-  strapped([], part).replace(`"faults"`, "\"heaters\": [{heater}], \"faults\"")
+// A battery whose heater is fully on.
+fn fully_heated(own_w: F64, heater_w: F64) -> TestModel {
+  bare_battery.with_number("battery.power_w", own_w)
+    .with_heater("h", "battery", power_w: heater_w, setpoint_c: 99.0)
 }
 
 test "a path with exactly a tenth of the largest is listed, and one with less isn't"
     with scenarios {
-  (own_w, heater_w, listed_w): (Str, Str, List<F64>) =
-    each(("1.1", "11", [11.0, 1.1]), ("1.199", "12", [12.0]), ("1.2", "12", [12.0, 1.2]))
+  (own_w, heater_w, listed_w): (F64, F64, List<F64>) =
+    each((1.1, 11.0, [11.0, 1.1]), (1.199, 12.0, [12.0]), (1.2, 12.0, [12.0, 1.2]))
   with_tool(() => {
-    solved = reported(fully_heated("\"power_w\": {own_w},", heater_w))[0].solved()
+    solved = reported(fully_heated(own_w, heater_w))[0].solved()
     expect solved.heat_in.map(path => path.watts) == listed_w
   })
 }
 
 test "a path with exactly a microwatt is listed" with scenarios {
-  source = strapped([], `"power_w": 1e-6,`)
-    .replace(`"temperature_c": 20`, `"temperature_c": 0`)
-    .replace(`w_k": 1`, `w_k": ` + each("0.5", "0.7"))
+  model = bare_battery
+    .with_number("battery.power_w", 1e-6)
+    .with_number("wall.temperature_c", 0.0)
+    .with_number("strap.conductance_w_k", each(0.5, 0.7))
   with_tool(() => {
-    expect reported(source)[0].solved().heat_out.map(path => path.watts) == [0.000001]
+    expect reported(model)[0].solved().heat_out.map(path => path.watts) == [0.000001]
   })
 }
 
 test "smaller paths with exactly 0.5% of their side are added up" with scenarios {
   with_tool(() => {
-    report = run_command("- --show nominal", input: fully_heated(`"power_w": 0.0007,`, "0.1393"))
-    expect table_under("Heat into battery", report.stdout).map(row => row[2])
+    report = output_for(fully_heated(own_w: 0.0007, heater_w: 0.1393), "--show nominal")
+    expect table_under("Heat into battery", report).map(row => row[2])
       == ["heaters", "smaller paths"]
   })
 }
 
 test "a heater with as much power as it takes is cycling" with scenarios {
-  source = battery.utf8_lossy().replace(`"power_w": 3,`, `"power_w": ` + each("1e9,", "1e10,"))
+  model = example.with_number("tank-heater.power_w", each(1e9, 1e10))
   with_tool(() => {
-    expect table_under("Heaters", run_command("- --show torn-blanket", input: source).stdout)[1]
+    expect table_under("Heaters", output_for(model, "--show torn-blanket"))[1]
       == ["tank-heater", "2.82 W", "cycling, on under 0.1% of the time"]
   })
 }
@@ -1335,16 +1266,15 @@ test "a heater with as much power as it takes is cycling" with scenarios {
 test "--json has a huge heater cycling with a duty of 0, and off if it isn't needed"
     with scenarios {
   (own_w, state, mean_power_w) = each(
-    ("3", "off", 0.0),
-    ("4", "off", 0.0),
-    ("0", "cycling", 3.0),
-    ("2.999999", "cycling", 0.000001),
+    (3.0, "off", 0.0),
+    (4.0, "off", 0.0),
+    (0.0, "cycling", 3.0),
+    (2.999999, "cycling", 0.000001),
   )
-  source = held_tank
-    .replace("100", "1e10")
-    .replace("FAULT", `{"name": "short", "add": {"tank.power_w": ` + own_w + "}}")
+  model = held_tank.with_number("h.power_w", 1e10)
+    .with_faults([TestFault("short").adding("tank.power_w", own_w)])
   with_tool(() => {
-    expect reported(source)[1].solved().heaters
+    expect reported(model)[1].solved().heaters
       == [ReportedHeater { name: "h", state, duty: 0.0, mean_power_w }]
   })
 }
@@ -1360,18 +1290,16 @@ test "a held part's heater is cycling if it's needed at all, and else off, whate
   needed = rng.choice([0, 1, rng.between(1, lost)]) else panic("there's a choice")
   enough = "{needed}".size - 6  // The least power of ten, in watts, that's sure to be enough.
   power_w = (10.0).powi(rng.between(enough, each(enough + 2, 20, 308)))
-  source = held_tank
-    .replace(
-      `"power_w": 100, "setpoint_c": 15`,
-      "\"power_w\": {power_w}, \"setpoint_c\": {tenths_k}e-1",
-    )
-    .replace(`w_k": 0.2`, "w_k\": {milliwatts_per_k}e-3")
-    .replace("FAULT", `{"name": "short", "add": {"tank.power_w": ` + "{lost - needed}e-6}}")
+  model = held_tank
+    .with_number("h.power_w", power_w)
+    .with_number("h.setpoint_c", F64.from_decimal(tenths_k, -1))
+    .with_number("mount.conductance_w_k", F64.from_decimal(milliwatts_per_k, -3))
+    .with_faults([TestFault("short").adding("tank.power_w", F64.from_decimal(lost - needed, -6))])
   with_tool(() => {
-    heater = reported(source)[1].solved().heaters[0]
+    heater = reported(model)[1].solved().heaters[0]
     expect heater.mean_power_w == F64.from_decimal(needed, -6)
     expect heater.state == if needed == 0 { "off" } else { "cycling" }
-    report = run_command("- --show short", input: source).stdout
+    report = output_for(model, "--show short")
     expect table_under("Heaters", report)[0][2].starts_with(heater.state)
   })
 }
@@ -1383,19 +1311,20 @@ test "no heater that gives heat is called off, in a model of any scale" (seed: u
   }
 
   with_tool(() => {
-    solved = reported(model.source())[0].solved()
+    solved = reported(model)[0].solved()
     for heater in solved.heaters { expect heater.state != "off" or heater.mean_power_w == 0.0 }
   })
 }
 
 test "a small heater that isn't needed is off, with its part exactly at the setpoint"
     with scenarios {
-  source = held_tank
-    .replace(`100, "setpoint_c": 15`, `0.0001, "setpoint_c": 15.3`)
-    .replace("0.2", "10")
-    .replace("FAULT", `{"name": "short", "add": {"tank.power_w": 153}}`)
+  model = held_tank
+    .with_number("h.power_w", 0.0001)
+    .with_number("h.setpoint_c", 15.3)
+    .with_number("mount.conductance_w_k", 10.0)
+    .with_faults([TestFault("short").adding("tank.power_w", 153.0)])
   with_tool(() => {
-    expect reported(source)[1].solved().heaters
+    expect reported(model)[1].solved().heaters
       == [ReportedHeater { name: "h", state: "off", duty: 0.0, mean_power_w: 0.0 }]
   })
 }

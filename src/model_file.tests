@@ -1,5 +1,6 @@
 import random
 import ./testing/drawn_model { random_model, without_zeros }
+import ./testing/samples { bare_battery }
 import ./testing/slow_model
 
 const sample = `
@@ -169,6 +170,12 @@ test "an impossible number or an unknown name is refused in any entry" (seed: u3
 test "a field that's given twice is refused, and neither value is chosen" {
   field = each(`"power_w": 10`, `"box.power_w": 2`)
   expect refusal(field, "{field}, {field}5").ends_with(": appears twice")
+}
+
+test "an optional list may be empty" {
+  list = each("heaters", "faults", "exclusive")
+  source = bare_battery.source()
+  expect parse(source.replace(`"unit":`, "\"{list}\": [], \"unit\":")) == parse(source)
 }
 
 test "a part's number can be left out, but can't be null" {

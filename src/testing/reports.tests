@@ -1,6 +1,7 @@
 // Runs the command on a model, and reads its reports. Call these inside `main.with_tool`.
 import json { Json }
 import server/scenarios { CommandResult, run_command }
+import ./test_model { TestModel }
 
 // A line of --json.
 pub data Reported {
@@ -43,26 +44,26 @@ pub fn Reported.temperatures(self) -> Map<Text, F64> {
 }
 
 // What the command prints for a model that it has to accept.
-pub fn output_for(source: Str, options: Str = "") -> Text {
-  result = run_command("- {options}", input: source)
+pub fn output_for(model: TestModel, options: Str = "") -> Text {
+  result = run_command("- {options}", input: model.source())
   expect result.exit_code == 0 and result.stderr == ""
   result.stdout
 }
 
-pub fn json_lines(source: Str, options: Str = "") -> List<Text> {
-  output = output_for(source, "--json {options}")
+pub fn json_lines(model: TestModel, options: Str = "") -> List<Text> {
+  output = output_for(model, "--json {options}")
   lines = output.lines().map(line => copy line)
   expect output == lines.join("\n") + "\n"
   lines
 }
 
-pub fn reported(source: Str, options: Str = "") -> List<Reported> {
-  json_lines(source, options).map(line => json.decode_strict<Reported>(line))
+pub fn reported(model: TestModel, options: Str = "") -> List<Reported> {
+  json_lines(model, options).map(line => json.decode_strict<Reported>(line))
 }
 
-pub fn expect_refused(source: Str, message: Str) {
+pub fn expect_refused(model: TestModel, message: Str) {
   for arguments in ["-", "- --json"] {
-    expect run_command(arguments, input: source)
+    expect run_command(arguments, input: model.source())
       == CommandResult { exit_code: 1, stderr: "heatcase: {message}\n" }
   }
 }

@@ -1,16 +1,16 @@
 // A plain account of a model's ranges, cases, faults and slips. It's written from the README, and
 // shares no code with the program.
 import big { Integer }
-import ./test_model { TestAmount, TestFault, TestModel, TestRange }
+import ./test_model { TestAmount, TestFault, TestModel }
 
-// The ranges that a case is judged by.
-pub fn ranges(model: TestModel) -> List<TestRange> {
-  model.observed.map(range => {
-    TestRange {
-      ..range,
-      min_c: widened(range.min_c, :floor),
-      max_c: widened(range.max_c, :ceiling),
-    }
+// A range that a case is judged by. An end that the model leaves out is infinite.
+pub data WidenedRange { part: Text, min_c: F64, max_c: F64 }
+
+pub fn ranges(model: TestModel) -> List<WidenedRange> {
+  model.observed.map(range => WidenedRange {
+    part: range.part,
+    min_c: range.min_c.map(end => widened(end, :floor)) else -F64.infinity(),
+    max_c: range.max_c.map(end => widened(end, :ceiling)) else F64.infinity(),
   })
 }
 

@@ -1,8 +1,8 @@
 // A plain account of a swept case's trials, gaps and verdict, written from the README. It runs the
 // command only on models that have no sweep.
 import ./reports { Reported, ReportedSize, reported }
-import ./slow_model
-import ./test_model { Sweep, TestFault, TestModel, TestOperation, TestRange }
+import ./slow_model { WidenedRange }
+import ./test_model { Sweep, TestFault, TestModel, TestOperation }
 
 // It's none if the fault has no sweep. A sweep's numbers have to be whole hundredths, so that its
 // sizes are exact.
@@ -74,14 +74,14 @@ fn gaps_of(trials: [Positions]) -> List<List<Int>> {
 }
 
 // In whole millionths of a degree.
-fn margin(trial: Reported, observed: [TestRange]) -> F64 {
+fn margin(trial: Reported, observed: [WidenedRange]) -> F64 {
   celsius = trial.temperatures()
   distances = observed.map(range => celsius[range.part] - range.min_c)
     + observed.map(range => range.max_c - celsius[range.part])
   ((distances.min() else panic("there's a range")) * 1e6).round()
 }
 
-fn is_closed(gap: [Reported], observed: [TestRange]) -> Bool {
+fn is_closed(gap: [Reported], observed: [WidenedRange]) -> Bool {
   observed.any(range => {
     celsius = gap.map(trial => trial.temperatures()[range.part])
     celsius.all(each => each < range.min_c) or celsius.all(each => each > range.max_c)
@@ -89,7 +89,7 @@ fn is_closed(gap: [Reported], observed: [TestRange]) -> Bool {
 }
 
 // The README's table. It gives the shown trial's number, and whether that's at an open gap.
-fn shown_trial(trials: [Reported], gaps: [List<Int>], observed: [TestRange]) -> (Int, Bool) {
+fn shown_trial(trials: [Reported], gaps: [List<Int>], observed: [WidenedRange]) -> (Int, Bool) {
   if trials.all(trial => trial.verdict != "consistent") {
     if trials.find_where(trial => trial.verdict == "undecided") is some(at) { return (at, false) }
     for gap in gaps {
@@ -113,8 +113,8 @@ pub fn expected_line(model: TestModel, case: [Text], given: Text? = none) -> Rep
   positions = trials_of(model, case)
   trials = positions.map(trial => {
     lines = match given {
-      some(name) => reported(written_in(model, case + [name], trial).source(), "--given '{name}'")
-      none => reported(written_in(model, case, trial).source())
+      some(name) => reported(written_in(model, case + [name], trial), "--given '{name}'")
+      none => reported(written_in(model, case, trial))
     }
 
     lines.last() else panic("there's a case")
