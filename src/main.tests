@@ -1,16 +1,15 @@
 // These tests run the real main on a simulated machine.
 import random
 import server/scenarios { CommandResult, run_command, start_command }
-import ./testing/drawn_model { random_model }
-import ./testing/samples { bare_battery, box, example, example_source, held_tank, powered_battery }
-import ./testing/slow_model
-import ./testing/slow_sweeps { expected_line, without_sweep }
-import ./testing/test_model { Entry, TestFault, TestModel }
+import ./testing/drawn_model { random_model, random_scaled_model }
 import ./testing/drawn_sweeps { random_swept_model }
 import ./testing/reports {
-  Reported, ReportedHeater, by_faults, expect_refused, explained, json_lines, output_for, reported,
-  table_under,
+  Reported, by_faults, expect_refused, explained, json_lines, output_for, reported, table_under,
 }
+import ./testing/samples { bare_battery, box, example, example_source, powered_battery }
+import ./testing/slow_model
+import ./testing/slow_sweeps { expected_line, without_sweep }
+import ./testing/test_model { TestFault, TestModel }
 
 const box_summary = """
   6 cases: 2 consistent, 2 undecided, 2 ruled out.
@@ -80,7 +79,8 @@ const box_explanations = """
 
   """
 
-fn with_tool(scene: fn()) {
+// Installs the real main on a simulated machine, which has the box in box.json.
+pub fn with_tool(scene: fn()) {
   scenarios.run(main, autostart: false, files: [("box.json", box.source())], scene)
 }
 
@@ -121,71 +121,6 @@ test "--show explains any case, whatever its verdict" with scenarios {
   })
 }
 
-// The unit isn't the first part, nor its heater the first heater, and each side of its budget has a
-// path that's too small to show. It gains 15 W, and loses 0.75 W for each degree above 0 °C.
-const sunlit = TestModel(`
-  {
-    "unit": "box",
-    "solar_flux_w_m2": 1000,
-    "parts": [
-      {"name": "panel", "sunlit_area_m2": 0.009},
-      {"name": "arm", "power_w": 1},
-      {"name": "box", "power_w": 4.5},
-      {"name": "plate"}
-    ],
-    "boundaries": [{"name": "wall", "temperature_c": 0}],
-    "links": [
-      {"from": "panel", "to": "arm", "conductance_w_k": 1},
-      {"from": "arm", "to": "box", "conductance_w_k": 1},
-      {"from": "box", "to": "plate", "conductance_w_k": 1.4},
-      {"from": "plate", "to": "wall", "conductance_w_k": 1.4},
-      {"from": "box", "to": "wall", "conductance_w_k": 0.05}
-    ],
-    "heaters": [
-      {"name": "dead", "part": "plate", "power_w": 0, "setpoint_c": 50},
-      {"name": "weak", "part": "box", "power_w": 0.5, "setpoint_c": 50}
-    ],
-    "observed": [{"part": "box", "min_c": 19}]
-  }
-  `)
-
-const sunlit_report = """
-  1 case: 1 consistent, 0 undecided, 0 ruled out.
-  The nominal case is consistent, so the observations don't need a fault.
-
-  Observed
-    box  at least 19 °C
-
-  Consistent
-    nominal  box at 20.00 °C
-
-  == nominal: consistent ==
-
-  Temperatures
-    panel  39.00 °C  nominal 39.00 °C
-    arm    30.00 °C  nominal 30.00 °C
-    box    20.00 °C  nominal 20.00 °C  observed at least 19 °C: fits
-    plate  10.00 °C  nominal 10.00 °C
-
-  Heaters
-    dead  0.00 W  off (no power)
-    weak  0.50 W  fully on
-
-  Heat into box
-    10.00 W  67%  sunlight: panel -[9.00 W]-> arm -[10.00 W]-> box
-     4.50 W  30%  dissipation
-     0.50 W   3%  smaller paths
-
-  Heat out of box
-    14.00 W  93%  box -[14.00 W]-> plate -[14.00 W]-> wall
-     1.00 W   7%  smaller paths
-
-  """
-
-test "the unit's paths are shown, with the smaller ones added up" with scenarios {
-  with_tool(() => { expect output_for(sunlit) == sunlit_report })
-}
-
 test "--show refuses a case that isn't tried" with scenarios {
   (name, problem) = each(
     ("welded+snapped", "those faults are mutually exclusive"),
@@ -214,13 +149,6 @@ test "--json has a line for each case" with scenarios {
       == `{"faults":["short","snapped"],"verdict":"undecided",`
         + `"reason":"box has no heat path to a boundary"}`
     expect run_command("box.json --json --show nominal").exit_code == 2
-  })
-}
-
-test "a narrow miss isn't shown as none" with scenarios {
-  with_tool(() => {
-    report = output_for(box.with_range("box", min_c: 20.0001, max_c: 21.0))
-    expect report.contains("box at 20.00 °C is 0.000100 K too cold")
   })
 }
 
@@ -467,18 +395,6 @@ test "the consistent cases that need all their faults are explained" (seed: u32)
 
 fn degrees(celsius: F64) -> Text { "{celsius.to_fixed(2).replace("-0.00", "0.00")} °C" }
 
-// The model without its faults, and with all of its heat flows scaled by one factor.
-fn scaled(model: TestModel, factor: F64) -> TestModel {
-  var small = slow_model.built_in(model, [])
-  for edit entry in small.entries {
-    for field in ["power_w", "sunlit_area_m2", "conductance_w_k", "radiation_m2"] {
-      if edit entry.numbers.get(field) is some(value) { value *= factor }
-    }
-  }
-
-  small
-}
-
 fn number_in(cell: Str) -> F64 {
   cell.trim_suffix(" W").trim_suffix("%").to_float() else panic("'{cell}' isn't a number")
 }
@@ -491,7 +407,7 @@ fn expect_watts(cell: Str, watts: F64) {
 test "at any scale, the text's watts are the JSON's, and its shares add up" (seed: u32)
     with scenarios {
   var rng = random.new(seed)
-  model = scaled(random_model(edit rng), (10.0).pow(-6.0 * rng.float()))
+  model = random_scaled_model(edit rng)
   with_tool(() => {
     solved = reported(model)[0].solved()
     report = output_for(model, "--show nominal")
@@ -1120,211 +1036,5 @@ test "sweeps beside a given fault follow from models with their sizes written in
   with_tool(() => {
     expect reported(model, "--given '{given}'")
       == slow_model.cases_given(model, given).map(case => expected_line(model, case, given))
-  })
-}
-
-test "a tank that's held at 288 K fits a range that starts there" with scenarios {
-  celsius = each(14.85, 14.850000000000023)
-  model = example.with_number("tank-heater.setpoint_c", celsius).with_range("tank", min_c: celsius)
-  with_tool(() => {
-    expect output_for(model).lines()[0] == "21 cases: 3 consistent, 0 undecided, 18 ruled out."
-  })
-}
-
-const held_parts = TestModel(`
-  {
-    "unit": "tank",
-    "parts": [{"name": "tank"}, {"name": "line"}, {"name": "valve"}],
-    "boundaries": [{"name": "wall", "temperature_c": 0}],
-    "links": [
-      {"from": "tank", "to": "wall", "conductance_w_k": 1},
-      {"from": "line", "to": "wall", "conductance_w_k": 1},
-      {"from": "valve", "to": "wall", "conductance_w_k": 1}
-    ],
-    "heaters": [
-      {"name": "h1", "part": "tank", "power_w": 30, "setpoint_c": 14.850000000000023},
-      {"name": "h2", "part": "line", "power_w": 30, "setpoint_c": 26.666666666666668},
-      {"name": "h3", "part": "valve", "power_w": 30, "setpoint_c": 14.8500005}
-    ],
-    "observed": [
-      {"part": "tank", "min_c": 14.850000000000023},
-      {"part": "line", "max_c": 26.666666666666668},
-      {"part": "valve", "min_c": 14.8500005, "max_c": 14.8500005}
-    ]
-  }
-  `)
-
-test "the text shows a range's widened ends" with scenarios {
-  with_tool(() => {
-    report = output_for(held_parts)
-    expect table_under("Observed", report).map(row => row[1])
-      == ["at least 14.85 °C", "at most 26.666667 °C", "14.85 to 14.850001 °C"]
-    expect table_under("Temperatures", report).map(row => row[3]) == [
-      "observed at least 14.85 °C: fits",
-      "observed at most 26.666667 °C: fits",
-      "observed 14.85 to 14.850001 °C: fits",
-    ]
-  })
-}
-
-test "a miss is measured from a widened end, so it's at least a millionth" with scenarios {
-  (setpoint_c, misses_k): (F64, List<F64>) =
-    each((21.11111, [-0.000001]), (21.11111111111111, []), (21.111112, []), (21.111113, [0.000001]))
-  model = held_tank.with_faults([TestFault("drift").setting("h.setpoint_c", setpoint_c)])
-    .with_range("tank", min_c: 21.11111111111111, max_c: 21.11111111111111)
-  with_tool(() => {
-    expect reported(model)[1].solved().misses.map(miss => miss.miss_k) == misses_k
-  })
-}
-
-// It has any number of decimals, and is often within a float's last digits of a whole millionth.
-fn random_celsius(edit rng: random.Rng) -> F64 {
-  celsius = match rng.below(3) {
-    0 => -273.0 + 600.0 * rng.float()
-    1 => (2.0 * rng.float() - 1.0) * (10.0).powi(-rng.below(30))
-    else => (10.0).pow(9.0 * rng.float())
-  }
-
-  short = celsius.round_to(rng.below(10))
-  match rng.below(4) {
-    0 => celsius
-    1 => short
-    2 => (short + 273.15) - 273.15
-    else => short * (1.0 + F64(rng.between(-2, 2)) * F64.epsilon())
-  }
-}
-
-test "a held part fits a range that ends at its setpoint, which is widened no more than it must be" (
-  seed: u32,
-) with scenarios {
-  var rng = random.new(seed)
-  setpoints = List.filled_by(20, _ => random_celsius(edit rng))
-  wall = Map<Text, F64>.of_pairs([("temperature_c", -273.15)])
-  var model = TestModel {
-    unit: "part 0",
-    entries: [Entry { list: "boundaries", name: "wall", numbers: wall }],
-    observed: [],
-  }
-
-  for at, celsius in setpoints {
-    part = "part {at}"
-    model = model.with_part(part)
-      .with_link(part, "wall", conductance_w_k: 1.0)
-      .with_heater("{part}'s heater", part, power_w: 1e10, setpoint_c: celsius)
-      .with_range(part, min_c: celsius, max_c: celsius)
-  }
-
-  with_tool(() => {
-    expect reported(model)[0].verdict == "consistent"
-    expect table_under("Observed", output_for(model)).map(row => row[1])
-      == slow_model.ranges(model).map(range => "{range.min_c} to {range.max_c} °C")
-  })
-}
-
-// A battery whose heater is fully on.
-fn fully_heated(own_w: F64, heater_w: F64) -> TestModel {
-  bare_battery.with_number("battery.power_w", own_w)
-    .with_heater("h", "battery", power_w: heater_w, setpoint_c: 99.0)
-}
-
-test "a path with exactly a tenth of the largest is listed, and one with less isn't"
-    with scenarios {
-  (own_w, heater_w, listed_w): (F64, F64, List<F64>) =
-    each((1.1, 11.0, [11.0, 1.1]), (1.199, 12.0, [12.0]), (1.2, 12.0, [12.0, 1.2]))
-  with_tool(() => {
-    solved = reported(fully_heated(own_w, heater_w))[0].solved()
-    expect solved.heat_in.map(path => path.watts) == listed_w
-  })
-}
-
-test "a path with exactly a microwatt is listed" with scenarios {
-  model = bare_battery
-    .with_number("battery.power_w", 1e-6)
-    .with_number("wall.temperature_c", 0.0)
-    .with_number("strap.conductance_w_k", each(0.5, 0.7))
-  with_tool(() => {
-    expect reported(model)[0].solved().heat_out.map(path => path.watts) == [0.000001]
-  })
-}
-
-test "smaller paths with exactly 0.5% of their side are added up" with scenarios {
-  with_tool(() => {
-    report = output_for(fully_heated(own_w: 0.0007, heater_w: 0.1393), "--show nominal")
-    expect table_under("Heat into battery", report).map(row => row[2])
-      == ["heaters", "smaller paths"]
-  })
-}
-
-test "a heater with as much power as it takes is cycling" with scenarios {
-  model = example.with_number("tank-heater.power_w", each(1e9, 1e10))
-  with_tool(() => {
-    expect table_under("Heaters", output_for(model, "--show torn-blanket"))[1]
-      == ["tank-heater", "2.82 W", "cycling, on under 0.1% of the time"]
-  })
-}
-
-test "--json has a huge heater cycling with a duty of 0, and off if it isn't needed"
-    with scenarios {
-  (own_w, state, mean_power_w) = each(
-    (3.0, "off", 0.0),
-    (4.0, "off", 0.0),
-    (0.0, "cycling", 3.0),
-    (2.999999, "cycling", 0.000001),
-  )
-  model = held_tank.with_number("h.power_w", 1e10)
-    .with_faults([TestFault("short").adding("tank.power_w", own_w)])
-  with_tool(() => {
-    expect reported(model)[1].solved().heaters
-      == [ReportedHeater { name: "h", state, duty: 0.0, mean_power_w }]
-  })
-}
-
-test "a held part's heater is cycling if it's needed at all, and else off, whatever its power" (
-  seed: u32,
-) with scenarios {
-  var rng = random.new(seed)
-
-  // The part loses so many microwatts at its setpoint, and makes all but a few of them itself.
-  (tenths_k, milliwatts_per_k) = (rng.between(1, 3000), rng.between(1, (10).pow(rng.below(7))))
-  lost = 100 * tenths_k * milliwatts_per_k
-  needed = rng.choice([0, 1, rng.between(1, lost)]) else panic("there's a choice")
-  enough = "{needed}".size - 6  // The least power of ten, in watts, that's sure to be enough.
-  power_w = (10.0).powi(rng.between(enough, each(enough + 2, 20, 308)))
-  model = held_tank
-    .with_number("h.power_w", power_w)
-    .with_number("h.setpoint_c", F64.from_decimal(tenths_k, -1))
-    .with_number("mount.conductance_w_k", F64.from_decimal(milliwatts_per_k, -3))
-    .with_faults([TestFault("short").adding("tank.power_w", F64.from_decimal(lost - needed, -6))])
-  with_tool(() => {
-    heater = reported(model)[1].solved().heaters[0]
-    expect heater.mean_power_w == F64.from_decimal(needed, -6)
-    expect heater.state == if needed == 0 { "off" } else { "cycling" }
-    report = output_for(model, "--show short")
-    expect table_under("Heaters", report)[0][2].starts_with(heater.state)
-  })
-}
-
-test "no heater that gives heat is called off, in a model of any scale" (seed: u32) with scenarios {
-  var rng = random.new(seed), model = scaled(random_model(edit rng), (10.0).pow(-6.0 * rng.float()))
-  for edit entry in model.entries {
-    if entry.list == "heaters" { entry.numbers["power_w"] *= (10.0).powi(rng.below(30)) }
-  }
-
-  with_tool(() => {
-    solved = reported(model)[0].solved()
-    for heater in solved.heaters { expect heater.state != "off" or heater.mean_power_w == 0.0 }
-  })
-}
-
-test "a small heater that isn't needed is off, with its part exactly at the setpoint"
-    with scenarios {
-  model = held_tank
-    .with_number("h.power_w", 0.0001)
-    .with_number("h.setpoint_c", 15.3)
-    .with_number("mount.conductance_w_k", 10.0)
-    .with_faults([TestFault("short").adding("tank.power_w", 153.0)])
-  with_tool(() => {
-    expect reported(model)[1].solved().heaters
-      == [ReportedHeater { name: "h", state: "off", duty: 0.0, mean_power_w: 0.0 }]
   })
 }

@@ -1,6 +1,7 @@
 // Random model files.
 import random
 import ./drawn { random_network }
+import ./slow_model
 import ./test_model { Entry, TestFault, TestModel, TestRange }
 import ../model_file
 import ../network { Network }
@@ -132,6 +133,19 @@ pub fn without_zeros(edit rng: random.Rng, take model: TestModel) -> TestModel {
     entry.numbers.retain(
       (field, value) => value != 0.0 or field == "absorptivity" or rng.chance(0.5)
     )
+  }
+
+  model
+}
+
+// A model with no faults, whose heat flows are all scaled by one factor, down to a millionth.
+pub fn random_scaled_model(edit rng: random.Rng) -> TestModel {
+  var model = slow_model.built_in(random_model(edit rng), [])
+  factor = (10.0).pow(-6.0 * rng.float())
+  for edit entry in model.entries {
+    for field in ["power_w", "sunlit_area_m2", "conductance_w_k", "radiation_m2"] {
+      if edit entry.numbers.get(field) is some(value) { value *= factor }
+    }
   }
 
   model
