@@ -2,13 +2,11 @@
 import random
 import server/scenarios { CommandResult, run_command, start_command }
 import ./testing/drawn_model { random_model, random_scaled_model }
-import ./testing/drawn_sweeps { random_swept_model }
 import ./testing/reports {
-  Reported, by_faults, expect_refused, explained, json_lines, output_for, reported, table_under,
+  Reported, by_faults, explained, json_lines, outcomes, output_for, reported, table_under,
 }
-import ./testing/samples { bare_battery, box, example, example_source, powered_battery }
+import ./testing/samples { bare_battery, box, example, example_source, powered_battery, solved_at }
 import ./testing/slow_model
-import ./testing/slow_sweeps { expected_line, without_sweep }
 import ./testing/test_model { TestFault, TestModel }
 
 const box_summary = """
@@ -427,343 +425,6 @@ test "at any scale, the text's watts are the JSON's, and its shares add up" (see
   })
 }
 
-// Each case's verdict, and the battery's temperature in it.
-fn outcomes(model: TestModel, options: Str = "") -> List<Text> {
-  reported(model, options)
-    .map(line => "{line.name()}: {line.label()} at {line.temperatures()["battery"]}")
-}
-
-const scale_advice = "so scaling it changes nothing. Give it as 0 if that's meant"
-const area_advice = "so its absorptivity changes nothing. Give the area as 0 if that's meant"
-
-test "a slip of one field in the example is refused" with scenarios {
-  torn = TestFault("torn-blanket").scaling("insulation.conductance_w_k", 12.0)
-  darkened = TestFault("dark-radiator").setting("battery.absorptivity", 0.5)
-  with_tool(() => {
-    expect_refused(
-      example.with_faults([torn]),
-      "faults[0].scale: 'insulation' gives no conductance_w_k, {scale_advice}",
-    )
-    expect_refused(
-      example.with_faults([darkened]),
-      "faults[3].set: 'battery' gives no sunlit_area_m2, {area_advice}",
-    )
-  })
-}
-
-test "a field that's missing or null can't be scaled, but a written 0 can" with scenarios {
-  loose = TestFault("loose").scaling("strap.radiation_m2", 0.5)
-  both = TestFault("loose").scaling("strap.conductance_w_k", 0.5).scaling("strap.radiation_m2", 0.5)
-  message = "faults[0].scale: 'strap' gives no radiation_m2, {scale_advice}"
-  with_tool(() => {
-    expect_refused(powered_battery.with_faults([loose]), message)
-    expect_refused(powered_battery.with_null("strap.radiation_m2").with_faults([both]), message)
-    expect outcomes(powered_battery.with_number("strap.radiation_m2", 0.0).with_faults([loose]))
-      == ["nominal: ruled out at 30", "loose: ruled out at 30"]
-  })
-}
-
-test "absorptivity needs an area, even if the fault's other changes work" with scenarios {
-  loose = TestFault("loose").scaling("strap.conductance_w_k", 0.5)
-  burnt = TestFault("burnt").setting("battery.absorptivity", 0.9).adding("battery.power_w", 5.0)
-  with_tool(() => {
-    expect_refused(
-      powered_battery.with_faults([loose, burnt]),
-      "faults[1].set: 'battery' gives no sunlit_area_m2, {area_advice}",
-    )
-  })
-}
-
-const dark = TestFault("dark").setting("battery.absorptivity", 0.75)
-
-test "a scale can act on what a partner sets, but not on what it adds" with scenarios {
-  surge = TestFault("surge").scaling("battery.power_w", 2.0)
-  sets_power = TestFault("left-on").setting("battery.power_w", 10.0)
-  adds_power = TestFault("left-on").adding("battery.power_w", 10.0)
-  with_tool(() => {
-    expect outcomes(bare_battery.with_faults([surge, sets_power])) == [
-      "nominal: ruled out at 20",
-      "surge: ruled out at 20",
-      "left-on: ruled out at 30",
-      "surge + left-on: consistent at 40",
-    ]
-    expect_refused(
-      bare_battery.with_faults([adds_power, surge, dark]),
-      "faults[1].scale: 'battery' gives no power_w, {scale_advice}",
-    )
-  })
-}
-
-test "absorptivity can act on an area that another fault adds, unless they're exclusive"
-    with scenarios {
-  bare = TestFault("bare").adding("battery.sunlit_area_m2", 0.016)
-  model = bare_battery
-    .with_number("battery.power_w", 8.0)
-    .with_number("battery.absorptivity", 0.25)
-    .with_faults([dark, bare])
-  with_tool(() => {
-    expect outcomes(model) == [
-      "nominal: ruled out at 28",
-      "dark: ruled out at 28",
-      "bare: ruled out at 32",
-      "dark + bare: consistent at 40",
-    ]
-    expect_refused(
-      model.with_exclusive(["dark", "bare"]),
-      "faults[0].set: 'battery' gives no sunlit_area_m2, {area_advice}",
-    )
-  })
-}
-
-test "a fault is its own partner, even in an exclusive group" with scenarios {
-  surge = TestFault("surge").setting("battery.power_w", 10.0).scaling("battery.power_w", 2.0)
-  idle = TestFault("idle").scaling("strap.conductance_w_k", 1.0).adding("battery.power_w", 0.0)
-  with_tool(() => {
-    expect outcomes(bare_battery.with_faults([surge, idle]).with_exclusive(["surge", "idle"]))
-      == ["nominal: ruled out at 20", "surge: consistent at 40", "idle: ruled out at 20"]
-  })
-}
-
-test "a written area or solar flux of 0 is taken as meant" with scenarios {
-  (area, flux) = each((0.0, 1000.0), (1.0, 0.0))
-  model = TestModel { ..bare_battery, solar_flux_w_m2: flux }.with_number(
-    "battery.sunlit_area_m2",
-    area,
-  ).with_faults([dark])
-  with_tool(() => {
-    expect outcomes(model) == ["nominal: ruled out at 20", "dark: ruled out at 20"]
-  })
-}
-
-fn swept_short(from: F64, to: F64, step: F64) -> TestFault {
-  TestFault("short").sweeping(:add, "battery.power_w", from, to, step)
-}
-
-fn swept_wall(from: F64, to: F64, step: F64) -> TestFault {
-  TestFault("warm-wall").sweeping(:add, "wall.temperature_c", from, to, step)
-}
-
-// The lines of --json that come after the nominal case's, which has no sizes.
-fn after_nominal(lines: [Text]) -> List<Text> {
-  expect lines[0].starts_with(`{"faults":[],"verdict":"ruled_out","solution":{`)
-  lines[1..]
-}
-
-// The end of a line for the strapped battery.
-fn solved_at(celsius: F64, watts: F64, miss_k: F64? = none) -> Text {
-  miss = miss_k.map(size => `{"part":"battery","miss_k":` + "{size}}") else ""
-  template = `"solution":{"temperatures_c":{"battery":CELSIUS},"misses":[MISS],"heaters":[],`
-    + `"heat_in":[{"source":"dissipation","watts":WATTS,"hops":[]}],`
-    + `"heat_out":[{"watts":WATTS,"hops":[{"from":"battery","to":"wall","watts":WATTS}]}]}}`
-  template.replace("CELSIUS", "{celsius}").replace("WATTS", "{watts}").replace("MISS", miss)
-}
-
-const between_sizes = `"reason":"a fit may lie between sizes, so try a smaller step"}`
-
-test "--json gives a sweep's shown size, its solution there and the sizes that fit" with scenarios {
-  with_tool(() => {
-    expect after_nominal(json_lines(powered_battery.with_faults([
-      swept_short(from: 5.0, to: 12.0, step: 2.0),
-    ])))
-      == [
-        `{"faults":["short"],"verdict":"consistent",`
-          + `"sizes":[{"fault":"short","at":9,"fits":[[9,12]]}],`
-          + solved_at(39.0, 19.0),
-      ]
-  })
-}
-
-test "--json has sizes under every verdict" with scenarios {
-  short = swept_short(from: 1.0, to: 13.0, step: 6.0)
-  leak = TestFault("leak").sweeping(:add, "battery.power_w", from: 0.1, to: 0.3, step: 0.1)
-  broken =
-    TestFault("broken").sweeping(:scale, "strap.conductance_w_k", from: 0.0, to: 0.2, step: 0.1)
-  loose =
-    TestFault("loose").sweeping(:scale, "strap.conductance_w_k", from: 0.0, to: 1.0, step: 0.01)
-  model = powered_battery.with_faults([short, leak, broken, loose])
-    .with_exclusive(["short", "leak", "broken", "loose"])
-  with_tool(() => {
-    expect after_nominal(json_lines(model)) == [
-      `{"faults":["short"],"verdict":"undecided",`
-        + `"sizes":[{"fault":"short","at":7,"fits":[]}],`
-        + between_sizes,
-      `{"faults":["leak"],"verdict":"ruled_out",`
-        + `"sizes":[{"fault":"leak","at":0.3,"fits":[]}],`
-        + solved_at(30.3, 10.3, -7.7),
-      `{"faults":["broken"],"verdict":"undecided",`
-        + `"sizes":[{"fault":"broken","at":0,"fits":[]}],`
-        + `"reason":"battery has no heat path to a boundary"}`,
-      `{"faults":["loose"],"verdict":"consistent",`
-        + `"sizes":[{"fault":"loose","at":0.5,"fits":[[0.46,0.55]]}],`
-        + solved_at(40.0, 10.0),
-    ]
-  })
-}
-
-test "a pair of sweeps can fit where neither does alone" with scenarios {
-  model = powered_battery.with_faults([
-    swept_wall(from: 0.0, to: 6.0, step: 2.0),
-    swept_short(from: 2.0, to: 6.0, step: 2.0),
-  ])
-  with_tool(() => {
-    expect after_nominal(json_lines(model)) == [
-      `{"faults":["warm-wall"],"verdict":"ruled_out",`
-        + `"sizes":[{"fault":"warm-wall","at":6,"fits":[]}],`
-        + solved_at(36.0, 10.0, -2.0),
-      `{"faults":["short"],"verdict":"ruled_out",`
-        + `"sizes":[{"fault":"short","at":6,"fits":[]}],`
-        + solved_at(36.0, 16.0, -2.0),
-      `{"faults":["warm-wall","short"],"verdict":"consistent","sizes":[`
-        + `{"fault":"warm-wall","at":6,"fits":[[2,6]]},{"fault":"short","at":4,"fits":[[2,6]]}],`
-        + solved_at(40.0, 14.0),
-    ]
-  })
-}
-
-test "a pair of sweeps shows the first trial at an open square" with scenarios {
-  model = powered_battery.with_faults([
-    swept_wall(from: 0.0, to: 6.0, step: 3.0),
-    swept_short(from: 0.0, to: 6.0, step: 3.0),
-  ])
-  with_tool(() => {
-    expect after_nominal(json_lines(model.with_range("battery", min_c: 37.0, max_c: 38.0))) == [
-      `{"faults":["warm-wall"],"verdict":"ruled_out",`
-        + `"sizes":[{"fault":"warm-wall","at":6,"fits":[]}],`
-        + solved_at(36.0, 10.0, -1.0),
-      `{"faults":["short"],"verdict":"ruled_out",`
-        + `"sizes":[{"fault":"short","at":6,"fits":[]}],`
-        + solved_at(36.0, 16.0, -1.0),
-      `{"faults":["warm-wall","short"],"verdict":"undecided","sizes":[`
-        + `{"fault":"warm-wall","at":3,"fits":[]},{"fault":"short","at":0,"fits":[]}],`
-        + between_sizes,
-    ]
-  })
-}
-
-test "a sweep that steps over one range is ruled out by another" with scenarios {
-  model = powered_battery.with_faults([swept_short(from: 5.0, to: 15.0, step: 10.0)])
-    .with_part("deck")
-    .with_link("deck", "wall", conductance_w_k: 1.0)
-    .with_range("deck", min_c: 24.0)
-  with_tool(() => {
-    expect after_nominal(json_lines(model)) == [
-      `{"faults":["short"],"verdict":"ruled_out","sizes":[{"fault":"short","at":5,"fits":[]}],`
-        + `"solution":{"temperatures_c":{"battery":35,"deck":20},`
-        + `"misses":[{"part":"battery","miss_k":-3},{"part":"deck","miss_k":-4}],"heaters":[],`
-        + `"heat_in":[{"source":"dissipation","watts":15,"hops":[]}],`
-        + `"heat_out":[{"watts":15,"hops":[{"from":"battery","to":"wall","watts":15}]}]}}`,
-    ]
-  })
-}
-
-const swept_report = """
-  4 cases: 1 consistent, 0 undecided, 3 ruled out.
-
-  Observed
-    battery  38 to 42 °C
-
-  Faults
-    warm-wall  ruled out alone  in pairs: 1 consistent
-    short      ruled out alone  in pairs: 1 consistent
-
-  Consistent
-    warm-wall + short  battery at 40.00 °C; warm-wall at 3 (fits 1 to 3); short at 7 (fits 7)
-
-  Ruled out, with the widest miss
-    nominal    battery at 30.00 °C is 8.00 K too cold
-    warm-wall  battery at 33.00 °C is 5.00 K too cold; warm-wall at 3
-    short      battery at 37.00 °C is 1.00 K too cold; short at 7
-
-  == warm-wall + short: consistent ==
-
-  Changes
-    wall.temperature_c  from 20 to 23
-    battery.power_w     from 10 to 17
-
-  Temperatures
-    battery  40.00 °C  nominal 30.00 °C  observed 38 to 42 °C: fits
-
-  Heat into battery
-    17.00 W  100%  dissipation
-
-  Heat out of battery
-    17.00 W  100%  battery -[17.00 W]-> wall
-
-  """
-
-test "the text ends each line with its sizes, and explains the shown trial" with scenarios {
-  model = powered_battery.with_faults([
-    swept_wall(from: 1.0, to: 3.0, step: 1.0),
-    swept_short(from: 3.0, to: 7.0, step: 4.0),
-  ])
-  with_tool(() => { expect output_for(model) == swept_report })
-}
-
-test "sizes that fit may form several runs, and --show has no solution at an open gap"
-    with scenarios {
-  model = powered_battery.with_faults([
-    swept_wall(from: 0.0, to: 8.0, step: 1.0),
-    swept_short(from: 0.0, to: 14.0, step: 7.0),
-  ])
-  with_tool(() => {
-    report = output_for(model, "--show short+warm-wall --show short")
-    expect table_under("Consistent", report)[1][1]
-      == "battery at 40.00 °C; warm-wall at 3 (fits 1 to 5, 8); short at 7 (fits 0 to 7)"
-    expect table_under("Undecided, so still possible", report)[0][1]
-      == "a fit may lie between sizes, so try a smaller step; short at 7"
-    expect table_under("Changes", report).map(row => row[1]) == ["from 20 to 23", "from 10 to 17"]
-    expect report.ends_with(
-      "== short: undecided ==\n"
-        + "There's no solution: a fit may lie between sizes, so try a smaller step.\n"
-    )
-  })
-}
-
-test "the example's tear can be swept" with scenarios {
-  torn = TestFault("torn-blanket")
-    .sweeping(:scale, "insulation.radiation_m2", from: 4.0, to: 30.0, step: 1.0)
-  model = example.with_faults([torn])
-  with_tool(() => {
-    expect table_under("Consistent", output_for(model))[0]
-      == ["torn-blanket", "battery at 40.75 °C; torn-blanket at 12 (fits 11 to 14)"]
-  })
-}
-
-test "a sweep with 102 sizes is refused, and so are two faults that set the same sweep"
-    with scenarios {
-  loose = TestFault("loose").sweeping(:set, "strap.conductance_w_k", from: 0.2, to: 0.8, step: 0.1)
-  with_tool(() => {
-    expect_refused(
-      powered_battery.with_faults([
-        swept_wall(from: 0.0, to: 100.0, step: 1.0),
-        swept_short(from: 0.0, to: 100.5, step: 1.0),
-      ]),
-      "faults[1].add.battery.power_w: has more than 101 sizes, so try a larger step",
-    )
-    expect_refused(
-      powered_battery.with_faults([loose, TestFault { ..loose, name: "cracked" }]),
-      "exclusive: needs a group with 'loose' and 'cracked', "
-        + "since they disagree about 'strap.conductance_w_k'",
-    )
-  })
-}
-
-test "a swept case follows from models with its sizes written in, in any order" (seed: u32)
-    with scenarios {
-  var rng = random.new(seed)
-  var model = random_swept_model(edit rng)
-  rng.shuffle(edit model.faults)
-  var reversed = copy model
-  reversed.faults.reverse()
-  with_tool(() => {
-    expected = slow_model.cases(model).map(case => expected_line(model, case))
-    expect reported(model) == expected
-
-    mirrored = reported(reversed).map(line => Reported { ..line, sizes: line.sizes.reversed() })
-    expect by_faults(mirrored) == by_faults(expected)
-  })
-}
-
 const loose_strap =
   TestFault("loose", "The strap has come loose").scaling("strap.conductance_w_k", 0.8)
 
@@ -1023,18 +684,5 @@ test "with a given fault, the text's tables have each other fault once" (seed: u
     listed = singles.map(single => single.name()) + untried.filter(name => not name.has('+'))
     expect (listed + [given]).sorted() == model.faults.map(fault => fault.name)
     expect not untried.any(name => name.contains(given))
-  })
-}
-
-test "sweeps beside a given fault follow from models with their sizes written in" (seed: u32)
-    with scenarios {
-  var rng = random.new(seed)
-  var model = random_swept_model(edit rng)
-  given = copy (model.faults.first() else return).name
-  model.faults[0] = without_sweep(model.faults[0], sweep => sweep.to)
-  rng.shuffle(edit model.faults)
-  with_tool(() => {
-    expect reported(model, "--given '{given}'")
-      == slow_model.cases_given(model, given).map(case => expected_line(model, case, given))
   })
 }

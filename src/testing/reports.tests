@@ -61,6 +61,12 @@ pub fn reported(model: TestModel, options: Str = "") -> List<Reported> {
   json_lines(model, options).map(line => json.decode_strict<Reported>(line))
 }
 
+// Each case's verdict, and the temperature of its part named battery.
+pub fn outcomes(model: TestModel, options: Str = "") -> List<Text> {
+  reported(model, options)
+    .map(line => "{line.name()}: {line.label()} at {line.temperatures()["battery"]}")
+}
+
 pub fn expect_refused(model: TestModel, message: Str) {
   for arguments in ["-", "- --json"] {
     expect run_command(arguments, input: model.source())

@@ -41,6 +41,15 @@ pub const bare_battery = TestModel(`
 // It's at 30 °C, so it takes a fault to bring it into its range.
 pub const powered_battery = bare_battery.with_number("battery.power_w", 10.0)
 
+// The end of a line of --json for either battery, if all of its heat is its own.
+pub fn solved_at(celsius: F64, watts: F64, miss_k: F64? = none) -> Text {
+  miss = miss_k.map(size => `{"part":"battery","miss_k":` + "{size}}") else ""
+  template = `"solution":{"temperatures_c":{"battery":CELSIUS},"misses":[MISS],"heaters":[],`
+    + `"heat_in":[{"source":"dissipation","watts":WATTS,"hops":[]}],`
+    + `"heat_out":[{"watts":WATTS,"hops":[{"from":"battery","to":"wall","watts":WATTS}]}]}}`
+  template.replace("CELSIUS", "{celsius}").replace("WATTS", "{watts}").replace("MISS", miss)
+}
+
 // A tank that loses 0.2 W for each degree above 0 °C, so it takes 3 W to hold it at 15 °C.
 pub const held_tank = TestModel(`
   {
