@@ -1,6 +1,6 @@
 import random
-import ./testing/drawn_edges { add_source, near_edge, random_chain, random_watts }
 import ./on_paper
+import ./testing/drawn_edges { add_source, near_edge, random_chain, random_watts }
 
 test "smaller paths are added up exactly if they have 5 mW or 0.5% of their side on paper" (
   seed: u32,

@@ -1,14 +1,15 @@
 import random
-import ./testing/drawn { cut_and_joined, random_network, shrunk }
-import ./testing/drawn_edges { add_source, near_edge, random_chain, random_watts }
 import ./model_file
 import ./network { Link }
 import ./on_paper
 import ./temperature { Temperature }
+import ./testing/drawn { cut_and_joined, random_network, shrunk }
+import ./testing/drawn_edges { add_source, near_edge, random_chain, random_watts }
+import ./testing/test_model { TestModel }
 
 // The unit is at 20 °C. It has 5 W of its own, and gets 10 W of sunlight by way of the bracket. It
 // loses 14 W through the plate, over two links, and 1 W through a cable.
-const sample = `
+const sample = TestModel(`
   {
     "unit": "unit",
     "solar_flux_w_m2": 1000,
@@ -21,7 +22,7 @@ const sample = `
     "boundaries": [{"name": "wall", "temperature_c": 0}, {"name": "floor", "temperature_c": 0}],
     "links": [
       {"from": "panel", "to": "bracket", "conductance_w_k": 1},
-      {"from": "unit", "to": "bracket", "conductance_w_k": 1},
+      {"name": "joint", "from": "unit", "to": "bracket", "conductance_w_k": 1},
       {"from": "unit", "to": "plate", "conductance_w_k": 1},
       {"from": "plate", "to": "unit", "conductance_w_k": 0.4},
       {"from": "plate", "to": "floor", "conductance_w_k": 0.4},
@@ -30,10 +31,10 @@ const sample = `
     ],
     "observed": [{"part": "unit", "min_c": 0}]
   }
-  `
+  `)
 
-fn traced(source: Str) -> (Network, Budget) {
-  network = model_file.parse(source).network
+fn traced(model: TestModel) -> (Network, Budget) {
+  network = model_file.parse(model.source()).network
   (network, budget(network, steady.solve(network, steady.plan_for(network), 100), 0))
 }
 
@@ -58,29 +59,27 @@ test "parallel links are one hop, the larger branch is followed and a small path
 }
 
 test "a path is followed across a rigid joint, with the heat that really crosses it" {
-  joint = `"to": "bracket", "conductance_w_k": `
-  (network, found) = traced(sample.replace("{joint}1", joint + each("1e12", "1e14", "1e16")))
+  (network, found) = traced(sample.with_number("joint.conductance_w_k", each(1e12, 1e14, 1e16)))
   expect found.inflows.map(inflow => inflow.route.steps(network))
     == ["panel 9 bracket, bracket 10 unit", ""]
 }
 
 test "a warm boundary can be the source" {
-  (network, found) =
-    traced(sample.replace(`"floor", "temperature_c": 0`, `"floor", "temperature_c": 5000`))
+  (network, found) = traced(sample.with_number("floor.temperature_c", 5000.0))
   expect found.inflows[0].source == :boundary
   expect network.name(found.inflows[0].route.hops[0].from) == "floor"
 }
 
 test "where no heat flows, there are no paths" {
-  (_, found) =
-    traced(sample.replace("1000", "0").replace(`w": 5`, `w": 0`).replace(`w": 1`, `w": 0`))
+  unpowered = sample.with_number("unit.power_w", 0.0).with_number("bracket.power_w", 0.0)
+  (_, found) = traced(TestModel { ..unpowered, solar_flux_w_m2: 0.0 })
   expect found.inflows.is_empty() and found.outflows.is_empty()
 }
 
 // Whole kelvins make the flows exact, so that they can tie.
 fn budget_at(kelvins: [F64]) -> Budget {
   budget(
-    model_file.parse(sample).network,
+    model_file.parse(sample.source()).network,
     State { temperatures: kelvins.map(kelvin => Temperature(kelvin)) },
     0,
   )
@@ -241,29 +240,29 @@ test "across rigid joints, each budget balances and each path out reaches a boun
 }
 
 // `near` has a watt of its own, and gets exactly one more from the heater.
-const relayed = `
+const relayed = TestModel(`
   {
     "unit": "battery",
     "parts": [{"name": "battery"}, {"name": "near", "power_w": 1}, {"name": "far"}],
     "boundaries": [{"name": "wall", "temperature_c": 0}],
     "links": [
-      {"from": "far", "to": "near", "conductance_w_k": 0.3},
+      {"name": "relay", "from": "far", "to": "near", "conductance_w_k": 0.3},
       {"from": "near", "to": "battery", "conductance_w_k": 1},
       {"from": "battery", "to": "wall", "conductance_w_k": 1}
     ],
     "heaters": [{"name": "h", "part": "far", "power_w": 1, "setpoint_c": 20}],
     "observed": [{"part": "battery", "min_c": 0}]
   }
-  `
+  `)
 
 test "a path goes on past a part whose own source ties with a solved flow into it" {
-  (network, found) = traced(relayed.replace("0.3", each("0.5", "0.3")))
+  (network, found) = traced(relayed.with_number("relay.conductance_w_k", each(0.5, 0.3)))
   expect found.inflows.map(inflow => (inflow.source, inflow.route.steps(network)))
     == [(:heaters, "far 1 near, near 2 battery")]
 }
 
 test "a path stops at a part whose own source is just larger than the flow into it" {
-  (network, found) = traced(relayed.replace(`"power_w": 1}`, `"power_w": 1.001}`))
+  (network, found) = traced(relayed.with_number("near.power_w", 1.001))
   expect found.inflows.map(inflow => (inflow.source, inflow.route.steps(network)))
     == [(:dissipation, "near 2.001 battery")]
 }

@@ -1,6 +1,6 @@
 import random
-import ./testing/drawn { cut_and_joined, random_network, shrunk }
 import ./network { Boundary, Control, Link, Part }
+import ./testing/drawn { cut_and_joined, random_network, shrunk }
 
 const sigma = 5.670374419e-8
 

@@ -98,10 +98,8 @@ test "a fault is its own partner, even in an exclusive group" with scenarios {
 
 test "a written area or solar flux of 0 is taken as meant" with scenarios {
   (area, flux) = each((0.0, 1000.0), (1.0, 0.0))
-  model = TestModel { ..bare_battery, solar_flux_w_m2: flux }.with_number(
-    "battery.sunlit_area_m2",
-    area,
-  ).with_faults([dark])
+  lit = TestModel { ..bare_battery, solar_flux_w_m2: flux }
+  model = lit.with_number("battery.sunlit_area_m2", area).with_faults([dark])
   with_tool(() => {
     expect outcomes(model) == ["nominal: ruled out at 20", "dark: ruled out at 20"]
   })

@@ -28,15 +28,13 @@ fn after_nominal(lines: [Text]) -> List<Text> {
 const between_sizes = `"reason":"a fit may lie between sizes, so try a smaller step"}`
 
 test "--json gives a sweep's shown size, its solution there and the sizes that fit" with scenarios {
+  model = powered_battery.with_faults([swept_short(from: 5.0, to: 12.0, step: 2.0)])
   with_tool(() => {
-    expect after_nominal(json_lines(powered_battery.with_faults([
-      swept_short(from: 5.0, to: 12.0, step: 2.0),
-    ])))
-      == [
-        `{"faults":["short"],"verdict":"consistent",`
-          + `"sizes":[{"fault":"short","at":9,"fits":[[9,12]]}],`
-          + solved_at(39.0, 19.0),
-      ]
+    expect after_nominal(json_lines(model)) == [
+      `{"faults":["short"],"verdict":"consistent",`
+        + `"sizes":[{"fault":"short","at":9,"fits":[[9,12]]}],`
+        + solved_at(39.0, 19.0),
+    ]
   })
 }
 
