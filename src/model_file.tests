@@ -2,8 +2,9 @@ import random
 import ./testing/drawn_model { random_model, without_zeros }
 import ./testing/samples { bare_battery }
 import ./testing/slow_model
+import ./testing/test_model { TestFault, TestModel }
 
-const sample = `
+const sample_source = `
   {
     "unit": "box",
     "parts": [
@@ -27,8 +28,13 @@ const sample = `
   }
   `
 
+const sample = TestModel(sample_source)
+
+// It sets the heater's power to 40 W, and adds 2 W to the box's 10 W.
+const short = sample.faults[1]
+
 test "reads the network and the observations" {
-  model = parse(sample)
+  model = parse(sample_source)
   expect model.network == Network {
     solar_flux_w_m2: 1361.0,
     parts: [
@@ -50,33 +56,45 @@ test "reads the network and the observations" {
   ]
 }
 
-fn message_for(source: Str) -> Text {
+fn message_for_source(source: Str) -> Text {
   _ = parse(source) catch e { return e.message }
   "accepted"
 }
 
-// The message for the sample with one piece of it replaced.
-fn refusal(before: Str, after: Str) -> Text { message_for(sample.replace(before, after)) }
+fn message_for(model: TestModel) -> Text { message_for_source(model.source()) }
+
+// The message for the sample with one piece of its text replaced. It's for a mistake in how a file
+// is written, such as a wrong name or a missing field. Change a number through `sample` instead.
+fn refusal(before: Str, after: Str, source: Str = sample_source) -> Text {
+  expect source.count(before) == 1
+  message_for_source(source.replace(before, after))
+}
 
 test "broken JSON, a misspelled field or a number that's too large is refused" {
   expect refusal(`"power_w": 10`, `"power": 10`)
     == "parts[1].power: line 5: power isn't allowed here. Did you mean power_w?"
   expect refusal(`"power_w": 10`, `"power_w": 1e999`) == "parts[1].power_w: is out of range"
-  expect refusal(`"box",`, `"box"`)
+  expect refusal(`"unit": "box",`, `"unit": "box"`)
     == "the model: must be JSON, but has a syntax error at line 3, column 3"
 }
 
 test "a number outside its range is refused" {
-  expect refusal(`"power_w": 10`, `"power_w": -1`) == "parts[1].power_w: must be 0 or more"
-  expect refusal("0.5", "1.5") == "parts[0].absorptivity: must be from 0 to 1"
-  expect refusal("-270", "-274") == "boundaries[0].temperature_c: must be -273.15 or more"
-  expect refusal(": 4}", ": -4}") == "links[1].radiation_m2: must be 0 or more"
-  expect refusal(": 20", ": -20") == "heaters[0].power_w: must be 0 or more"
-  expect refusal(": 30", ": 36") == "observed[0]: min_c is above max_c"
+  (model, message) = each(
+    (sample.with_number("box.power_w", -1.0), "parts[1].power_w: must be 0 or more"),
+    (sample.with_number("lid.absorptivity", 1.5), "parts[0].absorptivity: must be from 0 to 1"),
+    (
+      sample.with_number("space.temperature_c", -274.0),
+      "boundaries[0].temperature_c: must be -273.15 or more",
+    ),
+    (sample.with_number("paint.radiation_m2", -4.0), "links[1].radiation_m2: must be 0 or more"),
+    (sample.with_number("patch.power_w", -20.0), "heaters[0].power_w: must be 0 or more"),
+    (sample.with_range("box", min_c: 36.0, max_c: 35.0), "observed[0]: min_c is above max_c"),
+  )
+  expect message_for(model) == message
 }
 
 test "a range that's backward as it's written is refused, even if widening would mend it" {
-  expect refusal(`30, "max_c": 35`, `14.8500004, "max_c": 14.8500002`)
+  expect message_for(sample.with_range("box", min_c: 14.8500004, max_c: 14.8500002))
     == "observed[0]: min_c is above max_c"
 }
 
@@ -86,7 +104,9 @@ test "a name that's unknown, of the wrong kind, repeated or unprintable is refus
   expect refusal(`"part": "lid"`, `"part": "top"`) == "observed[1].part: no part is named 'top'"
   expect refusal(`"name": "patch"`, `"name": "paint"`)
     == "heaters[0].name: a link is already named 'paint'"
-  expect refusal("patch", each("", " a", `a\nb`)).starts_with("heaters[0].name: a name can't")
+  unprintable = each(`""`, `" a"`, `"a\nb"`)
+  expect refusal(`"name": "patch"`, `"name": ` + unprintable)
+    .starts_with("heaters[0].name: a name can't")
 }
 
 test "an entry that says nothing is refused" {
@@ -99,7 +119,7 @@ test "an entry that says nothing is refused" {
 }
 
 test "reads the faults and which of them exclude each other" {
-  model = parse(sample)
+  model = parse(sample_source)
   expect model.faults.map(fault => fault.name) == ["peeled", "short", "welded", "open"]
   expect model.faults[0].description == "The paint has peeled"
   expect model.exclusive.groups == [[3, 2]]
@@ -123,7 +143,7 @@ test "a fault that names no quantity is refused" {
 
 test "a fault that's empty or impossible is refused" {
   expect refusal(`, "stuck_on": ["patch"]`, "") == "faults[2]: changes nothing"
-  expect refusal(`"box.power_w": 2`, `"box.power_w": -11`)
+  expect message_for(sample.with_faults([short.adding("box.power_w", -11.0)]))
     == "faults[1]: box.power_w would be -1, but must be 0 or more"
   expect refusal("paint.radiation_m2", "patch.setpoint_c")
     == "faults[0].scale: a temperature in °C can't be scaled, so use set or add"
@@ -163,7 +183,7 @@ test "an impossible number or an unknown name is refused in any entry" (seed: u3
       spoiled.entries[at].texts[field] = "nowhere"
     }
 
-    expect message_for(spoiled.source()).starts_with("{place}.{field}: ")
+    expect message_for(spoiled).starts_with("{place}.{field}: ")
   }
 }
 
@@ -184,17 +204,18 @@ test "a part's number can be left out, but can't be null" {
 }
 
 test "any other mistake is reported ahead of a slip" {
-  slipped = sample.replace("paint.radiation_m2", "paint.conductance_w_k")
-  expect message_for(slipped).starts_with("faults[0].scale: 'paint' gives no conductance_w_k")
+  slipped = sample_source.replace("paint.radiation_m2", "paint.conductance_w_k")
+  expect message_for_source(slipped)
+    .starts_with("faults[0].scale: 'paint' gives no conductance_w_k")
 
   (before, after) = each(
     (`"unit": "box"`, `"unit": "space"`),
-    (": 30", ": 36"),
+    (`"min_c": 30`, `"min_c": 36`),
     (`"box.power_w": 2`, `"box.absorptivity": 2`),
     (`["open", "welded"]`, `["open"]`),
     (`["open", "welded"]`, ""),
   )
-  expect message_for(slipped.replace(before, after)) == refusal(before, after)
+  expect refusal(before, after, source: slipped) == refusal(before, after)
 }
 
 test "leaving out zeros changes nothing, or else the first slip is refused" (seed: u32) {
@@ -209,43 +230,40 @@ test "leaving out zeros changes nothing, or else the first slip is refused" (see
     sparse = without_zeros(edit rng, full)
     slips = List.filled_by(sparse.faults.size, at => slow_model.slips_in(sparse, at))
     if slips.first_where(messages => not messages.is_empty()) is some(first) {
-      expect first.has(message_for(sparse.source()))
+      expect first.has(message_for(sparse))
     } else {
       expect parse(sparse.source()) == parse(full.source())
     }
   }
 }
 
-fn sweep(from: Str, to: Str, step: Str) -> Text {
-  "\{\"from\": {from}, \"to\": {to}, \"step\": {step}}"
+// The sample, with a sweep of the power that `short` adds to the box.
+fn swept(from: F64, to: F64, step: F64) -> TestModel {
+  sample.with_faults([short.sweeping(:add, "box.power_w", from, to, step)])
 }
 
-// The sample, with this as the power that its second fault adds to the box's 10 W.
-fn adding(amount: Str) -> Text {
-  sample.replace(`"box.power_w": 2`, `"box.power_w": ` + amount)
-}
-
-fn sizes_of(from: Str, to: Str, step: Str) -> List<F64> {
-  (parse(adding(sweep(from, to, step))).faults[1].sweep else panic("it has a sweep")).sizes
+fn sizes_of(from: F64, to: F64, step: F64) -> List<F64> {
+  (parse(swept(from, to, step).source()).faults[1].sweep else panic("it has a sweep")).sizes
 }
 
 test "a sweep's sizes are its steps, worked in decimals, and its end" {
-  expect sizes_of("5", "12", "2") == [5.0, 7.0, 9.0, 11.0, 12.0]
-  expect sizes_of("0", "0.9", "0.3") == [0.0, 0.3, 0.6, 0.9]
-  expect sizes_of("-0.3", "0.15", "0.1") == [-0.3, -0.2, -0.1, 0.0, 0.1, 0.15]
-  expect sizes_of("1", "2", "1e308") == [1.0, 2.0]
-  expect sizes_of("5e-324", "1.7e308", "1e308") == [5e-324, 1e308, 1.7e308]
+  expect sizes_of(from: 5.0, to: 12.0, step: 2.0) == [5.0, 7.0, 9.0, 11.0, 12.0]
+  expect sizes_of(from: 0.0, to: 0.9, step: 0.3) == [0.0, 0.3, 0.6, 0.9]
+  expect sizes_of(from: -0.3, to: 0.15, step: 0.1) == [-0.3, -0.2, -0.1, 0.0, 0.1, 0.15]
+  expect sizes_of(from: 1.0, to: 2.0, step: 1e308) == [1.0, 2.0]
+  expect sizes_of(from: 5e-324, to: 1.7e308, step: 1e308) == [5e-324, 1e308, 1.7e308]
 }
 
 test "sizes that a float can't tell apart are one size" {
-  expect sizes_of("100", "101", "0.4999999999999999") == [100.0, 100.5, 101.0]
-  expect sizes_of("1e16", "10000000000000002", "0.5") == [1e16, 1e16 + 2.0]
+  expect sizes_of(from: 100.0, to: 101.0, step: 0.4999999999999999) == [100.0, 100.5, 101.0]
+  expect sizes_of(from: 1e16, to: 1e16 + 2.0, step: 0.5) == [1e16, 1e16 + 2.0]
 }
 
 test "a sweep may have 101 sizes, and no more" {
-  expect sizes_of("0", "1", "0.01").size == 101 and sizes_of("0", "99.5", "1").size == 101
-  too_long = each(sweep("0", "100.5", "1"), sweep("0", "101", "1"), sweep("1", "2", "5e-324"))
-  expect message_for(adding(too_long))
+  expect sizes_of(from: 0.0, to: 1.0, step: 0.01).size == 101
+  expect sizes_of(from: 0.0, to: 99.5, step: 1.0).size == 101
+  (from, to, step) = each((0.0, 100.5, 1.0), (0.0, 101.0, 1.0), (1.0, 2.0, 5e-324))
+  expect message_for(swept(from, to, step))
     == "faults[1].add.box.power_w: has more than 101 sizes, so try a larger step"
 }
 
@@ -262,52 +280,60 @@ test "a sweep needs just its three numbers, and has to rise" {
     (`{"from": 1, "to": 2, "step": 0}`, ": 'step' must be above 0"),
     (`{"from": 1, "to": 2, "step": -1}`, ": 'step' must be above 0"),
   )
-  expect message_for(adding(amount)).starts_with("faults[1].add.box.power_w{problem}")
+  expect refusal(`"box.power_w": 2`, `"box.power_w": ` + amount)
+    .starts_with("faults[1].add.box.power_w{problem}")
 }
 
 test "a fault may have only one sweep" {
-  amount = sweep("1", "2", "1")
-  source = each(adding(amount).replace("40", amount), adding(amount + `, "lid.power_w": ` + amount))
-  expect message_for(source) == "faults[1]: has 2 sweeps, but may have only one"
+  once = short.sweeping(:add, "box.power_w", from: 1.0, to: 2.0, step: 1.0)
+  twice = each(
+    once.sweeping(:set, "patch.power_w", from: 1.0, to: 2.0, step: 1.0),
+    once.sweeping(:add, "lid.power_w", from: 1.0, to: 2.0, step: 1.0),
+  )
+  expect message_for(sample.with_faults([twice]))
+    == "faults[1]: has 2 sweeps, but may have only one"
 }
 
 test "a fault has to be possible at each of its sizes" {
-  expect message_for(adding(sweep("-10", "0", "1"))) == "accepted"
-  expect message_for(adding(sweep("-11", "0", "1")))
+  expect message_for(swept(from: -10.0, to: 0.0, step: 1.0)) == "accepted"
+  expect message_for(swept(from: -11.0, to: 0.0, step: 1.0))
     == "faults[1]: box.power_w would be -1, but must be 0 or more"
-  expect refusal(`"box.power_w": 2`, `"lid.absorptivity": ` + sweep("0", "0.55", "0.1"))
+
+  darker = short.sweeping(:add, "lid.absorptivity", from: 0.0, to: 0.55, step: 0.1)
+  expect message_for(sample.with_faults([darker]))
     == "faults[1]: lid.absorptivity would be 1.05, but must be from 0 to 1"
 }
 
 test "a fault at one of its sizes is the fault with that size written in" {
   // It also sets the value that its sweep adds to, and that amount mustn't move.
-  swept = parse(adding(sweep("1", "3", "1")).replace("patch.power_w", "box.power_w"))
-  expect swept.faults[1].at_size(1)
-    == parse(sample.replace("patch.power_w", "box.power_w")).faults[1]
+  plain = TestFault("short").setting("box.power_w", 40.0).adding("box.power_w", 2.0)
+  with_sweep = plain.sweeping(:add, "box.power_w", from: 1.0, to: 3.0, step: 1.0)
+  expect parse(sample.with_faults([with_sweep]).source()).faults[1].at_size(1)
+    == parse(sample.with_faults([plain]).source()).faults[1]
 }
 
 test "a swept set disagrees with any other fault's set of that value, even the same sweep" {
-  swept = `{"from": 30, "to": 40, "step": 5}`
-  (ours, theirs) = each((swept, swept), (swept, "40"), ("40", swept))
-  source = sample
-    .replace("40", ours)
-    .replace(`"stuck_on": ["patch"]`, `"set": {"patch.power_w": ` + theirs + "}")
-  expect message_for(source)
+  with_sweep = short.sweeping(:set, "patch.power_w", from: 30.0, to: 40.0, step: 5.0)
+  (ours, theirs) = each((with_sweep, with_sweep), (with_sweep, short), (short, with_sweep))
+  model = sample.with_faults([ours, TestFault { name: "welded", set: theirs.set }])
+  expect message_for(model)
     == "exclusive: needs a group with 'short' and 'welded', since they disagree about 'patch.power_w'"
-  expect message_for(source.replace(`["open",`, `["short",`)) == "accepted"
+  expect message_for(model.with_exclusive(["short", "welded"])) == "accepted"
 }
 
 test "faults that set a value alike still agree if one sweeps what it adds to it" {
-  source = adding(sweep("1", "3", "1"))
-    .replace("box.power_w", "patch.power_w")
-    .replace(`"stuck_on": ["patch"]`, `"set": {"patch.power_w": 40}`)
-  expect message_for(source) == "accepted"
+  ours = TestFault("short")
+    .setting("patch.power_w", 40.0)
+    .sweeping(:add, "patch.power_w", from: 1.0, to: 3.0, step: 1.0)
+  theirs = TestFault("welded").setting("patch.power_w", 40.0)
+  expect message_for(sample.with_faults([ours, theirs])) == "accepted"
 }
 
 test "for slips, a sweep is above 0 if its end is" {
-  slipped = sample.replace(`"paint.radiation_m2": 0.25`, `"lid.power_w": ` + sweep("1", "2", "1"))
-  setting = `"patch.power_w": 40}, "add": {"box.power_w"`
-  (to, start) = each(("0.5", "accepted"), ("0", "faults[0].scale: 'lid' gives no power_w"))
-  supply = `"lid.power_w": ` + sweep("-1", to, "1") + `}, "add": {"lid.power_w"`
-  expect message_for(slipped.replace(setting, supply)).starts_with(start)
+  (to, start) = each((0.5, "accepted"), (0.0, "faults[0].scale: 'lid' gives no power_w"))
+  scaler = TestFault("peeled").sweeping(:scale, "lid.power_w", from: 1.0, to: 2.0, step: 1.0)
+  supplier = TestFault("short")
+    .sweeping(:set, "lid.power_w", from: -1.0, to: to, step: 1.0)
+    .adding("lid.power_w", 2.0)
+  expect message_for(sample.with_faults([scaler, supplier])).starts_with(start)
 }
