@@ -2,7 +2,7 @@
 import server/scenarios { CommandResult, run_command }
 import ../main { with_tool }
 import ../testing/reports { json_lines, outcomes, output_for, table_under }
-import ../testing/samples { bare_battery, box, powered_battery, solved_at }
+import ../testing/samples { bare_battery, box, heated_battery, powered_battery, solved_at }
 import ../testing/test_model { TestFault }
 
 const loose_strap =
@@ -173,6 +173,31 @@ test "says so when the given fault is enough" with scenarios {
   })
 }
 
+const unexplained_report = """
+  2 cases: 0 consistent, 0 undecided, 2 ruled out.
+  Given in every case: open.
+
+  Observed
+    battery  38 to 42 °C
+
+  Faults
+    short  ruled out alone  in no pairs
+
+  Ruled out, with the widest miss
+    nominal  battery at 30.00 °C is 8.00 K too cold
+    short    battery at 36.00 °C is 2.00 K too cold
+
+  Mutually exclusive, so not tried
+    welded
+
+  """
+
+test "no case is explained if none is consistent with the given fault" with scenarios {
+  with_tool(() => {
+    expect output_for(heated_battery, "--given open") == unexplained_report
+  })
+}
+
 test "a fault that the given one excludes is only listed as not tried" with scenarios {
   (given, excluded) = each(("welded", "snapped"), ("snapped", "welded"))
   with_tool(() => {
@@ -196,6 +221,11 @@ test "a wrong --given, or a --show that clashes with it, exits with 2" with scen
       (three_faults, "--given short --show loose+warm-wall+short", is_given),
       (box, "--given welded --show snapped", is_excluded),
       (box, "--given welded --show short+snapped", is_excluded),
+      (
+        heated_battery,
+        "--given open --show short+welded",
+        "--show: those faults are mutually exclusive: 'welded' and the given 'open'",
+      ),
     ] {
       expect run_command("- {options}", input: model.source())
         == CommandResult { exit_code: 2, stderr: "heatcase: {message}\n" }

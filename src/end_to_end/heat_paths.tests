@@ -103,3 +103,39 @@ test "smaller paths with exactly 0.5% of their side are added up" with scenarios
       == ["heaters", "smaller paths"]
   })
 }
+
+const faint_report = """
+  1 case: 1 consistent, 0 undecided, 0 ruled out.
+  The nominal case is consistent, so the observations don't need a fault.
+
+  Observed
+    battery  at least 20 °C
+
+  Consistent
+    nominal  battery at 20.90 °C
+
+  == nominal: consistent ==
+
+  Temperatures
+    battery  20.90 °C  nominal 20.90 °C  observed at least 20 °C: fits
+
+  Heat into battery
+    0.0000018 W  100%  dissipation
+
+  """
+
+test "the text leaves out a side whose paths are each under a microwatt" with scenarios {
+  model = TestModel(`
+    {
+      "unit": "battery",
+      "parts": [{"name": "battery", "power_w": 1.8e-6}],
+      "boundaries": [{"name": "wall", "temperature_c": 20}, {"name": "floor", "temperature_c": 20}],
+      "links": [
+        {"from": "battery", "to": "wall", "conductance_w_k": 1e-6},
+        {"from": "battery", "to": "floor", "conductance_w_k": 1e-6}
+      ],
+      "observed": [{"part": "battery", "min_c": 20}]
+    }
+    `)
+  with_tool(() => { expect output_for(model) == faint_report })
+}

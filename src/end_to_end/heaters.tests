@@ -4,8 +4,55 @@ import server/scenarios
 import ../main { with_tool }
 import ../testing/drawn_model { random_scaled_model }
 import ../testing/reports { ReportedHeater, output_for, reported, table_under }
-import ../testing/samples { example, held_tank }
+import ../testing/samples { example, heated_battery, held_tank }
 import ../testing/test_model { TestFault }
+
+const stuck_off_report = """
+  6 cases: 1 consistent, 0 undecided, 5 ruled out.
+
+  Observed
+    battery  38 to 42 °C
+
+  Faults
+    open    ruled out alone   in pairs: 1 ruled out
+    welded  consistent alone  in pairs: 1 ruled out
+    short   ruled out alone   in pairs: 2 ruled out
+
+  Consistent
+    welded  battery at 38.00 °C
+
+  Ruled out, with the widest miss
+    nominal         battery at 32.00 °C is 6.00 K too cold
+    open            battery at 30.00 °C is 8.00 K too cold
+    short           battery at 36.00 °C is 2.00 K too cold
+    open + short    battery at 36.00 °C is 2.00 K too cold
+    welded + short  battery at 44.00 °C is 2.00 K too warm
+
+  Mutually exclusive, so not tried
+    open + welded
+
+  == open: ruled out ==
+
+  Temperatures
+    battery  30.00 °C  nominal 32.00 °C  observed 38 to 42 °C: 8.00 K too cold
+
+  Heaters
+    warmer  0.00 W  off (stuck)
+
+  Heat into battery
+    10.00 W  100%  dissipation
+
+  Heat out of battery
+    10.00 W  100%  battery -[10.00 W]-> wall
+
+  """
+
+test "a heater that's stuck off stays off below its setpoint, and the text says why"
+    with scenarios {
+  with_tool(() => {
+    expect output_for(heated_battery, "--show open") == stuck_off_report
+  })
+}
 
 test "a heater with as much power as it takes is cycling" with scenarios {
   model = example.with_number("tank-heater.power_w", each(1e9, 1e10))

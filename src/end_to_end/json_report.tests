@@ -1,6 +1,6 @@
 // The report that --json prints.
 import random
-import server/scenarios { run_command }
+import server/scenarios { CommandResult, run_command }
 import ../main { with_tool }
 import ../testing/drawn_model { random_model }
 import ../testing/reports { json_lines, reported }
@@ -23,6 +23,37 @@ test "--json has a line for each case" with scenarios {
       == `{"faults":["short","snapped"],"verdict":"undecided",`
         + `"reason":"box has no heat path to a boundary"}`
     expect run_command("box.json --json --show nominal").exit_code == 2
+  })
+}
+
+// A battery that only the sun warms, and that only radiates. It's kept as text, since a TestModel
+// would leave out the null.
+const sunlit_battery_source = `
+  {
+    "unit": "battery",
+    "parts": [{"name": "battery", "sunlit_area_m2": 0.1, "absorptivity": 0.5}],
+    "boundaries": [{"name": "space", "temperature_c": -273.15}],
+    "links": [{"from": "battery", "to": "space", "radiation_m2": 0.125}],
+    "observed": [{"part": "battery", "min_c": null, "max_c": 42}]
+  }
+  `
+
+test "a null end of a range counts as left out" with scenarios {
+  line = `{"faults":[],"verdict":"consistent","solution":{"temperatures_c":{"battery":39.873249},`
+    + `"misses":[],"heaters":[],"heat_in":[{"source":"sunlight","watts":68.05,"hops":[]}],`
+    + `"heat_out":[{"watts":68.05,"hops":[{"from":"battery","to":"space","watts":68.05}]}]}}`
+  with_tool(() => {
+    expect run_command("- --json", input: sunlit_battery_source)
+      == CommandResult { stdout: "{line}\n" }
+  })
+}
+
+test "a case that runs out of steps has a reason in place of a solution" with scenarios {
+  line = `{"faults":[],"verdict":"undecided","reason":"it didn't converge within --max-iterations"}`
+  with_tool(() => {
+    scenarios.write_file("model.json", sunlit_battery_source)
+    expect run_command("model.json --json --max-iterations 1")
+      == CommandResult { stdout: "{line}\n" }
   })
 }
 

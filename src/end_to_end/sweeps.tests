@@ -164,6 +164,51 @@ test "the text ends each line with its sizes, and explains the shown trial" with
   with_tool(() => { expect output_for(model) == swept_report })
 }
 
+const opened_path_report = """
+  2 cases: 1 consistent, 1 undecided, 0 ruled out.
+
+  Observed
+    battery  38 to 42 °C
+
+  Faults
+    touching  consistent alone  in no pairs
+
+  Consistent
+    touching  battery at 40.00 °C; touching at 0.75 (fits 0.75)
+
+  Undecided, so still possible
+    nominal  battery has no heat path to a boundary
+
+  == nominal: undecided ==
+  There's no solution: battery has no heat path to a boundary.
+
+  == touching: consistent ==
+
+  Changes
+    strap.conductance_w_k  from 0 to 0.75
+    battery.power_w        from 10 to 15
+
+  Temperatures
+    battery  40.00 °C  nominal undecided  observed 38 to 42 °C: fits
+
+  Heat into battery
+    15.00 W  100%  dissipation
+
+  Heat out of battery
+    15.00 W  100%  battery -[15.00 W]-> wall
+
+  """
+
+test "a sweep can open a heat path, and its change is listed in its place" with scenarios {
+  touching = TestFault("touching")
+    .sweeping(:set, "strap.conductance_w_k", from: 0.0, to: 1.0, step: 0.25)
+    .adding("battery.power_w", 5.0)
+  model = powered_battery.with_number("strap.conductance_w_k", 0.0).with_faults([touching])
+  with_tool(() => {
+    expect output_for(model, "--show nominal --show touching") == opened_path_report
+  })
+}
+
 test "sizes that fit may form several runs, and --show has no solution at an open gap"
     with scenarios {
   model = powered_battery.with_faults([
@@ -209,6 +254,16 @@ test "a sweep with 102 sizes is refused, and so are two faults that set the same
       powered_battery.with_faults([loose, TestFault { ..loose, name: "cracked" }]),
       "exclusive: needs a group with 'loose' and 'cracked', "
         + "since they disagree about 'strap.conductance_w_k'",
+    )
+  })
+}
+
+test "a wrongly written sweep is reported ahead of a mistake in an earlier change" with scenarios {
+  short = swept_short(from: 5.0, to: 1.0, step: 1.0).setting("cell.power_w", 3.0)
+  with_tool(() => {
+    expect_refused(
+      powered_battery.with_faults([short]),
+      "faults[0].add.battery.power_w: 'from' must be below 'to'",
     )
   })
 }

@@ -1,5 +1,5 @@
 // Models that several files' tests start from.
-import ./test_model { TestModel }
+import ./test_model { TestFault, TestModel }
 
 pub const example_source: [u8] = embed "../../examples/battery.json"
 pub const example = TestModel(example_source)
@@ -41,7 +41,21 @@ pub const bare_battery = TestModel(`
 // It's at 30 °C, so it takes a fault to bring it into its range.
 pub const powered_battery = bare_battery.with_number("battery.power_w", 10.0)
 
-// The end of a line of --json for either battery, if all of its heat is its own.
+// Its heater adds 2 W to hold it at 32 °C.
+pub const heated_battery = powered_battery.with_heater(
+  "warmer",
+  "battery",
+  power_w: 8.0,
+  setpoint_c: 32.0,
+)
+  .with_faults([
+    TestFault { name: "open", stuck_off: ["warmer"] },
+    TestFault { name: "welded", stuck_on: ["warmer"] },
+    TestFault("short").adding("battery.power_w", 6.0),
+  ])
+  .with_exclusive(["welded", "open"])
+
+// The end of a line of --json for the bare or the powered battery, if all of its heat is its own.
 pub fn solved_at(celsius: F64, watts: F64, miss_k: F64? = none) -> Text {
   miss = miss_k.map(size => `{"part":"battery","miss_k":` + "{size}}") else ""
   template = `"solution":{"temperatures_c":{"battery":CELSIUS},"misses":[MISS],"heaters":[],`
