@@ -58,42 +58,42 @@ pub fn Case.smaller(self) -> List<Case> {
 }
 
 // A pair is only permitted with its lower number first, so that it has one spelling.
-pub spec fn is_permitted(case: Case, fault_count: Int, exclusive: [Group], given: Size?) -> Bool {
+pub spec fn is_permitted(case: Case, fault_count: Int, groups: [Group], given: Size?) -> Bool {
   match case {
     :nominal => true
-    :single(fault) => fault < fault_count and can_join(fault, exclusive, given)
+    :single(fault) => fault < fault_count and can_join(fault, groups, given)
     :pair(first, second) => first < second < fault_count
-      and can_join(first, exclusive, given)
-      and can_join(second, exclusive, given)
-      and every group in exclusive { not (group.has(first) and group.has(second)) }
+      and can_join(first, groups, given)
+      and can_join(second, groups, given)
+      and every group in groups { not (group.has(first) and group.has(second)) }
   }
 }
 
-spec fn can_join(fault: Size, exclusive: [Group], given: Size?) -> Bool {
+spec fn can_join(fault: Size, groups: [Group], given: Size?) -> Bool {
   present = given else return true
-  fault != present and every group in exclusive { not (group.has(fault) and group.has(present)) }
+  fault != present and every group in groups { not (group.has(fault) and group.has(present)) }
 }
 
-pub fn are_exclusive(exclusive: Exclusions, first: Size, second: Size) -> Bool {
-  claim result == share_group(exclusive.groups, first, second)
+pub fn are_exclusive(exclusions: Exclusions, first: Size, second: Size) -> Bool {
+  claim result == share_group(exclusions.groups, first, second)
 
-  exclusive.by_pair[first][second]
+  exclusions.by_pair[first][second]
 }
 
 // A given fault is in every trial already, so a case can't have it, or a fault that it excludes.
-pub fn is_suspect(fault: Size, exclusive: Exclusions, given: Size?) -> Bool {
-  claim result == can_join(fault, exclusive.groups, given)
+pub fn is_suspect(fault: Size, exclusions: Exclusions, given: Size?) -> Bool {
+  claim result == can_join(fault, exclusions.groups, given)
 
   present = given else return true
-  fault != present and not are_exclusive(exclusive, fault, present)
+  fault != present and not are_exclusive(exclusions, fault, present)
 }
 
 // The nominal case, then each suspect alone, and then the pairs.
-pub fn list(fault_count: Size, exclusive: Exclusions, given: Size? = none) -> List<Case> {
+pub fn list(fault_count: Size, exclusions: Exclusions, given: Size? = none) -> List<Case> {
   // Each permitted case is listed exactly once, and nothing else is.
   claim every case: Case {
     result.count(each => each == case)
-      == if is_permitted(case, fault_count, exclusive.groups, given) { 1 } else { 0 }
+      == if is_permitted(case, fault_count, exclusions.groups, given) { 1 } else { 0 }
   }
 
   var cases: List<Case> = [:nominal]
@@ -103,21 +103,21 @@ pub fn list(fault_count: Size, exclusive: Exclusions, given: Size? = none) -> Li
         == if case is :nominal
             or (case is :single(done)
               and done < fault
-              and can_join(done, exclusive.groups, given)) {
+              and can_join(done, exclusions.groups, given)) {
                 1
               } else {
                 0
               }
     }
 
-    if is_suspect(fault, exclusive, given) { cases.push(:single(fault)) }
+    if is_suspect(fault, exclusions, given) { cases.push(:single(fault)) }
   }
 
   for first in 0..fault_count {
     for second in first + 1..fault_count {
       invariant every case: Case {
         cases.count(each => each == case)
-          == if is_permitted(case, fault_count, exclusive.groups, given)
+          == if is_permitted(case, fault_count, exclusions.groups, given)
               and is_before(case, first, second) {
                 1
               } else {
@@ -125,8 +125,8 @@ pub fn list(fault_count: Size, exclusive: Exclusions, given: Size? = none) -> Li
               }
       }
 
-      are_suspects = is_suspect(first, exclusive, given) and is_suspect(second, exclusive, given)
-      if are_suspects and not are_exclusive(exclusive, first, second) {
+      are_suspects = is_suspect(first, exclusions, given) and is_suspect(second, exclusions, given)
+      if are_suspects and not are_exclusive(exclusions, first, second) {
         cases.push(:pair(first, second))
       }
     }

@@ -1,4 +1,4 @@
-// Suspected faults, and what they do to a network.
+// Faults, and what they do to a network.
 part faults/meaning, faults/either_order
 
 import ./network { Boundary, Control, Heater, Link, Network, Part, absolute_zero_c }

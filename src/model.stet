@@ -1,4 +1,4 @@
-// What the engineers supply: a network, what was observed, and the suspected faults.
+// What the engineers supply: a network, what was observed, and the proposed faults.
 import ./cases { Case, Exclusions }
 import ./faults { Fault, OutOfRange }
 import ./network { Network }
@@ -28,7 +28,7 @@ pub data Model {
   unit: Size,  // The part that overheats, whose heat paths are traced.
   observed: List<Observation>,
   faults: List<Fault>,
-  exclusive: Exclusions,
+  exclusions: Exclusions,
   // A confirmed fault. It's in every trial, but isn't one of any case's faults.
   given: Size? = none,
 }
@@ -96,7 +96,7 @@ pub fn Model.case_name(self, case: Case) -> Text {
 // Reads a name that `case_name` could give, with a pair's faults in either order.
 pub fn Model.case_named(self, name: Str) -> Case fails BadName {
   claim if succeeds {
-    cases.is_permitted(result, @faults.size, @exclusive.groups, @given)
+    cases.is_permitted(result, @faults.size, @exclusions.groups, @given)
   }
 
   if name == "nominal" { return :nominal }
@@ -111,7 +111,7 @@ pub fn Model.case_named(self, name: Str) -> Case fails BadName {
     fail BadName { message: "a pair needs two different faults" }
   }
 
-  if cases.are_exclusive(@exclusive, first, second) {
+  if cases.are_exclusive(@exclusions, first, second) {
     fail BadName { message: "those faults are mutually exclusive" }
   }
 
@@ -120,7 +120,7 @@ pub fn Model.case_named(self, name: Str) -> Case fails BadName {
 
 fn Model.suspect_named(self, name: Str) -> Size fails BadName {
   fault = @fault_named(name)
-  if @given_fault() is some(given) and not cases.is_suspect(fault, @exclusive, @given) {
+  if @given_fault() is some(given) and not cases.is_suspect(fault, @exclusions, @given) {
     both = "'{name}' and the given '{given.name}'"
     fail BadName { message: "those faults are mutually exclusive: {both}" }
   }
@@ -138,7 +138,7 @@ pub fn Model.excluded_cases(self) -> List<Case> {
   var excluded = List<Case>()
   for first in 0..@faults.size {
     for second in first + 1..@faults.size {
-      if not cases.are_exclusive(@exclusive, first, second) { continue }
+      if not cases.are_exclusive(@exclusions, first, second) { continue }
       excluded.push(
         if @given == first {
           :single(second)

@@ -35,12 +35,15 @@ pub fn parse(source: [u8]) -> Model fails Mistake {
   claim if succeeds { is_physical(result.network) }
   claim if succeeds { can_judge(result.observed) }
   claim if succeeds { are_distinct(result.faults) }
-  claim if succeeds { are_pairs_compatible(result.faults, result.exclusive.groups) }
+  claim if succeeds {
+    are_pairs_compatible(result.faults, result.exclusions.groups)
+  }
+
   claim if succeeds {
     not has_slip(
       json.decode_strict<ModelFile>(source, accepts_non_finite: false),
       result.faults,
-      result.exclusive.groups,
+      result.exclusions.groups,
     )
   }
 
@@ -51,19 +54,19 @@ pub fn parse(source: [u8]) -> Model fails Mistake {
   names = Names.of(file)
   network = read_network(file, names)
   if file.observed.is_empty() { fail mistake("observed", "needs at least one range") }
-  suspects = read_faults(file.faults, names, network)
+  all_faults = read_faults(file.faults, names, network)
   model = Model {
     network,
     unit: names.index_of(:part, file.unit, "unit"),
     observed: List.filled_by(file.observed.size, i => {
       file.observed[i].to_observation(names, "observed[{i}]")
     }),
-    faults: suspects,
-    exclusive: read_exclusive(file.exclusive, suspects),
+    faults: all_faults,
+    exclusions: read_exclusions(file.exclusive, all_faults),
   }
 
   // This comes last, so that any other mistake is the one that's reported.
-  check_slips(file, model.faults, model.exclusive)
+  check_slips(file, model.faults, model.exclusions)
   model
 }
 

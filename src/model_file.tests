@@ -122,7 +122,7 @@ test "reads the faults and which of them exclude each other" {
   model = parse(sample_source)
   expect model.faults.map(fault => fault.name) == ["peeled", "short", "welded", "open"]
   expect model.faults[0].description == "The paint has peeled"
-  expect model.exclusive.groups == [[3, 2]]
+  expect model.exclusions.groups == [[3, 2]]
   expect faults.apply(model.network, model.faults[3..]).heaters[0].control == :stuck_off
 
   var expected = copy model.network

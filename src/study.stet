@@ -34,7 +34,7 @@ pub fn run(model: Model, max_iterations: Int) -> List<Finding> {
   // Each suspect and each permitted pair has exactly one finding, and nothing else has any.
   claim every case: Case {
     result.count(finding => finding.case == case)
-      == if cases.is_permitted(case, model.faults.size, model.exclusive.groups, model.given) {
+      == if cases.is_permitted(case, model.faults.size, model.exclusions.groups, model.given) {
         1
       } else {
         0
@@ -44,7 +44,7 @@ pub fn run(model: Model, max_iterations: Int) -> List<Finding> {
   // No finding combines two faults that the engineers said can't both be present.
   claim every finding in result {
     if finding.case is :pair(first, second) {
-      every group in model.exclusive.groups { not (group.has(first) and group.has(second)) }
+      every group in model.exclusions.groups { not (group.has(first) and group.has(second)) }
     }
   }
 
@@ -53,7 +53,7 @@ pub fn run(model: Model, max_iterations: Int) -> List<Finding> {
     if model.given is some(given) {
       every fault in finding.case.faults() {
         fault != given
-          and every group in model.exclusive.groups { not (group.has(fault) and group.has(given)) }
+          and every group in model.exclusions.groups { not (group.has(fault) and group.has(given)) }
       }
     }
   }
@@ -90,7 +90,7 @@ pub fn run(model: Model, max_iterations: Int) -> List<Finding> {
   }
 
   plan = steady.plan_for(model.network)
-  listed = cases.list(model.faults.size, model.exclusive, model.given)
+  listed = cases.list(model.faults.size, model.exclusions, model.given)
   findings = parallel.map(listed, case => examine(model, case, plan, max_iterations))
   prove findings.map(finding => finding.case) == listed
   findings

@@ -53,7 +53,7 @@ fn fault_table(model: Model, findings: [Finding]) -> Text {
 
   var rows = List<[Text; 3]>()
   for at, fault in model.faults {
-    if not cases.is_suspect(at, model.exclusive, model.given) { continue }
+    if not cases.is_suspect(at, model.exclusions, model.given) { continue }
     rows.push([fault.name, "{alone[at]} alone", pair_counts(in_pairs[at])])
   }
 

@@ -35,20 +35,20 @@ fn read_faults(entries: [FaultEntry], names: Names, network: Network) -> List<Fa
     result.map(fault => fault.name) == entries.map(entry => entry.name)
   }
 
-  var suspects = List<Fault>()
+  var all_faults = List<Fault>()
   for i, entry in entries {
     place = "faults[{i}]"
-    check_fault_name(entry.name, suspects, "{place}.name")
+    check_fault_name(entry.name, all_faults, "{place}.name")
     fault = entry.to_fault(names, place)
     if fault.changes.is_empty() and fault.stuck.is_empty() {
       fail mistake(place, "changes nothing")
     }
 
     for position in 0..fault.size_count() { check_alone(fault.at_size(position), network, place) }
-    suspects.push(fault)
+    all_faults.push(fault)
   }
 
-  suspects
+  all_faults
 }
 
 fn check_alone(fault: Fault, network: Network, place: Str) fails Mistake {
@@ -158,34 +158,34 @@ fn Names.quantity(self, name: Str, place: Str) -> Quantity fails Mistake {
 
 // Faults that contradict each other aren't quietly left out, since the engineers may have meant
 // them to combine, and would think that their pair had been tried.
-fn read_exclusive(entries: [List<Text>], suspects: [Fault]) -> Exclusions fails Mistake {
-  claim if succeeds { are_pairs_compatible(suspects, result.groups) }
+fn read_exclusions(entries: [List<Text>], all_faults: [Fault]) -> Exclusions fails Mistake {
+  claim if succeeds { are_pairs_compatible(all_faults, result.groups) }
 
   // The groups are the file's, with the faults that it names.
   claim if succeeds {
     result.groups.size == entries.size
-      and every i, group in result.groups { are_named(group, entries[i], suspects) }
+      and every i, group in result.groups { are_named(group, entries[i], all_faults) }
   }
 
-  groups = List.filled_by(entries.size, i => read_group(entries[i], suspects, "exclusive[{i}]"))
-  exclusive = Exclusions(suspects.size, groups)
-  for case in cases.list(suspects.size, exclusive) {
+  groups = List.filled_by(entries.size, i => read_group(entries[i], all_faults, "exclusive[{i}]"))
+  exclusions = Exclusions(all_faults.size, groups)
+  for case in cases.list(all_faults.size, exclusions) {
     :pair(first, second) = case else continue
-    if faults.contradiction(suspects[first], suspects[second]) is some(subject) {
-      both = "'{suspects[first].name}' and '{suspects[second].name}'"
+    if faults.contradiction(all_faults[first], all_faults[second]) is some(subject) {
+      both = "'{all_faults[first].name}' and '{all_faults[second].name}'"
       fail mistake("exclusive", "needs a group with {both}, since they disagree about '{subject}'")
     }
   }
 
-  exclusive
+  exclusions
 }
 
-fn read_group(members: [Text], suspects: [Fault], place: Str) -> Group fails Mistake {
-  claim if succeeds { are_named(result, members, suspects) }
+fn read_group(members: [Text], all_faults: [Fault], place: Str) -> Group fails Mistake {
+  claim if succeeds { are_named(result, members, all_faults) }
 
   var group = List<Size>()
   for name in members {
-    fault = suspects.find_where(each => each.name == name)
+    fault = all_faults.find_where(each => each.name == name)
       else fail mistake(place, "no fault is named '{name}'")
     if group.has(fault) { fail mistake(place, "lists '{name}' twice") }
     group.push(fault)

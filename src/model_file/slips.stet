@@ -20,23 +20,23 @@ fn positive_changes(fault: Fault) -> PositiveChanges {
   found
 }
 
-fn check_slips(file: ModelFile, suspects: [Fault], exclusive: Exclusions) fails Mistake {
-  claim fails == has_slip(file, suspects, exclusive.groups)
+fn check_slips(file: ModelFile, all_faults: [Fault], exclusions: Exclusions) fails Mistake {
+  claim fails == has_slip(file, all_faults, exclusions.groups)
 
-  positive = suspects.map(fault => positive_changes(fault))
-  for at, fault in suspects {
+  positive = all_faults.map(fault => positive_changes(fault))
+  for at, fault in all_faults {
     for done, change in fault.changes {
       invariant every earlier in 0..done {
-        not is_slip(fault.changes[earlier], at, file, suspects, exclusive.groups)
+        not is_slip(fault.changes[earlier], at, file, all_faults, exclusions.groups)
       }
 
       needed = needed_by(change) else continue
       if not file.leaves_out(needed) { continue }
 
       // Adding comes after scaling, so it gives a scale nothing to act on, but it can give an area.
-      can_act = does_partner_make((needed, :set), at, positive, exclusive)
+      can_act = does_partner_make((needed, :set), at, positive, exclusions)
         or (change.quantity.property is :absorptivity
-          and does_partner_make((needed, :add), at, positive, exclusive))
+          and does_partner_make((needed, :add), at, positive, exclusions))
       if not can_act {
         fail mistake("faults[{at}].{change.operation.name}", slip_problem(change, needed))
       }
@@ -58,11 +58,11 @@ fn does_partner_make(
   change: (Quantity, Operation),
   fault: Size,
   positive: [PositiveChanges],
-  exclusive: Exclusions,
+  exclusions: Exclusions,
 ) -> Bool {
   for other, changes in positive {
     if not changes.has(change) { continue }
-    if other == fault or not cases.are_exclusive(exclusive, fault, other) { return true }
+    if other == fault or not cases.are_exclusive(exclusions, fault, other) { return true }
   }
 
   false
@@ -80,10 +80,10 @@ fn ModelFile.leaves_out(self, quantity: Quantity) -> Bool {
 }
 
 fn slip_problem(change: Change, needed: Quantity) -> Text {
-  gap = "'{needed.owner}' gives no {needed.property.field}"
+  omission = "'{needed.owner}' gives no {needed.property.field}"
   if change.quantity.property is :absorptivity {
-    "{gap}, so its absorptivity changes nothing. Give the area as 0 if that's meant"
+    "{omission}, so its absorptivity changes nothing. Give the area as 0 if that's meant"
   } else {
-    "{gap}, so scaling it changes nothing. Give it as 0 if that's meant"
+    "{omission}, so scaling it changes nothing. Give it as 0 if that's meant"
   }
 }

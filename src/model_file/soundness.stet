@@ -28,21 +28,21 @@ spec fn can_judge(observed: [Observation]) -> Bool {
 }
 
 // Each fault does something, and has a name that can't be taken for another case's.
-spec fn are_distinct(suspects: [Fault]) -> Bool {
-  every at, fault in suspects {
+spec fn are_distinct(all_faults: [Fault]) -> Bool {
+  every at, fault in all_faults {
     fault.changes.size + fault.stuck.size > 0
       and fault.name != "nominal"
       and not fault.name.has('+')
-      and every earlier in 0..at { suspects[earlier].name != fault.name }
+      and every earlier in 0..at { all_faults[earlier].name != fault.name }
   }
 }
 
 // No pair that's tried contradicts itself, which is what `faults.order_is_ignored` needs.
-spec fn are_pairs_compatible(suspects: [Fault], exclusive: [Group]) -> Bool {
+spec fn are_pairs_compatible(all_faults: [Fault], groups: [Group]) -> Bool {
   every first: Size {
     every second: Size {
-      if cases.is_permitted(:pair(first, second), suspects.size, exclusive, none) {
-        faults.are_compatible(suspects[first], suspects[second])
+      if cases.is_permitted(:pair(first, second), all_faults.size, groups, none) {
+        faults.are_compatible(all_faults[first], all_faults[second])
       }
     }
   }
@@ -50,20 +50,21 @@ spec fn are_pairs_compatible(suspects: [Fault], exclusive: [Group]) -> Bool {
 
 // So no suspect can undo what a given fault sets or sticks.
 pub proof fn given_is_compatible(model: Model, given: Size, suspect: Size) {
-  require are_pairs_compatible(model.faults, model.exclusive.groups), given < model.faults.size
-  require cases.is_permitted(:single(suspect), model.faults.size, model.exclusive.groups, given)
+  require are_pairs_compatible(model.faults, model.exclusions.groups), given < model.faults.size
+  require cases.is_permitted(:single(suspect), model.faults.size, model.exclusions.groups, given)
   claim faults.are_compatible(model.faults[given], model.faults[suspect])
 }
 
-spec fn are_named(group: [Size], names: [Text], suspects: [Fault]) -> Bool {
-  group.size == names.size
-    and every at, fault in group { fault < suspects.size and suspects[fault].name == names[at] }
+spec fn are_named(group: [Size], names: [Text], all_faults: [Fault]) -> Bool {
+  group.size == names.size and every at, fault in group {
+    fault < all_faults.size and all_faults[fault].name == names[at]
+  }
 }
 
 // Whether a change has nothing to act on, by the README's two rules.
-spec fn has_slip(file: ModelFile, suspects: [Fault], exclusive: [Group]) -> Bool {
-  any at, fault in suspects {
-    any change in fault.changes { is_slip(change, at, file, suspects, exclusive) }
+spec fn has_slip(file: ModelFile, all_faults: [Fault], groups: [Group]) -> Bool {
+  any at, fault in all_faults {
+    any change in fault.changes { is_slip(change, at, file, all_faults, groups) }
   }
 }
 
@@ -71,18 +72,18 @@ spec fn is_slip(
   change: Change,
   fault: Size,
   file: ModelFile,
-  suspects: [Fault],
-  exclusive: [Group],
+  all_faults: [Fault],
+  groups: [Group],
 ) -> Bool {
   if change.quantity.property is :absorptivity {
     area = Quantity { ..change.quantity, property: :sunlit_area }
     is_left_out(area, file)
-      and not is_supplied(area, :set, fault, suspects, exclusive)
-      and not is_supplied(area, :add, fault, suspects, exclusive)
+      and not is_supplied(area, :set, fault, all_faults, groups)
+      and not is_supplied(area, :add, fault, all_faults, groups)
   } else {
     change.operation is :scale
       and is_left_out(change.quantity, file)
-      and not is_supplied(change.quantity, :set, fault, suspects, exclusive)
+      and not is_supplied(change.quantity, :set, fault, all_faults, groups)
   }
 }
 
@@ -101,15 +102,15 @@ spec fn is_supplied(
   quantity: Quantity,
   operation: Operation,
   fault: Size,
-  suspects: [Fault],
-  exclusive: [Group],
+  all_faults: [Fault],
+  groups: [Group],
 ) -> Bool {
-  any other, partner in suspects {
+  any other, partner in all_faults {
     (other == fault
         or cases.is_permitted(
           :pair(min(fault, other), max(fault, other)),
-          suspects.size,
-          exclusive,
+          all_faults.size,
+          groups,
           none,
         ))
       and has_positive_change(partner.changes, quantity, operation)
