@@ -20,7 +20,13 @@ pub fn Observation.side(self, celsius: F64) -> Side {
 // How far a temperature is inside the range's nearer end, to a millionth of a degree. It's negative
 // for a miss.
 pub fn Observation.margin_k(self, celsius: F64) -> F64 {
-  min(on_paper.sum(celsius, -@min_c), on_paper.sum(@max_c, -celsius)).round_to(6)
+  // Margins that are equal on paper have to tie. Rounding a difference of floats wouldn't ensure
+  // that, since between large numbers it can be a millionth out.
+  exact_k = min(on_paper.sum(celsius, -@min_c), on_paper.sum(@max_c, -celsius))
+
+  // A margin is rounded just as a temperature is. This one is in whole millionths already, so that
+  // only moves it above four billion degrees, where it may decide a tie.
+  exact_k.round_to(6)
 }
 
 pub data Model {

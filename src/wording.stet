@@ -10,9 +10,14 @@ pub fn fixed(value: F64) -> Text {
 // Two decimal places, or as many as it takes to show two digits. Less than a nanowatt is none.
 pub fn watts(watts: F64) -> Text {
   if watts < 1e-9 { return "0.00 W" }
+
+  // Without the rounding, a milliwatt that's solved as 0.000999… would get a third digit. Twelve
+  // places are finer than any that are shown.
   places = 1.0 - watts.round_to(12).log10().floor()
   "{watts.to_fixed(places.to_int_clamped(2, 10))} W"
 }
+
+expect watts(0.0009999999999999) == "0.0010 W"
 
 // The share of the time that a cycling heater is on, which is never shown as none or all.
 pub fn duty(duty: F64) -> Text {
