@@ -3,8 +3,9 @@
 import printf
 import ./faults
 import ./heat_paths { Inflow, Route }
+import ./heater_duty
 import ./model { Model }
-import ./network { Network }
+import ./network { Heater, Network }
 import ./steady { State }
 import ./study { Finding }
 import ./wording { fixed, section }
@@ -64,22 +65,18 @@ fn temperatures(model: Model, state: State, nominal: Finding) -> Text {
 fn heaters(network: Network, state: State) -> Text {
   rows = List.filled_by(network.heaters.size, index => {
     heater = network.heaters[index]
-    [
-      heater.name,
-      wording.watts(state.duties[index] * heater.power_w),
-      activity(network, state, index),
-    ]
+    duty = state.duties[index]
+    [heater.name, wording.watts(heater.mean_power_w(duty)), activity(heater, duty)]
   })
 
   section("Heaters", rows, [:left, :right])
 }
 
-fn activity(network: Network, state: State, index: Size) -> Text {
-  heater = network.heaters[index]
+fn activity(heater: Heater, duty: F64) -> Text {
   cause = if heater.control is :thermostat { "" } else { " (stuck)" }
-  match state.activity(network, index) {
+  match heater_duty.activity(heater, duty) {
     :off => if heater.power_w == 0.0 { "off (no power)" } else { "off{cause}" }
-    :cycling => "cycling, on {wording.duty(state.duties[index])} of the time"
+    :cycling => "cycling, on {wording.duty(duty)} of the time"
     :fully_on => "fully on{cause}"
   }
 }

@@ -48,7 +48,7 @@ fn dominant<T: Copy>(items: [T], watts: fn(T) -> F64) -> (List<T>, F64) {
 fn own_sources(network: Network, state: State, part: Size) -> [(Source, F64); 3] {
   var heaters_w = 0.0
   for index, heater in network.heaters {
-    if heater.part == part { heaters_w += state.duties[index] * heater.power_w }
+    if heater.part == part { heaters_w += heater.mean_power_w(state.duties[index]) }
   }
 
   [

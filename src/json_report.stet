@@ -2,8 +2,9 @@
 import io
 import json { Json }
 import ./heat_paths { Route }
+import ./heater_duty
 import ./model { Model }
-import ./network { Network }
+import ./network { Heater, Network }
 import ./steady { State }
 import ./study { Finding }
 
@@ -99,14 +100,20 @@ fn solution(model: Model, network: Network, state: State) -> SolutionEntry {
       part: network.name(range.part),
       miss_k: range.miss_k(state.celsius(range.part)).round_to(6),
     }),
-    heaters: List.filled_by(network.heaters.size, index => HeaterEntry {
-      name: network.heaters[index].name,
-      state: state.activity(network, index).name,
-      duty: state.duties[index].round_to(9),
-      mean_power_w: (state.duties[index] * network.heaters[index].power_w).round_to(6),
+    heaters: List.filled_by(network.heaters.size, index => {
+      heater_entry(network.heaters[index], state.duties[index])
     }),
     heat_in: budget.inflows.map(inflow => path(network, inflow.source.name, inflow.route)),
     heat_out: budget.outflows.map(route => path(network, none, route)),
+  }
+}
+
+fn heater_entry(heater: Heater, duty: F64) -> HeaterEntry {
+  HeaterEntry {
+    name: heater.name,
+    state: heater_duty.activity(heater, duty).name,
+    duty: duty.round_to(9),
+    mean_power_w: heater.mean_power_w(duty).round_to(6),
   }
 }
 

@@ -25,6 +25,9 @@ pub data Heater {
   control: Control = :thermostat,
 }
 
+// The heat that it gives if it's on for this fraction of the time.
+pub fn Heater.mean_power_w(self, duty: F64) -> F64 { duty * @power_w }
+
 pub fn Heater.can_come_on(self) -> Bool {
   @power_w > 0.0 and match @control {
     :thermostat => @setpoint_c > absolute_zero_c
@@ -77,7 +80,7 @@ pub fn Link.slope_w_k(self, kelvin: F64) -> F64 {
 // fraction of the time that it's on.
 pub fn Network.surpluses_w(self, temperatures: [Temperature], duties: [F64]) -> List<F64> {
   var surpluses = List.filled_by(@parts.size, part => @parts[part].power_w + @sunlight_w(part))
-  for index, heater in @heaters { surpluses[heater.part] += duties[index] * heater.power_w }
+  for index, heater in @heaters { surpluses[heater.part] += heater.mean_power_w(duties[index]) }
   for link in @links {
     flow = link.flow_w(temperatures)
     if @is_part(link.from) { surpluses[link.from] -= flow }

@@ -9,9 +9,6 @@ const first_guess_k = 293.15
 const max_imbalance_fraction = 1e-12
 const max_idle_imbalance_w = 1e-12
 
-// A heater that gives this much is working. It's the least that rounds to a microwatt.
-const working_w = 0.5e-6
-
 // A temperature for each node, and for each heater the fraction of the time that it's on.
 pub data State { temperatures: List<Temperature>, duties: List<F64> = [] }
 
@@ -21,20 +18,6 @@ pub type NoState = isolated(part: Size) | out_of_iterations | overflowed | faile
 // solver's last digits can't put a part that's exactly at the end of a range outside it.
 pub fn State.celsius(self, node: Size) -> F64 {
   (@temperatures[node].kelvin + absolute_zero_c).round_to(6)
-}
-
-pub type Activity = off | cycling | fully_on
-
-// Rounding can leave a trace of a duty in a heater that isn't needed. But a huge heater does real
-// work with such a duty, so to be off, its heat also has to round to no microwatts.
-pub fn State.activity(self, network: Network, heater: Size) -> Activity {
-  // A heater that gives a microwatt or more is never called off, and one that gives nothing is.
-  claim if @duties[heater] * network.heaters[heater].power_w >= 1e-6 { result is not :off }
-  claim if @duties[heater] == 0.0 { result is :off }
-
-  duty = @duties[heater].round_to(9)
-  gives_heat = @duties[heater] * network.heaters[heater].power_w >= working_w
-  if duty == 0.0 and not gives_heat { :off } else if duty == 1.0 { :fully_on } else { :cycling }
 }
 
 // The plan suits any network that has the same parts and links, whatever their values.
@@ -125,16 +108,7 @@ fn iterate(network: Network, plan: Plan, max_iterations: Int) -> State fails NoS
 
     if not is_balanced or thermostats.correct(temperatures, surpluses_w) { continue }
 
-    // A held part that already balances doesn't need its heater, since what it lacks is rounding.
-    real_surpluses_w = List.filled_by(surpluses_w.size, part => {
-      if surpluses_w[part].abs() < min(allowed_w[part], working_w) {
-        0.0
-      } else {
-        surpluses_w[part]
-      }
-    })
-
-    thermostats.add_cycling(real_surpluses_w, edit duties)
+    thermostats.add_cycling(surpluses_w, allowed_w, edit duties)
     return State { temperatures, duties }
   }
 

@@ -5,6 +5,7 @@
 // on, is held at the next setpoint, and so on. A Thermostat is a guess at where on this ladder the
 // part is. The solver balances the heat for those guesses, and `correct` moves the wrong ones by a
 // rung.
+import ./heater_duty
 import ./network { Network, to_kelvin, tolerance_k }
 import ./temperature { Temperature }
 
@@ -70,11 +71,17 @@ pub fn Thermostats.full_duties(self, network: Network) -> List<F64> {
 }
 
 // Gives each cycling heater the duty that makes up what its part lacks under `full_duties`.
-pub fn Thermostats.add_cycling(self, surpluses_w: [F64], edit duties: [F64]) {
+pub fn Thermostats.add_cycling(
+  self,
+  surpluses_w: [F64],
+  allowed_imbalances_w: [F64],
+  edit duties: [F64],
+) {
   for thermostat in @all {
     if not thermostat.is_holding { continue }
+    part = thermostat.part
     stage = thermostat.stages[thermostat.fully_on]
-    duty = surpluses_w[thermostat.part].abs() / stage.power_w
+    duty = heater_duty.to_hold(surpluses_w[part], allowed_imbalances_w[part], stage.power_w)
     for heater in stage.heaters { duties[heater] = duty }
   }
 }
