@@ -13,7 +13,7 @@ import ./wording { fixed, section }
 // `nominal` is the finding with no fault but a given one, for comparison.
 pub fn write(model: Model, finding: Finding, nominal: Finding) -> Text {
   var text = "\n== {model.case_name(finding.case)}: {finding.verdict.label} ==\n"
-  for fault in model.with_given(model.faults_in(finding.case)) {
+  for fault in model.faults_acting_in(finding.case) {
     if fault.description.is_blank() { continue }
     text.add("{fault.name}: {printf.replace_control_chars(fault.description)}\n")
   }
@@ -34,7 +34,7 @@ pub fn write(model: Model, finding: Finding, nominal: Finding) -> Text {
 
 fn changes(model: Model, finding: Finding, network: Network) -> Text {
   var rows = List<[Text; 2]>()
-  for change in model.with_given(model.faults_in(finding.case)).flat_map(fault => fault.changes) {
+  for change in model.faults_acting_in(finding.case).flat_map(fault => fault.changes) {
     before = faults.value_of(model.network, change.quantity)
     after = faults.value_of(network, change.quantity)
     rows.push_unique([change.quantity.name(), "from {before} to {after}"])

@@ -54,50 +54,57 @@ pub fn value_of(network: Network, quantity: Quantity) -> edit F64 {
 // Changes are made in this order.
 pub type Operation = set | scale | add
 
-pub data Change { quantity: Quantity, operation: Operation, amount: F64 }
+// A sweep's sizes rise.
+pub type Amount = fixed(F64) | swept(sizes: List<F64>)
+
+pub data Change { quantity: Quantity, operation: Operation, amount: Amount }
 pub data StuckHeater { name: Text, index: Size, control: Control }
 
-// The amounts, rising, that one of a fault's changes may have. The change itself holds the largest.
-pub data Sweep { quantity: Quantity, operation: Operation, sizes: List<F64> }
-
+// A fault as the model gives it.
 pub data Fault {
   name: Text,
   description: Text = "",
   changes: List<Change> = [],
   stuck: List<StuckHeater> = [],
-  sweep: Sweep? = none,
+} where changes.count(change => change.amount is :swept(_)) <= 1
+
+// What a fault does in one trial, where each amount is one number.
+pub data SizedFault { changes: List<SizedChange>, stuck: List<StuckHeater> }
+pub data SizedChange { quantity: Quantity, operation: Operation, amount: F64 }
+
+// It's none if the fault has no sweep.
+pub fn Fault.swept_sizes(self) -> [F64]? {
+  claim (result is none) == every change in @changes { change.amount is :fixed(_) }
+
+  for change in @changes {
+    if change.amount is :swept(sizes) { return sizes }
+  }
+
+  none
 }
 
 // A fault with no sweep has just one size.
 pub fn Fault.size_count(self) -> Size {
-  if @sweep is some(sweep) { sweep.sizes.size } else { 1 }
+  if @swept_sizes() is some(sizes) { sizes.size } else { 1 }
 }
 
 // The fault with one of its sizes written in, in place of its sweep.
-pub fn Fault.at_size(self, position: Size) -> Fault {
+pub fn Fault.at_size(self, position: Size) -> SizedFault {
   // Only the swept change's amount moves, and it becomes that size.
-  claim identical(result, Fault { ..self, changes: result.changes, sweep: none })
+  claim identical(result.stuck, @stuck)
   claim result.changes.size == @changes.size
-  claim every at, change in @changes {
-    if @sweep is some(swept) and is_swept(change, self) {
-      identical(result.changes[at], Change { ..change, amount: swept.sizes[position] })
-    } else {
-      identical(result.changes[at], change)
-    }
-  }
+  claim every at, change in @changes { is_at_size(result.changes[at], change, position) }
 
-  sweep = @sweep else return self
-  changes = @changes.map(change => {
-    Change { ..change, amount: if @sweeps(change) { sweep.sizes[position] } else { change.amount } }
-  })
-
-  Fault { ..self, changes, sweep: none }
+  SizedFault { changes: @changes.map(change => change.at_size(position)), stuck: @stuck }
 }
 
-fn Fault.sweeps(self, change: Change) -> Bool {
-  @sweep is some(sweep)
-    and sweep.quantity == change.quantity
-    and sweep.operation == change.operation
+fn Change.at_size(self, position: Size) -> SizedChange {
+  amount = match @amount {
+    :fixed(number) => number
+    :swept(sizes) => sizes[position]
+  }
+
+  SizedChange { quantity: @quantity, operation: @operation, amount }
 }
 
 pub data OutOfRange { quantity: Quantity, value: F64 }
@@ -106,9 +113,8 @@ pub fn OutOfRange.message(self) -> Text {
   "{@quantity.name()} would be {@value}, but {@quantity.property.range.rule}"
 }
 
-// Returns the network with these faults in it. They mustn't contradict each other, and any sizes
-// have to be written in first, by `at_size`.
-pub fn apply(nominal: Network, faults: [Fault]) -> Network fails OutOfRange {
+// Returns the network with these faults in it. They mustn't contradict each other.
+pub fn apply(nominal: Network, faults: [SizedFault]) -> Network fails OutOfRange {
   // Each change of each fault is made, each heater that one names is stuck, and all else is kept.
   claim if succeeds {
     is_changed(result, with_stuck(nominal, stuck_heaters(faults)), ordered_changes(faults))
@@ -119,13 +125,13 @@ pub fn apply(nominal: Network, faults: [Fault]) -> Network fails OutOfRange {
   with_changes(with_stuck(nominal, stuck_heaters(faults)), ordered_changes(faults))
 }
 
-fn stuck_heaters(faults: [Fault]) -> List<StuckHeater> {
+fn stuck_heaters(faults: [SizedFault]) -> List<StuckHeater> {
   claim identical(result, faults.flat_map(fault => fault.stuck))
 
   faults.flat_map(fault => fault.stuck)
 }
 
-fn ordered_changes(faults: [Fault]) -> List<Change> {
+fn ordered_changes(faults: [SizedFault]) -> List<SizedChange> {
   // No change is lost or repeated, and values are set, then scaled and then added to.
   claim is_permutation(result, faults.flat_map(fault => fault.changes))
   claim result.sorted((a, b) => Int(a.operation) < Int(b.operation))
@@ -136,11 +142,11 @@ fn ordered_changes(faults: [Fault]) -> List<Change> {
 
 // No two different changes tie. So the order of the faults can't affect the rounding, or which of
 // several impossible values is reported.
-fn Change.sort_key(self) -> (Int, Int, Size, u64, Str) {
+fn SizedChange.sort_key(self) -> (Int, Int, Size, u64, Str) {
   (Int(@operation), Int(@quantity.property), @quantity.index, @amount.bits(), @quantity.owner[..])
 }
 
-fn with_changes(take network: Network, changes: [Change]) -> Network fails OutOfRange {
+fn with_changes(take network: Network, changes: [SizedChange]) -> Network fails OutOfRange {
   claim if succeeds { is_changed(result, old network, changes) }
   claim fails == is_impossible(old network, changes)
 
@@ -188,12 +194,17 @@ pub fn contradiction(first: Fault, second: Fault) -> Text? {
     is_contradicted = ours.operation is :set and second.changes.any(theirs => {
       theirs.operation is :set
         and theirs.quantity == ours.quantity
-        and (theirs.amount != ours.amount or first.sweeps(ours) or second.sweeps(theirs))
+        and (theirs.amount != ours.amount or ours.amount is :swept(_))
     })
 
     if is_contradicted { return ours.quantity.name() }
   }
 
+  stuck_both_ways(first, second)
+}
+
+// Names a heater that one of the faults sticks on, and the other off.
+pub fn stuck_both_ways(first: Fault, second: Fault) -> Text? {
   for ours in first.stuck {
     if second.stuck.any(theirs => theirs.index == ours.index and theirs.control != ours.control) {
       return ours.name

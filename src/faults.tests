@@ -10,7 +10,11 @@ const nominal = Network {
 }
 
 fn change(property: Property, operation: Operation, amount: F64) -> Change {
-  Change { quantity: Quantity { owner: "box", index: 0, property }, operation, amount }
+  Change {
+    quantity: Quantity { owner: "box", index: 0, property },
+    operation,
+    amount: :fixed(amount),
+  }
 }
 
 fn changing(property: Property, operation: Operation, amount: F64) -> Fault {
@@ -20,6 +24,8 @@ fn changing(property: Property, operation: Operation, amount: F64) -> Fault {
 fn sticking(control: Control) -> Fault {
   Fault { name: "fault", stuck: [StuckHeater { name: "heater", index: 0, control }] }
 }
+
+fn applied(faults: [Fault]) -> Network { apply(nominal, faults.map(fault => fault.at_size(0))) }
 
 test "each property changes its own number and no other" {
   property = each(Property.all)
@@ -35,7 +41,7 @@ test "each property changes its own number and no other" {
     :setpoint => expected.heaters[0].setpoint_c = 0.25
   }
 
-  expect apply(nominal, [changing(property, :set, 0.25)]) == expected
+  expect applied([changing(property, :set, 0.25)]) == expected
 }
 
 test "a value is set, then scaled and then added to" {
@@ -44,17 +50,17 @@ test "a value is set, then scaled and then added to" {
     changing(:dissipation, :scale, 3.0),
     changing(:dissipation, :set, 2.0),
   ]
-  expect apply(nominal, faults).parts[0].power_w == 7.0
+  expect applied(faults).parts[0].power_w == 7.0
 }
 
 test "a fault can stick a heater" {
-  expect apply(nominal, [sticking(:stuck_on)]).heaters[0].control == :stuck_on
+  expect applied([sticking(:stuck_on)]).heaters[0].control == :stuck_on
 }
 
 test "faults that are possible alone may be impossible together" {
   darker = changing(:absorptivity, :add, 0.375)
-  expect apply(nominal, [darker]).parts[0].absorptivity == 0.875
-  expect apply(nominal, [darker, darker]) fails OutOfRange { .. }
+  expect applied([darker]).parts[0].absorptivity == 0.875
+  expect applied([darker, darker]) fails OutOfRange { .. }
 }
 
 test "only different settings of one thing contradict each other" {
@@ -73,14 +79,14 @@ fn on_one_value(steps: [(Operation, u8)]) -> Fault {
 
 test "the order of a pair doesn't matter" (a: List<(Operation, u8)>, b: List<(Operation, u8)>) {
   (first, second) = (on_one_value(a), on_one_value(b))
-  expect apply(nominal, [first, second]) == apply(nominal, [second, first])
+  expect applied([first, second]) == applied([second, first])
 }
 
 test "a pair that makes two values impossible names the same one in either order" {
   (power, heating) = (change(:dissipation, :add, -21.0), change(:heater_power, :add, -21.0))
   first = Fault { name: "first", changes: [power, heating] }
   second = Fault { name: "second", changes: [heating, power] }
-  expect apply(nominal, each([first, second], [second, first])) fails OutOfRange {
+  expect applied(each([first, second], [second, first])) fails OutOfRange {
     quantity: Quantity { property: :dissipation, .. },
     ..,
   }
@@ -109,9 +115,9 @@ test "a changed number is the one that working in decimals gives" (seed: u32) {
 
   expected = F64.from_decimal(target, -4)
   if low <= target <= high {
-    expect value_of(apply(nominal, faults), faults[0].changes[0].quantity) == expected
+    expect value_of(applied(faults), faults[0].changes[0].quantity) == expected
   } else {
-    _ = apply(nominal, faults) catch e {
+    _ = applied(faults) catch e {
       expect e.value == expected
       return
     }

@@ -44,13 +44,13 @@ pub data BadName { message: Text }
 pub fn Model.take_as_given(edit self, name: Str) fails BadName {
   // It takes the fault of that name, which has just one size, and changes nothing else.
   claim if succeeds {
-    @given is some(given) and @faults[given].name == name and @faults[given].sweep is none
+    @given is some(given) and @faults[given].name == name and @faults[given].swept_sizes() is none
   }
 
   claim identical(self, Model { ..old self, given: @given })
 
   fault = @fault_named(name)
-  if @faults[fault].sweep is not none {
+  if @faults[fault].swept_sizes() is not none {
     fail BadName { message: "'{name}' has a sweep, so give it one size" }
   }
 
@@ -59,8 +59,9 @@ pub fn Model.take_as_given(edit self, name: Str) fails BadName {
 
 pub fn Model.given_fault(self) -> read Fault? { @faults[try @given] }
 
-// All that acts in a case with these faults of its own: any given fault, and then those.
-pub fn Model.with_given(self, take own: List<Fault>) -> List<Fault> {
+// All that acts in a case: any given fault, and then its own.
+pub fn Model.faults_acting_in(self, case: Case) -> List<Fault> {
+  own = @faults_in(case)
   if @given is some(given) { [@faults[given]] + own } else { own }
 }
 
@@ -85,8 +86,13 @@ pub fn Model.size_counts(self, case: Case) -> (Size, Size) {
 
 pub fn Model.network_in(self, case: Case, trial: Trial) -> Network fails OutOfRange {
   (present, positions) = (case.faults(), trial.positions())
-  sized = List.filled_by(present.size, at => @faults[present[at]].at_size(positions[at]))
-  faults.apply(@network, @with_given(sized))
+  own = List.filled_by(present.size, at => @faults[present[at]].at_size(positions[at]))
+
+  // A given fault has just one size.
+  faults.apply(
+    @network,
+    if @given is some(given) { [@faults[given].at_size(0)] + own } else { own },
+  )
 }
 
 // The network of a trial that's known to have converged.

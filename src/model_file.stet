@@ -3,7 +3,7 @@ part model_file/fault_entries, model_file/slips, model_file/soundness
 
 import json { Json }
 import ./cases { Exclusions, Group }
-import ./faults { Change, Fault, Kind, Operation, Property, Quantity, Range, StuckHeater, Sweep }
+import ./faults { Amount, Change, Fault, Kind, Operation, Property, Quantity, Range, StuckHeater }
 import ./model { Model, Observation }
 import ./network { Boundary, Control, Heater, Link, Network, Part }
 import ./on_paper

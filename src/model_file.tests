@@ -123,13 +123,15 @@ test "reads the faults and which of them exclude each other" {
   expect model.faults.map(fault => fault.name) == ["peeled", "short", "welded", "open"]
   expect model.faults[0].description == "The paint has peeled"
   expect model.exclusions.groups == [[3, 2]]
-  expect faults.apply(model.network, model.faults[3..]).heaters[0].control == :stuck_off
+
+  sized = model.faults.map(fault => fault.at_size(0))
+  expect faults.apply(model.network, sized[3..]).heaters[0].control == :stuck_off
 
   var expected = copy model.network
   expected.links[1].radiation_m2 = 1.0
   expected.parts[1].power_w = 12.0
   expected.heaters[0] = Heater { ..expected.heaters[0], power_w: 40.0, control: :stuck_on }
-  expect faults.apply(model.network, model.faults[..3]) == expected
+  expect faults.apply(model.network, sized[..3]) == expected
 }
 
 test "a fault that names no quantity is refused" {
@@ -243,7 +245,8 @@ fn swept(from: F64, to: F64, step: F64) -> TestModel {
 }
 
 fn sizes_of(from: F64, to: F64, step: F64) -> List<F64> {
-  (parse(swept(from, to, step).source()).faults[1].sweep else panic("it has a sweep")).sizes
+  model = parse(swept(from, to, step).source())
+  model.faults[1].swept_sizes() else panic("it has a sweep")
 }
 
 test "a sweep's sizes are its steps, worked in decimals, and its end" {
@@ -308,8 +311,9 @@ test "a fault at one of its sizes is the fault with that size written in" {
   // It also sets the value that its sweep adds to, and that amount mustn't move.
   plain = TestFault("short").setting("box.power_w", 40.0).adding("box.power_w", 2.0)
   with_sweep = plain.sweeping(:add, "box.power_w", from: 1.0, to: 3.0, step: 1.0)
-  expect parse(sample.with_faults([with_sweep]).source()).faults[1].at_size(1)
-    == parse(sample.with_faults([plain]).source()).faults[1]
+  sized = parse(sample.with_faults([with_sweep]).source()).faults[1].at_size(1)
+  expect sized == parse(sample.with_faults([plain]).source()).faults[1].at_size(0)
+  expect sized.changes.map(change => change.amount) == [40.0, 2.0]
 }
 
 test "a swept set disagrees with any other fault's set of that value, even the same sweep" {

@@ -4,7 +4,7 @@ part study/meaning
 import parallel
 import ./cases { Case }
 import ./elimination { Plan }
-import ./faults { Fault, OutOfRange }
+import ./faults { Fault, OutOfRange, SizedFault }
 import ./model { Model, Observation }
 import ./network { Network }
 import ./steady { NoState, State }
@@ -211,7 +211,7 @@ fn sizings_of(present: [Fault], grid: Grid, shown: Trial) -> List<Sizing> {
   (positions, fits) = (shown.positions(), grid.fits())
   var sizings = List<Sizing>()
   for index, fault in present {
-    sizes = (fault.sweep else continue).sizes
+    sizes = fault.swept_sizes() else continue
     sizings.push(Sizing {
       fault: fault.name,
       at: sizes[positions[index]],

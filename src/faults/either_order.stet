@@ -2,8 +2,8 @@
 part of faults
 
 // A pair gives the same network, or the same impossible value, whichever fault is first.
-pub proof fn order_is_ignored(nominal: Network, first: Fault, second: Fault) {
-  require are_compatible(first, second)
+pub proof fn order_is_ignored(nominal: Network, first: SizedFault, second: SizedFault) {
+  require are_compatible_at_size(first, second)
   claim if outcome(nominal, [first, second]) returns one {
     if outcome(nominal, [second, first]) returns other { identical(one, other) }
   }
@@ -13,8 +13,13 @@ pub proof fn order_is_ignored(nominal: Network, first: Fault, second: Fault) {
 }
 
 // That's still so with a given fault, which comes first wherever the model lists it.
-pub proof fn order_is_ignored_given(nominal: Network, given: Fault, first: Fault, second: Fault) {
-  require are_compatible(first, second)
+pub proof fn order_is_ignored_given(
+  nominal: Network,
+  given: SizedFault,
+  first: SizedFault,
+  second: SizedFault,
+) {
+  require are_compatible_at_size(first, second)
   claim if outcome(nominal, [given, first, second]) returns one {
     if outcome(nominal, [given, second, first]) returns other { identical(one, other) }
   }
@@ -27,22 +32,22 @@ pub proof fn order_is_ignored_given(nominal: Network, given: Fault, first: Fault
 pub proof fn sizes_stay_compatible(first: Fault, second: Fault, ours: Size, theirs: Size) {
   require are_compatible(first, second)
   claim if first.at_size(ours) returns one {
-    if second.at_size(theirs) returns other { are_compatible(one, other) }
+    if second.at_size(theirs) returns other { are_compatible_at_size(one, other) }
   }
 }
 
 type Outcome = possible(Network) | impossible(OutOfRange)
 
-fn outcome(nominal: Network, faults: [Fault]) -> Outcome {
+fn outcome(nominal: Network, faults: [SizedFault]) -> Outcome {
   :possible(apply(nominal, faults) catch e { return :impossible(e) })
 }
 
-proof fn same_changes(first: Fault, second: Fault) {
+proof fn same_changes(first: SizedFault, second: SizedFault) {
   claim identical(ordered_changes([first, second]), ordered_changes([second, first]))
 }
 
-proof fn same_stuck(nominal: Network, first: Fault, second: Fault) {
-  require are_compatible(first, second)
+proof fn same_stuck(nominal: Network, first: SizedFault, second: SizedFault) {
+  require are_compatible_at_size(first, second)
   claim if with_stuck(nominal, stuck_heaters([first, second])) returns one {
     if with_stuck(nominal, stuck_heaters([second, first])) returns other { identical(one, other) }
   }
@@ -57,12 +62,17 @@ proof fn same_stuck(nominal: Network, first: Fault, second: Fault) {
   }
 }
 
-proof fn same_changes_given(given: Fault, first: Fault, second: Fault) {
+proof fn same_changes_given(given: SizedFault, first: SizedFault, second: SizedFault) {
   claim identical(ordered_changes([given, first, second]), ordered_changes([given, second, first]))
 }
 
-proof fn same_stuck_given(nominal: Network, given: Fault, first: Fault, second: Fault) {
-  require are_compatible(first, second)
+proof fn same_stuck_given(
+  nominal: Network,
+  given: SizedFault,
+  first: SizedFault,
+  second: SizedFault,
+) {
+  require are_compatible_at_size(first, second)
   claim if with_stuck(nominal, stuck_heaters([given, first, second])) returns one {
     if with_stuck(nominal, stuck_heaters([given, second, first])) returns other {
       identical(one, other)

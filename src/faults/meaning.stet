@@ -7,19 +7,40 @@ pub spec fn are_compatible(first: Fault, second: Fault) -> Bool {
   are_values_agreed = every a in first.changes {
     every b in second.changes {
       if a.operation is :set and b.operation is :set and a.quantity == b.quantity {
-        a.amount == b.amount and not is_swept(a, first) and not is_swept(b, second)
+        a.amount is :fixed(ours) and b.amount is :fixed(theirs) and ours == theirs
       }
     }
   }
 
-  are_values_agreed and every a in first.stuck {
-    every b in second.stuck { a.index != b.index or a.control == b.control }
+  are_values_agreed and are_stuck_alike(first.stuck, second.stuck)
+}
+
+// The same, for two faults in one trial.
+pub spec fn are_compatible_at_size(first: SizedFault, second: SizedFault) -> Bool {
+  are_values_agreed = every a in first.changes {
+    every b in second.changes {
+      if a.operation is :set and b.operation is :set and a.quantity == b.quantity {
+        a.amount == b.amount
+      }
+    }
+  }
+
+  are_values_agreed and are_stuck_alike(first.stuck, second.stuck)
+}
+
+spec fn are_stuck_alike(first: [StuckHeater], second: [StuckHeater]) -> Bool {
+  every a in first {
+    every b in second { a.index != b.index or a.control == b.control }
   }
 }
 
-spec fn is_swept(change: Change, fault: Fault) -> Bool {
-  sweep = fault.sweep else return false
-  change.quantity == sweep.quantity and change.operation == sweep.operation
+spec fn is_at_size(sized: SizedChange, change: Change, position: Size) -> Bool {
+  sized.quantity == change.quantity
+    and sized.operation == change.operation
+    and match change.amount {
+      :fixed(number) => identical(sized.amount, number)
+      :swept(sizes) => position < sizes.size and identical(sized.amount, sizes[position])
+    }
 }
 
 // How the heater at `index` is controlled once these heaters have stuck.
@@ -39,7 +60,7 @@ spec fn control_after(control: Control, index: Int, heaters: [StuckHeater]) -> C
 }
 
 // What one number becomes when these changes are made in turn.
-spec fn value_after(value: F64, property: Property, index: Int, changes: [Change]) -> F64 {
+spec fn value_after(value: F64, property: Property, index: Int, changes: [SizedChange]) -> F64 {
   last = changes.last() else return value
   before = value_after(value, property, index, changes[..changes.size - 1])
   if last.quantity.property != property or last.quantity.index != index { return before }
@@ -52,7 +73,7 @@ spec fn value_after(value: F64, property: Property, index: Int, changes: [Change
 
 // Whether `after` is `before` with these changes and no others. It names each field itself, so that
 // it doesn't share a slip in `value_of`.
-spec fn is_changed(after: Network, before: Network, changes: [Change]) -> Bool {
+spec fn is_changed(after: Network, before: Network, changes: [SizedChange]) -> Bool {
   identical(after.solar_flux_w_m2, before.solar_flux_w_m2)
     and after.parts.size == before.parts.size
     and after.boundaries.size == before.boundaries.size
@@ -68,7 +89,7 @@ spec fn is_changed(after: Network, before: Network, changes: [Change]) -> Bool {
     }
 }
 
-spec fn part_after(part: Part, index: Int, changes: [Change]) -> Part {
+spec fn part_after(part: Part, index: Int, changes: [SizedChange]) -> Part {
   Part {
     ..part,
     power_w: value_after(part.power_w, :dissipation, index, changes),
@@ -77,14 +98,14 @@ spec fn part_after(part: Part, index: Int, changes: [Change]) -> Part {
   }
 }
 
-spec fn boundary_after(boundary: Boundary, index: Int, changes: [Change]) -> Boundary {
+spec fn boundary_after(boundary: Boundary, index: Int, changes: [SizedChange]) -> Boundary {
   Boundary {
     ..boundary,
     temperature_c: value_after(boundary.temperature_c, :temperature, index, changes),
   }
 }
 
-spec fn link_after(link: Link, index: Int, changes: [Change]) -> Link {
+spec fn link_after(link: Link, index: Int, changes: [SizedChange]) -> Link {
   Link {
     ..link,
     conductance_w_k: value_after(link.conductance_w_k, :conductance, index, changes),
@@ -92,7 +113,7 @@ spec fn link_after(link: Link, index: Int, changes: [Change]) -> Link {
   }
 }
 
-spec fn heater_after(heater: Heater, index: Int, changes: [Change]) -> Heater {
+spec fn heater_after(heater: Heater, index: Int, changes: [SizedChange]) -> Heater {
   Heater {
     ..heater,
     power_w: value_after(heater.power_w, :heater_power, index, changes),
@@ -101,7 +122,7 @@ spec fn heater_after(heater: Heater, index: Int, changes: [Change]) -> Heater {
 }
 
 // Whether a changed number ends up outside its range. It may leave the range on the way.
-spec fn is_impossible(network: Network, changes: [Change]) -> Bool {
+spec fn is_impossible(network: Network, changes: [SizedChange]) -> Bool {
   any change in changes {
     Quantity { property, index, .. } = change.quantity
     exists_in(network, change.quantity)

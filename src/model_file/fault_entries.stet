@@ -7,25 +7,21 @@ const max_sizes = 101
 data FaultEntry {
   name: Text,
   description: Text = "",
-  set: Map<Text, Amount> = Map(),
-  scale: Map<Text, Amount> = Map(),
-  add: Map<Text, Amount> = Map(),
+  set: Map<Text, AmountEntry> = Map(),
+  scale: Map<Text, AmountEntry> = Map(),
+  add: Map<Text, AmountEntry> = Map(),
   stuck_on: List<Text> = [],
   stuck_off: List<Text> = [],
 }
 
-type Amount = number(F64) | sweep(SweepEntry)
+type AmountEntry = number(F64) | sweep(SweepEntry)
 
-Amount is Json { tag = :untagged }
+AmountEntry is Json { tag = :untagged }
 
 data SweepEntry { from: F64, to: F64, step: F64 }
 
-fn Amount.largest(self) -> F64 {
-  match self {
-    :number(number) => number
-    :sweep(sweep) => sweep.to
-  }
-}
+// One member of a fault's `set`, `scale` or `add`.
+data ChangeEntry { operation: Operation, quantity: Str, amount: AmountEntry }
 
 fn read_faults(entries: [FaultEntry], names: Names, network: Network) -> List<Fault> fails Mistake {
   claim if succeeds { are_distinct(result) }
@@ -44,7 +40,7 @@ fn read_faults(entries: [FaultEntry], names: Names, network: Network) -> List<Fa
       fail mistake(place, "changes nothing")
     }
 
-    for position in 0..fault.size_count() { check_alone(fault.at_size(position), network, place) }
+    check_alone(fault, network, place)
     all_faults.push(fault)
   }
 
@@ -52,11 +48,14 @@ fn read_faults(entries: [FaultEntry], names: Names, network: Network) -> List<Fa
 }
 
 fn check_alone(fault: Fault, network: Network, place: Str) fails Mistake {
-  if faults.contradiction(fault, fault) is some(heater) {
+  if faults.stuck_both_ways(fault, fault) is some(heater) {
     fail mistake(place, "has '{heater}' stuck both on and off")
   }
 
-  _ = faults.apply(network, [fault]) catch e { fail mistake(place, e.message()) }
+  for position in 0..fault.size_count() {
+    sized = fault.at_size(position)
+    _ = faults.apply(network, [sized]) catch e { fail mistake(place, e.message()) }
+  }
 }
 
 // A case is named "nominal", or by its faults with a '+' between them.
@@ -72,53 +71,49 @@ fn check_fault_name(name: Str, earlier: [Fault], place: Str) fails Mistake {
 }
 
 fn FaultEntry.to_fault(self, names: Names, place: Str) -> Fault fails Mistake {
-  sweeps = read_sweeps(@set, :set, names, place)
-    + read_sweeps(@scale, :scale, names, place)
-    + read_sweeps(@add, :add, names, place)
-  if sweeps.size > 1 {
-    fail mistake(place, "has {sweeps.size} sweeps, but may have only one")
-  }
-
+  changes = change_entries(@set, :set) + change_entries(@scale, :scale) + change_entries(@add, :add)
   Fault {
     name: @name,
     description: @description,
-    changes: read_changes(@set, :set, names, place)
-      + read_changes(@scale, :scale, names, place)
-      + read_changes(@add, :add, names, place),
+    changes: read_changes(changes, names, place),
     stuck: read_stuck(@stuck_on, :stuck_on, names, place)
       + read_stuck(@stuck_off, :stuck_off, names, place),
-    sweep: sweeps.first(),
   }
 }
 
-fn read_changes(
-  amounts: Map<Text, Amount>,
-  operation: Operation,
-  names: Names,
-  fault_place: Str,
-) -> List<Change> fails Mistake {
-  place = "{fault_place}.{operation.name}"
-  amounts.map((name, amount) => {
-    quantity = names.quantity(name, place)
-    if operation is :scale and quantity.property.range is :temperature {
-      fail mistake(place, "a temperature in °C can't be scaled, so use set or add")
+fn change_entries(amounts: Map<Text, AmountEntry>, operation: Operation) -> List<ChangeEntry> {
+  var entries = List<ChangeEntry>()
+  for quantity, amount in amounts { entries.push(ChangeEntry { operation, quantity, amount }) }
+  entries
+}
+
+fn read_changes(entries: [ChangeEntry], names: Names, place: Str) -> List<Change> fails Mistake {
+  // A sweep is read first, so that its mistakes are reported ahead of the other changes'.
+  swept =
+    entries.filter(entry => entry.amount is :sweep(_)).map(entry => entry.to_change(names, place))
+  if swept.size > 1 {
+    fail mistake(place, "has {swept.size} sweeps, but may have only one")
+  }
+
+  entries.map(entry => {
+    change = if entry.amount is :sweep(_) { swept[0] } else { entry.to_change(names, place) }
+    if change.operation is :scale and change.quantity.property.range is :temperature {
+      fail mistake("{place}.scale", "a temperature in °C can't be scaled, so use set or add")
     }
 
-    Change { quantity, operation, amount: amount.largest() }
+    change
   })
 }
 
-fn read_sweeps(
-  amounts: Map<Text, Amount>,
-  operation: Operation,
-  names: Names,
-  fault_place: Str,
-) -> List<Sweep> fails Mistake {
-  place = "{fault_place}.{operation.name}"
-  amounts.filter_map((name, amount) => {
-    :sweep(entry) = amount else return none
-    Sweep { quantity: names.quantity(name, place), operation, sizes: entry.sizes("{place}.{name}") }
-  })
+fn ChangeEntry.to_change(self, names: Names, fault_place: Str) -> Change fails Mistake {
+  place = "{fault_place}.{@operation.name}"
+  quantity = names.quantity(@quantity, place)
+  amount: Amount = match @amount {
+    :number(number) => :fixed(number)
+    :sweep(sweep) => :swept(sweep.sizes("{place}.{@quantity}"))
+  }
+
+  Change { quantity, operation: @operation, amount }
 }
 
 fn SweepEntry.sizes(self, place: Str) -> List<F64> fails Mistake {

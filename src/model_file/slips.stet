@@ -14,10 +14,18 @@ fn positive_changes(fault: Fault) -> PositiveChanges {
 
   var found = PositiveChanges()
   for change in fault.changes {
-    if change.amount > 0.0 { found.add((change.quantity, change.operation)) }
+    if is_above_zero(change.amount) { found.add((change.quantity, change.operation)) }
   }
 
   found
+}
+
+// A sweep is above 0 if its last size is, since that's its largest.
+fn is_above_zero(amount: Amount) -> Bool {
+  match amount {
+    :fixed(number) => number > 0.0
+    :swept(sizes) => sizes[sizes.size - 1] > 0.0
+  }
 }
 
 fn check_slips(file: ModelFile, all_faults: [Fault], exclusions: Exclusions) fails Mistake {

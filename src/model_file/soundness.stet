@@ -119,6 +119,9 @@ spec fn is_supplied(
 
 spec fn has_positive_change(changes: [Change], quantity: Quantity, operation: Operation) -> Bool {
   any change in changes {
-    change.quantity == quantity and change.operation == operation and change.amount > 0.0
+    change.quantity == quantity and change.operation == operation and match change.amount {
+      :fixed(number) => number > 0.0
+      :swept(sizes) => sizes.last() is some(to) and to > 0.0
+    }
   }
 }

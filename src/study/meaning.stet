@@ -42,7 +42,7 @@ spec fn is_reading_of(reading: Reading?, solution: Solution, observed: [Observat
 
 // It lists the faults itself, so that the claims fail if `network_in` leaves one out.
 fn is_steady_in(model: Model, case: Case, trial: Trial, state: State) -> Bool {
-  own: List<Fault> = match case {
+  own: List<SizedFault> = match case {
     :nominal => []
     :single(fault) => [model.faults[fault].at_size(trial.first)]
     :pair(first, second) => [
@@ -51,6 +51,6 @@ fn is_steady_in(model: Model, case: Case, trial: Trial, state: State) -> Bool {
     ]
   }
 
-  present = if model.given is some(given) { [model.faults[given]] + own } else { own }
+  present = if model.given is some(given) { [model.faults[given].at_size(0)] + own } else { own }
   steady.is_steady(faults.apply(model.network, present), state) catch _ { false }
 }
