@@ -3,7 +3,7 @@ import ./cases { Case, Exclusions }
 import ./faults { Fault, OutOfRange }
 import ./network { Network }
 import ./on_paper
-import ./trials { Side, Trial }
+import ./trials { Side, SizeCounts, Trial }
 
 // A range that includes its ends. Each is a whole millionth, or infinite if it wasn't given.
 pub data Observation { part: Size, min_c: F64, max_c: F64 }
@@ -75,12 +75,14 @@ pub fn Model.faults_in(self, case: Case) -> List<Fault> {
   case.faults().map(fault => @faults[fault])
 }
 
-// How many sizes each of a case's faults has, with 1 where there's no fault.
-pub fn Model.size_counts(self, case: Case) -> (Size, Size) {
+pub fn Model.size_counts(self, case: Case) -> SizeCounts {
   match case {
-    :nominal => (1, 1)
-    :single(fault) => (@faults[fault].size_count(), 1)
-    :pair(first, second) => (@faults[first].size_count(), @faults[second].size_count())
+    :nominal => SizeCounts {}
+    :single(fault) => SizeCounts { first: @faults[fault].size_count() }
+    :pair(first, second) => SizeCounts {
+      first: @faults[first].size_count(),
+      second: @faults[second].size_count(),
+    }
   }
 }
 

@@ -144,13 +144,13 @@ fn examine(model: Model, case: Case, plan: Plan, max_iterations: Int) -> Finding
   }
 
   var choice = Choice { trial: Trial {} }, sizings = List<Sizing>()
-  if model.size_counts(case) != (1, 1) {
+  if model.size_counts(case).has_sweep() {
     grid = try_all_sizes(model, case, plan, max_iterations)
 
     // The readings tell an open gap just as the solutions would.
     prove every near: Trial {
       if gap_end(near, counts) is some(far) {
-        grid.is_open_at(near) != is_closed(
+        grid.starts_open_gap_spec(near) != is_closed(
           solve(model, case, near, plan, max_iterations),
           solve(model, case, Trial { ..near, first: far.first }, plan, max_iterations),
           solve(model, case, Trial { ..near, second: far.second }, plan, max_iterations),
@@ -174,26 +174,26 @@ fn examine(model: Model, case: Case, plan: Plan, max_iterations: Int) -> Finding
 }
 
 fn try_all_sizes(model: Model, case: Case, plan: Plan, max_iterations: Int) -> Grid {
-  claim result.counts() == model.size_counts(case)
+  claim result.counts == model.size_counts(case)
   claim every trial: Trial {
-    if is_trial(trial, result.counts()) {
+    if is_trial(trial, result.counts) {
       is_reading_of(
-        result.at(trial),
+        result.reading_spec(trial),
         solve(model, case, trial, plan, max_iterations),
         model.observed,
       )
     }
   }
 
-  (first_count, second_count) = model.size_counts(case)
-  readings = parallel.filled_by(first_count, first => {
-    parallel.filled_by(second_count, second => {
+  counts = model.size_counts(case)
+  readings = parallel.filled_by(counts.first, first => {
+    parallel.filled_by(counts.second, second => {
       reading_of(solve(model, case, Trial { first, second }, plan, max_iterations), model.observed)
     })
   })
 
   does_second_lead = case is :pair(a, b) and model.faults[b].name < model.faults[a].name
-  Grid { first_count, second_count, does_second_lead, readings }
+  Grid { counts, does_second_lead, readings }
 }
 
 fn reading_of(solution: Solution, observed: [Observation]) -> Reading? {
