@@ -4,6 +4,7 @@ import io
 import system
 import ./cases { Case }
 import ./detail
+import ./explanations { simplest_explanations }
 import ./json_report
 import ./model { Model }
 import ./model_file
@@ -52,7 +53,7 @@ fn write_text(model: Model, findings: [Finding], shown: [Case], add: fn([u8]) fa
   add(summary.write(model, findings))
   positions = Map.of_pairs(List.filled_by(findings.size, at => (findings[at].case, at)))
   nominal = findings[positions[Case.nominal]]
-  for case in if shown.is_empty() { study.simplest_explanations(findings) } else { copy shown } {
+  for case in if shown.is_empty() { simplest_explanations(findings) } else { copy shown } {
     add(detail.write(model, findings[positions[case]], nominal))
   }
 }

@@ -4,9 +4,10 @@ part study/meaning
 import parallel
 import ./cases { Case }
 import ./elimination { Plan }
-import ./faults { Fault, OutOfRange, SizedFault }
+import ./faults { OutOfRange, SizedFault }
 import ./model { Model, Observation }
 import ./network { Network }
+import ./sizing { Sizing, sizings_of }
 import ./steady { NoState, State }
 import ./trials { Choice, Grid, Reading, Side, Trial, gap_end, is_trial }
 
@@ -18,9 +19,6 @@ pub table Verdict | label: Str {
   undecided       | "undecided"
   ruled_out       | "ruled out"
 }
-
-// A swept fault's size in the shown trial, and the ends of each run of its sizes that fit.
-pub data Sizing { fault: Text, at: F64, fits: List<(F64, F64)> }
 
 pub type Finding {
   pub readonly case: Case,
@@ -207,31 +205,6 @@ fn reading_of(solution: Solution, observed: [Observation]) -> Reading? {
   }
 }
 
-fn sizings_of(present: [Fault], grid: Grid, shown: Trial) -> List<Sizing> {
-  (positions, fits) = (shown.positions(), grid.fits())
-  var sizings = List<Sizing>()
-  for index, fault in present {
-    sizes = fault.swept_sizes() else continue
-    sizings.push(Sizing {
-      fault: fault.name,
-      at: sizes[positions[index]],
-      fits: runs(sizes, fits[index]),
-    })
-  }
-
-  sizings
-}
-
-fn runs(sizes: [F64], fits: [Bool]) -> List<(F64, F64)> {
-  var found = List<(F64, F64)>()
-  for at, size in sizes {
-    if not fits[at] { continue }
-    if at > 0 and fits[at - 1] { found[found.size - 1].1 = size } else { found.push((size, size)) }
-  }
-
-  found
-}
-
 fn solve(model: Model, case: Case, trial: Trial, plan: Plan, max_iterations: Int) -> Solution {
   claim if result is :converged(state) { is_steady_in(model, case, trial, state) }
   claim result is not :unconverged(:open_gap)
@@ -245,48 +218,6 @@ fn judge(solution: Solution, observed: [Observation]) -> Verdict {
   :converged(state) = solution else return :undecided
   is_consistent = observed.all(range => range.has(state.celsius(range.part)))
   if is_consistent { :consistent } else { :ruled_out }
-}
-
-// The consistent cases that need all of their faults, since no smaller case among them is
-// consistent too.
-pub fn simplest_explanations(findings: [Finding]) -> List<Case> {
-  claim every case: Case {
-    result.count(each => each == case)
-      == if has_spare_fault(case, findings) {
-        0
-      } else {
-        findings.count(finding => finding.case == case and finding.verdict is :consistent)
-      }
-  }
-
-  consistent =
-    findings.filter_map(each => if each.verdict is :consistent { each.case } else { none })
-  found = Set.of(consistent)
-  prove every case: Case {
-    consistent.count(each => each == case)
-      == findings.count(finding => finding.case == case and finding.verdict is :consistent)
-  }
-
-  prove every case: Case {
-    case.smaller().any(smaller => found.has(smaller)) == has_spare_fault(case, findings)
-  }
-
-  consistent.filter(case => not case.smaller().any(smaller => found.has(smaller)))
-}
-
-// Whether the observations are explained with one or both of this case's faults left out.
-spec fn has_spare_fault(case: Case, findings: [Finding]) -> Bool {
-  match case {
-    :nominal => false
-    :single(_) => is_consistent_in(:nominal, findings)
-    :pair(first, second) => is_consistent_in(:nominal, findings)
-      or is_consistent_in(:single(first), findings)
-      or is_consistent_in(:single(second), findings)
-  }
-}
-
-spec fn is_consistent_in(case: Case, findings: [Finding]) -> Bool {
-  any finding in findings { finding.case == case and finding.verdict is :consistent }
 }
 
 pub fn Obstacle.message(self, network: Network) -> Text {

@@ -1,8 +1,9 @@
 // The text report's account of every case, with a line for each.
 import ./cases
 import ./model { Model }
+import ./sizing { Sizing }
 import ./steady { State }
-import ./study { Finding, Sizing, Verdict }
+import ./study { Finding, Verdict }
 import ./wording { fixed, section }
 
 pub fn write(model: Model, findings: [Finding]) -> Text {
