@@ -2,17 +2,12 @@
 part study/meaning
 
 import parallel
+import ./case_solver { CaseSolver, Solution, is_steady_in }
 import ./cases { Case }
-import ./elimination { Plan }
-import ./faults { OutOfRange, SizedFault }
 import ./model { Model, Observation }
-import ./network { Network }
 import ./sizing { Sizing, sizings_of }
-import ./steady { NoState, State }
+import ./steady { State }
 import ./trials { Choice, Grid, Reading, Side, Trial, gap_end, is_trial }
-
-pub type Obstacle = impossible(OutOfRange) | no_state(NoState) | open_gap
-pub type Solution = converged(State) | unconverged(Obstacle)
 
 pub table Verdict | label: Str {
   consistent      | "consistent"
@@ -57,7 +52,7 @@ pub fn run(model: Model, max_iterations: Int) -> List<Finding> {
   }
 
   // A case is consistent exactly if its solution is inside every range, and undecided exactly if it
-  // has an obstacle in place of one.
+  // has an obstacle in place of one. So it's only ruled out by a converged temperature that misses.
   claim every finding in result {
     (finding.verdict is :consistent)
       == (finding.solution is :converged(state) and is_inside_all(state, model.observed))
@@ -67,97 +62,46 @@ pub fn run(model: Model, max_iterations: Int) -> List<Finding> {
     (finding.verdict is :undecided) == (finding.solution is :unconverged(_))
   }
 
-  // A case is never dismissed without a converged temperature that misses a range.
-  claim every finding in result {
-    if finding.verdict is :ruled_out {
-      finding.solution is :converged(state) and not is_inside_all(state, model.observed)
-    }
-  }
-
   // A converged state has passed the check of the heat balance, with all of that case's faults and
   // any given one.
-  claim every finding in result {
-    if finding.solution is :converged(state) {
-      is_steady_in(model, finding.case, finding.shown, state)
-    }
-  }
+  claim every finding in result { is_checked(finding, model) }
 
   // So what `examine` claims of a case's trials and gaps holds for every finding.
   claim every finding in result {
-    identical(finding, examine(model, finding.case, steady.plan_for(model.network), max_iterations))
+    identical(finding, examine(CaseSolver {
+      model,
+      case: finding.case,
+      plan: steady.plan_for(model.network),
+      max_iterations,
+    }))
   }
 
   plan = steady.plan_for(model.network)
   listed = cases.list(model.faults.size, model.exclusions, model.given)
-  findings = parallel.map(listed, case => examine(model, case, plan, max_iterations))
+  findings = parallel.map(listed, case => examine(CaseSolver { model, case, plan, max_iterations }))
   prove findings.map(finding => finding.case) == listed
   findings
 }
 
-fn examine(model: Model, case: Case, plan: Plan, max_iterations: Int) -> Finding {
-  spec counts = model.size_counts(case)
-  claim result.case == case and result.verdict == judge(result.solution, model.observed)
-  claim if result.solution is :converged(state) { is_steady_in(model, case, result.shown, state) }
+fn examine(solver: CaseSolver) -> Finding {
+  claim result.case == solver.case
+  claim result.verdict == judge(result.solution, solver.model.observed)
+  claim is_checked(result, solver.model)
+  claim shows_own_trial(result, solver)
 
-  // A case shows one of its own trials, and has its solution unless a gap is really open there.
-  claim is_trial(result.shown, counts)
-  claim if result.solution is :unconverged(:open_gap) {
-    gap_end(result.shown, counts) is some(far)
-      and not is_closed(
-        solve(model, case, result.shown, plan, max_iterations),
-        solve(model, case, Trial { ..result.shown, first: far.first }, plan, max_iterations),
-        solve(model, case, Trial { ..result.shown, second: far.second }, plan, max_iterations),
-        solve(model, case, far, plan, max_iterations),
-        model.observed,
-      )
-  } else {
-    identical(result.solution, solve(model, case, result.shown, plan, max_iterations))
-  }
-
-  // A trial that fits is never overlooked.
+  // A trial that fits is never overlooked, and a case that's in doubt is never ruled out.
   claim every trial: Trial {
-    if is_trial(trial, counts)
-        and is_fit(solve(model, case, trial, plan, max_iterations), model.observed) {
-      result.verdict is :consistent
-    }
+    if fits_at(solver, trial) { result.verdict is :consistent }
   }
 
-  // A case is never ruled out while a trial is undecided or a gap is open.
   claim every trial: Trial {
-    if result.verdict is :ruled_out and is_trial(trial, counts) {
-      solve(model, case, trial, plan, max_iterations) is :converged(_)
-    }
+    if is_in_doubt_at(solver, trial) { result.verdict is not :ruled_out }
   }
 
-  claim every near: Trial {
-    if result.verdict is :ruled_out and gap_end(near, counts) is some(far) {
-      is_closed(
-        solve(model, case, near, plan, max_iterations),
-        solve(model, case, Trial { ..near, first: far.first }, plan, max_iterations),
-        solve(model, case, Trial { ..near, second: far.second }, plan, max_iterations),
-        solve(model, case, far, plan, max_iterations),
-        model.observed,
-      )
-    }
-  }
-
+  CaseSolver { model, case, .. } = solver
   var choice = Choice { trial: Trial {} }, sizings = List<Sizing>()
   if model.size_counts(case).has_sweep() {
-    grid = try_all_sizes(model, case, plan, max_iterations)
-
-    // The readings tell an open gap just as the solutions would.
-    prove every near: Trial {
-      if gap_end(near, counts) is some(far) {
-        grid.starts_open_gap_spec(near) != is_closed(
-          solve(model, case, near, plan, max_iterations),
-          solve(model, case, Trial { ..near, first: far.first }, plan, max_iterations),
-          solve(model, case, Trial { ..near, second: far.second }, plan, max_iterations),
-          solve(model, case, far, plan, max_iterations),
-          model.observed,
-        )
-      }
-    }
-
+    grid = try_all_sizes(solver)
     choice = grid.choose()
     sizings = sizings_of(model.faults_in(case), grid, choice.trial)
   }
@@ -165,28 +109,34 @@ fn examine(model: Model, case: Case, plan: Plan, max_iterations: Int) -> Finding
   solution: Solution = if choice.is_at_open_gap {
     :unconverged(:open_gap)
   } else {
-    solve(model, case, choice.trial, plan, max_iterations)
+    solver.solve(choice.trial)
   }
 
   Finding { case, shown: choice.trial, verdict: judge(solution, model.observed), solution, sizings }
 }
 
-fn try_all_sizes(model: Model, case: Case, plan: Plan, max_iterations: Int) -> Grid {
-  claim result.counts == model.size_counts(case)
+fn try_all_sizes(solver: CaseSolver) -> Grid {
+  claim result.counts == solver.model.size_counts(solver.case)
   claim every trial: Trial {
     if is_trial(trial, result.counts) {
-      is_reading_of(
-        result.reading_spec(trial),
-        solve(model, case, trial, plan, max_iterations),
-        model.observed,
-      )
+      is_reading_of(result.reading_spec(trial), solver.solve(trial), solver.model.observed)
     }
   }
 
+  // The readings tell a fit and an open gap just as the solutions would.
+  claim every trial: Trial {
+    if is_trial(trial, result.counts) { result.is_consistent_spec(trial) == fits_at(solver, trial) }
+  }
+
+  claim every near: Trial {
+    result.starts_open_gap_spec(near) == is_gap_open(solver, near)
+  }
+
+  CaseSolver { model, case, .. } = solver
   counts = model.size_counts(case)
   readings = parallel.filled_by(counts.first, first => {
     parallel.filled_by(counts.second, second => {
-      reading_of(solve(model, case, Trial { first, second }, plan, max_iterations), model.observed)
+      reading_of(solver.solve(Trial { first, second }), model.observed)
     })
   })
 
@@ -205,28 +155,8 @@ fn reading_of(solution: Solution, observed: [Observation]) -> Reading? {
   }
 }
 
-fn solve(model: Model, case: Case, trial: Trial, plan: Plan, max_iterations: Int) -> Solution {
-  claim if result is :converged(state) { is_steady_in(model, case, trial, state) }
-  claim result is not :unconverged(:open_gap)
-
-  network = model.network_in(case, trial) catch e { return :unconverged(:impossible(e)) }
-  state = steady.solve(network, plan, max_iterations) catch e { return :unconverged(:no_state(e)) }
-  :converged(state)
-}
-
 fn judge(solution: Solution, observed: [Observation]) -> Verdict {
   :converged(state) = solution else return :undecided
   is_consistent = observed.all(range => range.has(state.celsius(range.part)))
   if is_consistent { :consistent } else { :ruled_out }
-}
-
-pub fn Obstacle.message(self, network: Network) -> Text {
-  match self {
-    :impossible(value) => value.message()
-    :no_state(:isolated(part)) => "{network.name(part)} has no heat path to a boundary"
-    :no_state(:out_of_iterations) => "it didn't converge within --max-iterations"
-    :no_state(:overflowed) => "its numbers are too large or too small to solve"
-    :no_state(:failed_check) => "the solver's answer failed the check of the heat balance"
-    :open_gap => "a fit may lie between sizes, so try a smaller step"
-  }
 }
