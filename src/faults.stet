@@ -75,6 +75,9 @@ pub data SizedChange { quantity: Quantity, operation: Operation, amount: F64 }
 // It's none if the fault has no sweep.
 pub fn Fault.swept_sizes(self) -> [F64]? {
   claim (result is none) == every change in @changes { change.amount is :fixed(_) }
+  claim every change in @changes {
+    if change.amount is :swept(sizes) { result is some(found) and identical(found, sizes) }
+  }
 
   for change in @changes {
     if change.amount is :swept(sizes) { return sizes }
