@@ -1,16 +1,12 @@
 # heatcase
 
-Shows which faults could explain an overheating unit on a spacecraft. It solves a thermal network's
-steady temperatures with no fault, with each fault and with each permitted pair. Then it compares
-them with the observed ranges, and traces the unit's dominant heat paths.
+heatcase helps a review board find out why a unit on a spacecraft runs warm. Engineers give it a
+thermal model, the temperatures that were observed and the faults that they suspect. It shows which
+of those faults, alone or in pairs, could explain the observations, and traces where the unit's heat
+comes from and where it goes.
 
-    stet release -o out/heatcase
-    out/heatcase examples/battery.json
-    out/heatcase examples/battery.json --show nominal --show torn-blanket+loose-strap
-    out/heatcase examples/battery.json --json
-    out/heatcase examples/battery.json --given heater-stuck-on
-
-Each case gets one of three verdicts.
+A *case* is the spacecraft with no fault (the `nominal` case), with one fault, or with a permitted
+pair of faults. heatcase solves each case's steady temperatures, and gives it one of three verdicts.
 
 | Verdict | Meaning |
 |-|-|
@@ -22,9 +18,30 @@ A fault is tried at the size that the model gives, so "ruled out" means ruled ou
 its size isn't known, give it a [sweep](#sweeps). Once it's confirmed,
 [take it as given](#a-confirmed-fault).
 
-The report lists every case. It then explains each consistent case that needs all of its faults, or
-else the cases that `--show` names. Here is part of the example's:
+## An example
+In [examples/battery.json](examples/battery.json), a battery that should be at 10 °C was seen at 38
+to 44 °C, and the engineers suspect six faults. Build the command with
+`stet release -o out/heatcase`, and run it on that model. Each `...` stands for lines that are left
+out here.
 
+    $ out/heatcase examples/battery.json
+    21 cases: 3 consistent, 0 undecided, 18 ruled out.
+
+    Observed
+      battery   38 to 44 °C
+      avionics  18 to 28 °C
+    ...
+    Consistent
+      torn-blanket                     battery at 40.75 °C
+      torn-blanket + heater-open       battery at 40.75 °C
+      heater-stuck-on + dark-radiator  battery at 40.28 °C
+
+    Ruled out, with the widest miss
+      nominal                          battery at 10.00 °C is 28.00 K too cold
+      heater-stuck-on                  battery at 28.00 °C is 10.00 K too cold
+    ...
+    == torn-blanket: consistent ==
+    ...
     Heaters
       battery-heater  0.00 W  off
       tank-heater     2.82 W  cycling, on 94.1% of the time
@@ -37,16 +54,44 @@ else the cases that `--show` names. Here is part of the example's:
       28.78 W  89%  battery -[28.78 W]-> battery-radiator -[34.22 W]-> space
        3.40 W  11%  battery -[3.40 W]-> deck -[48.10 W]-> main-radiator -[56.27 W]-> space
 
-Each arrow shows all of the heat between its two ends, wherever that heat began. A path is listed if
-it carries at least a tenth as much as the largest on its side, and at least a microwatt. It's
-traced back to a boundary, or to a part whose own source is larger than any flow into it. For these
-rules, amounts of heat that agree to one part in a billion count as equal.
+    == heater-stuck-on + dark-radiator: consistent ==
+    ...
+    Heaters
+      battery-heater  15.00 W  fully on (stuck)
+    ...
 
-`--json` prints a line of JSON for each case. `--max-iterations N` gives each case, or each trial of
-a sweep, N Newton steps in place of 1,000, which a chain of hundreds of heaters may need. The exit
-code is 0 for a report, whatever its verdicts, 1 for a mistake in the model, 2 for a wrong command
-line or a file that can't be read, 3 if output was lost, and 141 if its reader went away, as with
-`| head`.
+This tells the board three things.
+- Something is wrong, since the nominal case is ruled out.
+- There are two explanations, and no case is left undecided. A torn blanket is enough by itself,
+  because it lets 24 W of the sun's heat reach the battery. A stuck heater isn't enough, but it is
+  with a darkened radiator. The third consistent case adds nothing, since with a torn blanket the
+  heater is off anyway.
+- The heater's power would tell the two apart. It's 0 W in one and 15 W in the other.
+
+The report lists every case. It then explains each consistent case that needs all of its faults.
+
+In a heat path, each arrow shows all of the heat between its two ends, wherever that heat began. A
+path is listed if it carries at least a tenth as much as the largest on its side, and at least a
+microwatt. It's traced back to a boundary, or to a part whose own source is larger than any flow
+into it. For these rules, amounts of heat that agree to one part in a billion count as equal.
+
+## The command line
+The command takes a model's file, or `-` to read the model from standard input.
+
+| Option | What it does |
+|-|-|
+| `--show CASE` | Explains this case in place of the usual ones, whatever its verdict. It can be repeated, as in `--show nominal --show torn-blanket+loose-strap`. |
+| `--json` | Prints a line of JSON for each case, in place of the text. |
+| `--given FAULT` | Takes [a confirmed fault](#a-confirmed-fault) as present in every case. |
+| `--max-iterations N` | Gives each case, or each trial of a sweep, N Newton steps. The default is 1,000 for a model of any size, and a chain of just 30 heaters can need more. |
+
+The exit code is 0 for a report, whatever its verdicts, 1 for a mistake in the model, 2 for a wrong
+command line or a file that can't be read, 3 if output was lost, and 141 if its reader went away, as
+with `| head`.
+
+On four cores, 1,000 parts with 100 faults (about 5,000 cases) take some 40 seconds and 150 MB. A
+trial takes as long as a case, so there one pair of sweeps with 101 sizes each takes some 80
+seconds. Exclusions may be written as pairs: 600 faults with 59,700 of them take under a second.
 
 ## The model
 A model is a JSON object, like [examples/battery.json](examples/battery.json). Fields in brackets
@@ -133,6 +178,7 @@ a pair, and a value that's then impossible leaves that trial undecided.
     $ out/heatcase examples/battery.json --given heater-stuck-on
     11 cases: 1 consistent, 0 undecided, 10 ruled out.
     Given in every case: heater-stuck-on.
+    ...
 
 - Cases' names, JSON's `faults` and the Faults table leave the given fault out. So `nominal` means
   the given fault alone, also where temperatures are compared with it.
@@ -148,69 +194,90 @@ it is without `--given`. So a change whose only supplying partner is excluded is
 it then does nothing.
 
 ## How far to trust it
-**Proved,** of the results that both reports are written from:
+The way from solved temperatures to a verdict is proved. The solver isn't, so each of its answers is
+checked before it's used. No proof rules out a crash.
+
+### What is proved
+These hold for the results that both reports are written from.
 - The nominal case, each suspect and each permitted pair of suspects gets exactly one verdict. Every
-  fault is a suspect, except a given one and those that it excludes.
+  fault is a *suspect*, except a given one and those that it excludes.
 - No case combines mutually exclusive faults, counting a given one, or has the given one twice.
 - A case is consistent exactly if one of its trials converged with its temperatures inside every
-  observed range. A case with no sweep has one trial. Converting the temperatures to °C, and
-  rounding them to a millionth of a degree, is only tested.
+  observed range. A case with no sweep has one trial.
 - Any other case is undecided exactly if a trial didn't converge or a gap is open, so such a case is
   never ruled out.
 - A consistent or ruled-out case shows one of its own trials, which has that verdict.
+- No trial counts as converged without passing [the check](#what-is-checked-on-every-trial).
 
-Three things about a sweep are only tested: which sizes are tried, how margins and ties choose the
-shown trial, and which sizes a report names.
-
-**Proved,** of the faults:
+These hold for the faults.
 - A converged trial's network has every change and stuck heater of each of its faults, and of any
-  given one, once and at that trial's sizes. It's otherwise the model's own. That the order is set,
-  scale and add is only tested, and so are the decimal arithmetic and the limits that make a changed
-  value impossible.
+  given one, once and at that trial's sizes. It's otherwise the model's own.
 - At any sizes, a permitted pair gives exactly the same network, or the same impossible value,
-  whichever fault is first, with or without a given fault. That a whole model's results ignore the
-  order of its faults is only tested.
+  whichever fault is first, with or without a given fault.
 
-**Proved,** of any model that's accepted:
+These hold for any model that's accepted.
 - Its network's numbers are physically possible. It has an observed range, and none is backward.
 - Each fault has its own name and lists a change or a heater, and no permitted pair sets a value or
   sticks a heater in two ways. Nor do a given fault and a suspect.
 - None of its faults has either of [the two slips](#the-model), and the check for slips refuses
   nothing else. That check ignores `--given`, which can still leave a change with nothing to act on.
-- Widening a range never moves an end inward. That it goes to just the next millionth is only
-  tested.
+- Widening a range never moves an end inward.
 
-The rest of reading a model is only tested: that it matches its file, that a good file is accepted,
-that other mistakes are refused, and which mistake a message names.
-
-**Proved,** of the reports:
+These hold for the reports.
 - The JSON report has one object for each case, with its faults, any given fault and its verdict,
-  unless output is lost. The other fields, and putting each object on one line, are only tested.
+  unless output is lost.
 - Without `--show`, a case is chosen to be explained exactly if it's consistent and wouldn't be with
-  fewer of its faults. Printing it, like all of the text report, is only tested.
+  fewer of its faults.
 - The state that's worked out for a heater is never "off" if it gives a microwatt or more, and
-  always is if its duty is exactly 0. Writing that state in a report is only tested.
+  always is if its duty is exactly 0.
 
-No proof rules out a crash, or covers how the command passes its options and results along.
+### What is checked on every trial
+Before a solution counts as converged, each boundary has to be at that trial's temperature, and each
+heater has to obey its thermostat. The heat at each part also has to balance to within 10⁻¹² of the
+flows in its links, plus at most 10⁻¹² W for each link.
 
-**Checked on every trial:** before a solution counts as converged, each boundary has to be at that
-trial's temperature, each heater has to obey its thermostat, and the heat at each part has to balance
-to within 10⁻¹² of the flows in its links, plus at most 10⁻¹² W for each link. It's proved that no
-converged trial skips this check. The check itself is only tested.
+### What is only tested
+The tests try these on examples, and most of them on random models too.
 
-**Only tested,** on random models as well as examples:
-- The solver converges, and agrees with a slow model.
+These are about the solver.
+- It converges and agrees with a slow model, and the check rejects a wrong answer.
+- Temperatures are converted to °C, and rounded to a millionth of a degree.
 - A part that's held at a setpoint fits a range with that same number as an end.
 - A heater that isn't needed is off, even with its part exactly at the setpoint.
-- Each side of the unit's budget adds up, and each heat path is joined and follows the largest flow.
-- A heat path that meets a rule exactly on paper is reported as meeting it.
 - Rigid joints of up to 10¹⁶ W/K change no temperature and unbalance no budget, even in a model of
   microwatts.
-- The text report lists each case once, under its own verdict, and its watts are the JSON's.
-- A case has the temperatures of a model with its faults' numbers written in, and any given one's.
-- A swept case's line of JSON follows from models with its sizes written in, in any order of faults.
 
-On four cores, 1,000 parts with 100 faults (about 5,000 cases) take some 40 seconds and 150 MB. A
-trial takes as long as a case, so there one pair of sweeps with 101 sizes each takes some 80
-seconds. Exclusions may be written as pairs: 600 faults with 59,700 of them take under a
-second.
+These are about faults and sweeps.
+- A case has the temperatures of a model with its faults' numbers written in, and any given one's.
+  Values are set, then scaled and then added to, in decimals, and one that ends up outside its
+  limits is impossible.
+- A whole model's results don't depend on the order of its faults.
+- A sweep is tried at the right sizes, margins and ties choose the shown trial, and a report names
+  the sizes that fit. A swept case's line of JSON follows from models with its sizes written in.
+
+These are about reading a model.
+- A good file is accepted, and the model matches it. A range's end is widened to just the next
+  millionth.
+- The mistakes that no proof covers are refused, and a message names the right mistake.
+
+These are about the command and its reports.
+- The command passes its options and its results along.
+- The text lists each case once under its own verdict, explains the chosen cases, and has the same
+  watts as the JSON. Nothing about the text is proved.
+- Each object of JSON is on one line, and its other fields are right, such as a heater's state.
+- Each side of the unit's budget adds up, and each heat path is joined and follows the largest flow.
+- A heat path that meets a rule exactly on paper is reported as meeting it.
+
+## Working on it
+`stet prove` proves the claims, and `stet test --scripts` runs the tests. [NOTES.md](NOTES.md) has
+the rules that a change has to keep.
+
+src/main.stet reads a model with model_file.stet, and study.stet judges each case from the
+temperatures that steady.stet solves. Then summary.stet and detail.stet write the text, or
+json_report.stet writes the JSON.
+
+A module's own tests are beside it, and those that run the whole command are in src/end_to_end, by
+subject. They share the helpers in src/testing, where test_model.tests builds a model and
+reports.tests runs the command on it. The `drawn` files there make random inputs, and the `slow`
+files work out the expected answers from this page's rules. The scripts in test/ try the built
+command, mostly on large models.
