@@ -64,7 +64,8 @@ README.md says what a case, a suspect, a trial, a gap and a slip are.
 - Heaters on one part with the same setpoint share a duty. A heater with no power counts as off.
 - A heater is called off if its duty rounds to 0 at nine places and it gives under half a microwatt.
   So JSON's `duty`, which has nine places, may be 0 for a huge heater that's `cycling`. The duty is
-  exactly 0 if the part lacks under half a microwatt, and passes the check of the balance without it.
+  exactly 0 if the part lacks under half a microwatt, and passes the check of the balance without
+  it.
 - A thermostat can't tell its setpoint from a temperature within 10⁻⁹ K of it. So where a rigid
   joint keeps a part that near, its heater may be off while the heat comes across the joint.
 

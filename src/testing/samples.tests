@@ -41,19 +41,16 @@ pub const bare_battery = TestModel(`
 // It's at 30 °C, so it takes a fault to bring it into its range.
 pub const powered_battery = bare_battery.with_number("battery.power_w", 10.0)
 
+const heated_battery_faults = [
+  TestFault { name: "open", stuck_off: ["warmer"] },
+  TestFault { name: "welded", stuck_on: ["warmer"] },
+  TestFault("short").adding("battery.power_w", 6.0),
+]
+
 // Its heater adds 2 W to hold it at 32 °C.
-pub const heated_battery = powered_battery.with_heater(
-  "warmer",
-  "battery",
-  power_w: 8.0,
-  setpoint_c: 32.0,
-)
-  .with_faults([
-    TestFault { name: "open", stuck_off: ["warmer"] },
-    TestFault { name: "welded", stuck_on: ["warmer"] },
-    TestFault("short").adding("battery.power_w", 6.0),
-  ])
+pub const heated_battery = powered_battery.with_faults(heated_battery_faults)
   .with_exclusive(["welded", "open"])
+  .with_heater("warmer", "battery", power_w: 8.0, setpoint_c: 32.0)
 
 // The end of a line of --json for the bare or the powered battery, if all of its heat is its own.
 pub fn solved_at(celsius: F64, watts: F64, miss_k: F64? = none) -> Text {
